@@ -1,0 +1,69 @@
+import ./solid { Solid, Surface, plane_through }
+import ./space { Vec, heading, up }
+
+// The indexes of refraction are typical ones for yellow light.
+pub table Liquid | label: Str     | index: F64 {
+  water          | "water"        | 1.33
+  mint           | "mint cordial" | 1.38
+  curacao        | "blue syrup"   | 1.42
+  rose           | "rose syrup"   | 1.45
+  honey          | "honey"        | 1.49
+}
+
+pub table Shape | title: Str {
+  tumbler       | "Tumbler"
+  tank          | "Tank"
+  bowl          | "Bowl"
+  prism         | "Prism"
+}
+
+// `top` is the height of the layer's surface above the table.
+pub data Layer { liquid: Liquid, top: F64 }
+
+pub data Vessel {
+  shape: Shape,
+  foot: Vec,    // The middle of its base.
+  radius: F64,  // From its middle to the nearest part of its wall, where it's widest.
+  height: F64,
+  turn: F64 = 0.0,           // The heading of its front wall.
+  layers: List<Layer> = [],  // From the bottom up.
+}
+
+pub const wall_thickness = 0.16
+pub const floor_height = 0.4
+
+// A tank is this many times as long as it is wide.
+pub const tank_length = 1.45
+
+// A bowl is a ball with a flat base, and its center is this many radiuses above the table.
+pub const bowl_lift = 0.84
+
+// The space within the outside of the glass, up to the rim.
+pub fn Vessel.body(self) -> Solid { Solid { surfaces: @sides(0) + [:plane(up, @height)] } }
+
+// The space within the inside of the glass. It has no lid, so that the body is open at the top.
+pub fn Vessel.hollow(self) -> Solid {
+  Solid { surfaces: @sides(wall_thickness) + [:plane(-up, -floor_height)] }
+}
+
+// The layers when only a share of the liquid is left, from 1 for full to 0 for empty.
+pub fn Vessel.layers_at(self, fill: F64) -> List<Layer> {
+  if fill <= 0.0 { return [] }
+  @layers.map(layer => Layer { ..layer, top: floor_height + (layer.top - floor_height) * fill })
+}
+
+fn Vessel.sides(self, inset: F64) -> List<Surface> {
+  near = @radius - inset
+  far = @radius * tank_length - inset
+  match @shape {
+    :tumbler => [:tube(@foot, up, near)]
+    :bowl => [:sphere(@foot + up * (@radius * bowl_lift), near)]
+    :tank => [@wall(0, near), @wall(90, far), @wall(180, near), @wall(270, far)]
+    :prism => [@wall(0, near), @wall(120, near), @wall(240, near)]
+  }
+}
+
+fn Vessel.wall(self, degrees: F64, distance: F64) -> Surface {
+  outward = heading(@turn + degrees)
+  plane_through(@foot + outward * distance, outward)
+}

@@ -1,0 +1,56 @@
+// A scene says what is on the table. A world is that scene at one moment of draining, as solids.
+import ./camera { Camera }
+import ./solid { Solid }
+import ./space { Vec }
+import ./target { Target }
+import ./vessel { Layer, Liquid, Vessel }
+
+// `vessel` is the one that the round is about, and the others stand around it.
+pub data Scene { camera: Camera, vessel: Vessel, others: List<Vessel> = [], target: Target }
+
+pub fn Scene.vessels(self) -> List<Vessel> { [@vessel] + @others }
+
+pub data Glassware { body: Solid, hollow: Solid, layers: List<Layer> }
+
+pub data World { glassware: List<Glassware>, target: Solid, stem: Solid? }
+
+// Only the round's own vessel drains.
+pub fn World.of(scene: Scene, fill: F64) -> World {
+  World {
+    glassware: [glassware_of(scene.vessel, fill)]
+      + scene.others.map(other => glassware_of(other, 1)),
+    target: scene.target.body(),
+    stem: scene.target.stem(),
+  }
+}
+
+pub proof fn draining_never_moves_the_target(scene: Scene, fill: F64) {
+  claim identical(World.of(scene, fill).target, World.of(scene, 1).target)
+  claim identical(World.of(scene, fill).stem, World.of(scene, 1).stem)
+}
+
+fn glassware_of(vessel: Vessel, fill: F64) -> Glassware {
+  Glassware { body: vessel.body(), hollow: vessel.hollow(), layers: vessel.layers_at(fill) }
+}
+
+pub type Medium = air | glass | liquid(Liquid)
+
+pub fn Medium.index(self) -> F64 {
+  match self {
+    :air => 1.0
+    :glass => 1.52
+    :liquid(liquid) => liquid.index
+  }
+}
+
+pub fn World.medium_at(self, point: Vec) -> Medium {
+  for glass in @glassware {
+    if not glass.body.contains(point) { continue }
+    if not glass.hollow.contains(point) { return :glass }
+    for layer in glass.layers {
+      if point.y < layer.top { return :liquid(layer.liquid) }
+    }
+  }
+
+  :air
+}
