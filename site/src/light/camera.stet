@@ -15,6 +15,10 @@ pub fn Spot.distance_to(self, other: Spot) -> F64 { (@x - other.x).hypot(@y - ot
 
 pub fn Spot.moved(self, right: F64, down: F64) -> Spot { Spot { x: @x + right, y: @y + down } }
 
+pub fn Spot.is_in_picture(self, margin: F64 = 0.0) -> Bool {
+  margin <= @x <= F64(picture_width) - margin and margin <= @y <= F64(picture_height) - margin
+}
+
 pub fn Spot.kept_in_picture(self, margin: F64 = 0.0) -> Spot {
   Spot {
     x: max(margin, min(@x, F64(picture_width) - margin)),

@@ -1,0 +1,77 @@
+import ../light/camera { Spot }
+import ../light/optics { LightPath }
+import ../light/world { Scene }
+import ./images { find_images, light_at }
+
+// A scene that is fit to be played. `images` are the spots where its target seems to be.
+pub type Puzzle { pub readonly scene: Scene, pub readonly images: List<Spot> }
+  // Some of the target is visible from the player's viewpoint.
+  claim @images.size >= 1
+  claim every image in @images { is_seen_at(@scene, image) }
+
+// An image that is nearer than this to the truth would leave the player nothing to correct.
+const least_shift_mm = 14.0
+
+// Returns none unless the target can be seen, and the scene makes a fair question.
+pub fn Puzzle.of(scene: Scene) -> Puzzle? {
+  if not is_revealed_by_draining(scene) { return none }
+
+  // A reflection in a wall may show too, but marks are only judged against bent light.
+  images = find_images(scene).filter(image => not is_mirrored(light_at(scene, image)))
+  if images.is_empty() or not images.all(image => is_seen_at(scene, image)) { return none }
+  if not shows_middle(scene, images[0]) { return none }
+  puzzle = Puzzle { scene, images }
+  if not puzzle.images.all(image => puzzle.is_fair(image)) { return none }
+  puzzle
+}
+
+// The right answer, which is where the target would be seen if light went straight.
+pub fn Puzzle.truth(self) -> Spot { @scene.camera.spot_of(@scene.target.center) }
+
+// It's measured across the line of sight, as far away as the target.
+pub fn Puzzle.mm_from_truth(self, spot: Spot) -> F64 {
+  spot.distance_to(@truth()) * @scene.camera.pixel_size_at(@scene.target.center) * 10.0
+}
+
+// The image that a player most likely started from.
+pub fn Puzzle.image_nearest(self, mark: Spot) -> Spot {
+  @images.min_by(image => image.distance_to(mark)) else panic("a puzzle has an image")
+}
+
+fn is_seen_at(scene: Scene, spot: Spot) -> Bool {
+  claim if result { 0.0 <= spot.x <= 800.0 and 0.0 <= spot.y <= 600.0 }
+  claim if result { light_at(scene, spot).last().obstacle == :target }
+
+  spot.is_in_picture() and light_at(scene, spot).reaches_target()
+}
+
+fn is_revealed_by_draining(scene: Scene) -> Bool {
+  truth = scene.camera.spot_of(scene.target.center)
+  truth.is_in_picture(margin: 40) and light_at(scene, truth, fill: 0).reaches_target()
+}
+
+fn shows_middle(scene: Scene, image: Spot) -> Bool {
+  center = scene.target.center
+  (light_at(scene, image).last().ray.nearest_to(center) - center).length() < 0.1
+}
+
+// A fair image is well away from the truth. It's made by the round's own vessel, so that the score
+// is put down to the right one.
+fn Puzzle.is_fair(self, image: Spot) -> Bool {
+  legs = light_at(@scene, image).legs
+  body = @scene.vessel.body()
+  @mm_from_truth(image) >= least_shift_mm
+    and legs.any(leg => leg.medium is :liquid(_))
+    and legs.all(leg => leg.medium == :air or body.contains(leg.ray.origin))
+}
+
+fn is_mirrored(path: LightPath) -> Bool {
+  for i in 1..path.legs.size {
+    normal = path.legs[i - 1].normal
+    if normal.dot(path.legs[i - 1].ray.direction) * normal.dot(path.legs[i].ray.direction) < 0.0 {
+      return true
+    }
+  }
+
+  false
+}

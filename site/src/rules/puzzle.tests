@@ -1,0 +1,45 @@
+import ../light/camera { Camera, middle }
+import ../light/samples { coin_in_tank }
+import ../light/space { vec }
+import ../light/target { Target }
+import ../light/vessel { Vessel }
+
+test "the coin seems to be in the middle of the picture, and is really 2.1 cm lower" {
+  puzzle = Puzzle.of(coin_in_tank()) else panic("the coin is in plain view")
+  expect puzzle.images[0] == middle
+
+  // The coin is 2.106 cm under the line of sight, and 39.21 cm along it.
+  expect puzzle.truth().distance_to(Spot { x: 400, y: 348.34 }) < 0.01
+  expect puzzle.mm_from_truth(middle).is_near(21.06, 0.01)
+}
+
+test "the coin also shows through the tank's front, and its reflection in the back doesn't count" {
+  (front, reflection) = (Spot { x: 400, y: 447 }, Spot { x: 400, y: 104 })
+  expect find_images(coin_in_tank()) == [middle, front, reflection]
+  expect Puzzle.of(coin_in_tank()) is some(puzzle) and puzzle.images == [middle, front]
+}
+
+test "a cherry that a full prism hides altogether isn't used" {
+  scene = Scene {
+    camera: Camera.facing(vec(0, 4, 0), 40, 0),
+    vessel: Vessel { ..coin_in_tank().vessel, shape: :prism, radius: 4 },
+    target: Target { thing: :cherry, center: vec(0, 1.01, -11) },
+  }
+
+  expect is_revealed_by_draining(scene)
+  expect find_images(scene).is_empty()
+  expect Puzzle.of(scene) is none
+}
+
+test "a target outside the picture isn't used" {
+  expect Puzzle.of(Scene {
+    ..coin_in_tank(),
+    target: Target { thing: :coin, center: vec(40, 0.13, 0) },
+  }) is none
+}
+
+test "a target that is seen where it is makes no puzzle" {
+  scene = Scene { ..coin_in_tank(), camera: Camera.facing(vec(0, 0.53, -2.022), 35, 90) }
+  expect find_images(scene) == [middle]
+  expect Puzzle.of(scene) is none
+}
