@@ -52,6 +52,15 @@ pub fn Vessel.layers_at(self, fill: F64) -> List<Layer> {
   @layers.map(layer => Layer { ..layer, top: floor_height + (layer.top - floor_height) * fill })
 }
 
+// How far its furthest corner is from its middle, seen from above.
+pub fn Vessel.reach(self) -> F64 {
+  match @shape {
+    :tumbler | :bowl => @radius
+    :tank => @radius * tank_length.hypot(1)
+    :prism => @radius * 2.0
+  }
+}
+
 fn Vessel.sides(self, inset: F64) -> List<Surface> {
   near = @radius - inset
   far = @radius * tank_length - inset

@@ -1,0 +1,69 @@
+import ../light/world { World }
+import ./images { light_at }
+
+test "a ticket always gives the same puzzle, and another ticket gives another" {
+  puzzle = deal(Ticket { seed: 5, number: 0 })
+  expect deal(Ticket { seed: 5, number: 0 }) == puzzle
+  expect deal(Ticket { seed: 6, number: 0 }) != puzzle
+  expect deal(Ticket { seed: 5, number: 8 }) != puzzle
+}
+
+test "a flight has each shape twice" {
+  expect courses.size == flight_size
+  expect Shape.all.all(shape => courses.count(course => course.shape == shape) == 2)
+}
+
+test "every dealt target is in view, isn't where it seems, and shows at the answer once drained" {
+  set_time_limit(2m)
+  for number in 0..96 {
+    puzzle = deal(Ticket { seed: 11, number })
+    expect light_at(puzzle.scene, puzzle.images[0]).reaches_target()
+    expect puzzle.images.all(image => puzzle.mm_from_truth(image) >= 14.0)
+    expect light_at(puzzle.scene, puzzle.truth(), fill: 0).reaches_target()
+  }
+}
+
+test "nothing in a dealt scene passes through anything else" {
+  set_time_limit(2m)
+  for number in 0..96 {
+    scene = deal(Ticket { seed: 12, number }).scene
+    for other in scene.others {
+      expect other.foot.length() > other.reach() + scene.vessel.reach()
+      expect (other.foot - scene.target.center).length() > other.reach() + 1.0
+    }
+
+    expect is_clear_of_glass(scene)
+  }
+}
+
+fn is_clear_of_glass(scene: Scene) -> Bool {
+  (world, target) = (World.of(scene, 1), scene.target)
+  for step in 0..if target.thing == :straw { 170 } else { 1 } {
+    for degrees in 0..360 by 20 {
+      edge = target.center
+        + target.lean * (F64(step) / 10.0)
+        + heading(F64(degrees)) * target.thing.radius
+      if world.medium_at(edge) == :glass { return false }
+    }
+  }
+
+  true
+}
+
+// At this rate, the chance that `deal` runs out of attempts is under one in 10^40.
+test "at least one proposal in 50 is fit to play, for every course, thing and extreme of liquid" {
+  set_time_limit(2m)
+  var rng = random.new(1)
+  course = courses[each(0..8)]
+  liquid = each(Liquid.water, Liquid.honey)
+  liquids: List<Liquid> = if course.is_layered { [liquid, :water] } else { [liquid] }
+  for thing in course.things {
+    var attempts = 0, fit = 0
+    while fit < 4 {
+      attempts += 1
+      expect attempts <= 200
+      scene = propose(edit rng, course.shape, thing, liquids) else continue
+      if Puzzle.of(scene) is not none { fit += 1 }
+    }
+  }
+}
