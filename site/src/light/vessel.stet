@@ -1,3 +1,5 @@
+import json { Json }
+
 import ./solid { Solid, Surface, plane_through }
 import ./space { Vec, heading, up }
 
@@ -16,6 +18,8 @@ pub table Shape | title: Str {
   bowl          | "Bowl"
   prism         | "Prism"
 }
+
+pub Shape is Json
 
 // `top` is the height of the layer's surface above the table.
 pub data Layer { liquid: Liquid, top: F64 }

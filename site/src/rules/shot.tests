@@ -1,0 +1,35 @@
+import ../light/samples { coin_in_tank }
+
+// The coin shows at heights of 300 and 447 in the picture, and is really at 348.34. A pixel there
+// is 0.4357 mm.
+fn shot_at(x: F64, y: F64) -> Shot {
+  Shot.of(Puzzle.of(coin_in_tank()) else panic("the coin is in view"), Spot { x, y })
+}
+
+test "a mark is judged by how far it went from the image toward the truth" {
+  expect shot_at(400, 300) == Shot { shape: :tank, miss_mm: 21, correction: 0 }
+  expect shot_at(400, 324) == Shot { shape: :tank, miss_mm: 11, correction: 50 }
+  expect shot_at(400, 348.3) == Shot { shape: :tank, miss_mm: 0, correction: 100 }
+  expect shot_at(400, 368) == Shot { shape: :tank, miss_mm: 9, correction: 141 }
+}
+
+test "a sideways miss costs points, but is neither too little nor too much" {
+  expect shot_at(430, 348.3) == Shot { shape: :tank, miss_mm: 13, correction: 100 }
+}
+
+test "a mark near the second image is judged from that one" {
+  expect shot_at(400, 422).correction == 25
+}
+
+test "a wild mark counts as 0% or 200%" {
+  expect shot_at(400, 0).correction == 0
+  expect correction_of(Spot { x: 0, y: 0 }, Spot { x: 30, y: 40 }, Spot { x: 300, y: 400 }) == 200
+}
+
+test "each millimeter costs five points, down to none" {
+  misses: List<u16> = [0, 1, 19, 20, 300]
+  expect misses.map(miss_mm => Shot { shape: :bowl, miss_mm, correction: 0 }.points())
+    == [100, 95, 5, 0, 0]
+}
+
+expect [84, 85, 115, 116].map(lean_of) == [:too_little, :about_right, :about_right, :too_much]
