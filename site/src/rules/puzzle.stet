@@ -19,7 +19,7 @@ pub fn Puzzle.of(scene: Scene) -> Puzzle? {
   // A reflection in a wall may show too, but marks are only judged against bent light.
   images = find_images(scene).filter(image => not is_mirrored(light_at(scene, image)))
   if images.is_empty() or not images.all(image => is_seen_at(scene, image)) { return none }
-  if not shows_middle(scene, images[0]) { return none }
+  if not shows_middle(scene, images[0]) or not is_well_formed(scene, images[0]) { return none }
   puzzle = Puzzle { scene, images }
   if not puzzle.images.all(image => puzzle.is_fair(image)) { return none }
   puzzle
@@ -47,12 +47,21 @@ fn is_seen_at(scene: Scene, spot: Spot) -> Bool {
 
 fn is_revealed_by_draining(scene: Scene) -> Bool {
   truth = scene.camera.spot_of(scene.target.center)
-  truth.is_in_picture(margin: 40) and light_at(scene, truth, fill: 0).reaches_target()
+  truth.is_in_picture(margin: 40)
+    and not is_seen_at(scene, truth)
+    and light_at(scene, truth, fill: 0).reaches_target()
 }
 
 fn shows_middle(scene: Scene, image: Spot) -> Bool {
   center = scene.target.center
   (light_at(scene, image).last().ray.nearest_to(center) - center).length() < 0.1
+}
+
+// A well formed image isn't squeezed to a thread, or smeared right across the glass by a lens.
+fn is_well_formed(scene: Scene, image: Spot) -> Bool {
+  near = [image.moved(-8, 0), image.moved(8, 0), image.moved(0, -8), image.moved(0, 8)]
+  far = [image.moved(-130, 0), image.moved(130, 0), image.moved(0, -130), image.moved(0, 130)]
+  near.all(spot => is_seen_at(scene, spot)) and not far.any(spot => is_seen_at(scene, spot))
 }
 
 // A fair image is well away from the truth. It's made by the round's own vessel, so that the score

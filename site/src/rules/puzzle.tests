@@ -43,3 +43,15 @@ test "a target that is seen where it is makes no puzzle" {
   expect find_images(scene) == [middle]
   expect Puzzle.of(scene) is none
 }
+
+test "a cherry at a tumbler's focus is smeared across it, and isn't used" {
+  scene = Scene {
+    camera: Camera.facing(vec(0, 5, 0), 30, 15),
+    vessel: Vessel { ..coin_in_tank().vessel, shape: :tumbler, radius: 5.5 },
+    target: Target { thing: :cherry, center: vec(0, 1.01, -9.5) },
+  }
+
+  images = find_images(scene)
+  expect images.size >= 1 and not is_well_formed(scene, images[0])
+  expect Puzzle.of(scene) is none
+}

@@ -1,0 +1,41 @@
+import ../light/camera { middle }
+import ../light/samples { coin_in_tank }
+import ../light/space { vec }
+import ../rules/images { light_at }
+
+// Reads a draft's pixel at a spot in the picture's lower right quarter.
+fn is_copper(pixels: [u8], spot: Spot) -> Bool {
+  column = ((spot.x - middle.x) * 0.6).to_int_clamped()
+  row = ((spot.y - middle.y) * 0.6).to_int_clamped()
+  at = (row * 240 + column) * 4
+  Int(pixels[at]) * 10 > Int(pixels[at + 2]) * 13
+}
+
+test "the coin is painted at its image in water, and at its true place once drained" {
+  (image, truth) = (middle.moved(13, 1), middle.moved(13, 48))
+  full = paint(coin_in_tank(), 1, :draft, :bottom_right)
+  empty = paint(coin_in_tank(), 0, :draft, :bottom_right)
+  expect full.size == 240 * 180 * 4
+  expect is_copper(full, image) and not is_copper(full, truth)
+  expect is_copper(empty, truth) and not is_copper(empty, image)
+}
+
+test "at any level, each pixel has the color of the light that the diagram would show for it" {
+  (scene, fill) = (coin_in_tank(), each(1.0, 0.6, 0.0))
+  pixels = paint(scene, fill, :draft, :bottom_left)
+  sunlight = Sunlight.on(World.of(scene, fill), 150)
+  for i in 0..240 * 180 by 7 {
+    spot = Spot { x: (F64(i % 240) + 0.5) / 0.6, y: 300.0 + (F64(i / 240) + 0.5) / 0.6 }
+    expect pixels[i * 4..i * 4 + 4]
+      == to_bytes([color_of(light_at(scene, spot, fill: fill), scene.target, sunlight)])
+  }
+}
+
+test "the open table is in full sun, and a tank shades the side away from the sun" {
+  sunlight = Sunlight.on(World.of(coin_in_tank(), 1), each(150, 400))
+  expect sunlight.at(vec(-15, 0, 0)).y.is_near(1, 1e-6)
+  expect sunlight.at(vec(90, 0, 0)).y == 1.0
+
+  // The tank ends at x = 13.05, and its shadow at about 20.
+  expect sunlight.at(vec(18, 0, 0)).y < 0.3
+}

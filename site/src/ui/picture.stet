@@ -1,0 +1,45 @@
+// The canvas that shows the scene. It paints drafts while the liquid moves, and sharpens at rest.
+import browser
+import worker
+
+import ../light/world { Scene }
+import ../paint/render { Quality, Quarter }
+
+data Frame { scene: Scene, fill: F64 }
+
+pub view Picture(scene: Scene, fill: F64) {
+  live wanted = Frame { scene, fill }
+
+  fn keep_painted(canvas: HTMLCanvasElement) {
+    loop {
+      frame = @wanted
+      await show(canvas, frame, :draft)
+      if @wanted == frame { await sleep(60ms) }
+      if @wanted == frame { await show(canvas, frame, :fine) }
+      await until @wanted != frame
+    }
+  }
+
+  <canvas id="picture" aria-hidden="true" on.mount={await keep_painted(element)}></canvas>
+}
+
+fn show(canvas: HTMLCanvasElement, frame: Frame, quality: Quality) {
+  pieces = await all_of(Quarter.all, quarter => await paint(frame, quality, quarter))
+  (width, height) = quality.quarter_size()
+  canvas.width = width * 2
+  canvas.height = height * 2
+  pen = canvas.get_context("2d") else return
+  for i, quarter in Quarter.all {
+    pen.put_image_data(
+      ImageData(pieces[i], width, height),
+      quarter.column * width,
+      quarter.row * height,
+    )
+  }
+}
+
+// If the workers' script can't be loaded, the page paints for itself.
+fn paint(frame: Frame, quality: Quality, quarter: Quarter) -> List<u8> {
+  await worker.run(() => render.paint(frame.scene, frame.fill, quality, quarter))
+    else render.paint(frame.scene, frame.fill, quality, quarter)
+}
