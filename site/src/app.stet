@@ -1,16 +1,21 @@
 import site
 
-import ./rules/deal { Ticket }
-import ./ui/picture { Picture }
+import ./ui/game
+import ./ui/stage { Stage }
 
-const config = site.Config { base: "./", wasm: ["site/src/paint/render"] }
-
-var number: Size = 0
-live puzzle = deal.deal(Ticket { seed: 1, number: @number })
+const config = site.Config { base: "./", wasm: ["site/src/paint/render", "site/src/rules/images"] }
 
 view Page() {
-  <main>
-    <button on.click={@number += 1}>"Next round"</button>
-    <Picture scene={@puzzle.scene} fill={1}/>
-  </main>
+  <div class="page dark">
+    <header class="masthead">
+      <h1>"Where the Straw " <em>"Really"</em> " Ends"</h1>
+    </header>
+    <main>
+      if game.current is some(round) {
+        <Stage round={round}/>
+      } else {
+        <p class="muted">"Pouring the first round…"</p>
+      }
+    </main>
+  </div>
 }

@@ -18,7 +18,7 @@ pub fn light_at(scene: Scene, spot: Spot, fill: F64 = 1.0) -> LightPath {
 
 // One spot for each image in the full vessel, where it shows the target's middle. The largest is
 // first.
-pub fn find_images(scene: Scene) -> List<Spot> {
+export fn find_images(scene: Scene) -> List<Spot> {
   patches =
     split_into_patches(cells_showing_target(scene)).filter(patch => patch.size >= least_cells)
   patches.sorted_by(patch => -patch.size).map(patch => middle_of(scene, patch))

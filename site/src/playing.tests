@@ -1,0 +1,38 @@
+// Steps that the page tests share.
+import test_tabs { BrowserTab, css, open_tab, wait }
+
+import ./light/camera { Spot }
+import ./rules/deal { Ticket }
+import ./rules/puzzle { Puzzle }
+
+// In the first round the eye is at (0.598, 22.690, 26.620), looking down by 32.5°, and the straw's
+// tip is at (-2.099, 1.150, -0.902). That's 34.79 cm ahead, where a pixel covers 0.3865 mm.
+pub const first_truth = Spot { x: 330, y: 387 }
+pub const first_image = Spot { x: 296, y: 417 }
+
+pub fn puzzle_for(number: Size) -> Puzzle { deal.deal(Ticket { seed: 1, number }) }
+
+pub fn open_game() -> BrowserTab {
+  tab = open_tab("/")
+  tab.set_frame_rate(2)
+  wait(200ms)
+  tab
+}
+
+pub fn mark(tab: BrowserTab, spot: Spot) {
+  tab.point_at(css("#marks"), spot.x, spot.y)
+  tab.pointer_down()
+  tab.pointer_up()
+}
+
+pub fn drain(tab: BrowserTab) {
+  tab.click("Lock in and drain")
+  wait(4s)
+}
+
+pub fn is_drawn_at(tab: BrowserTab, selector: Str, spot: Spot) -> Bool {
+  tab.attribute(css(selector), "transform")
+    == "translate({spot.x.to_fixed(0)} {spot.y.to_fixed(0)})"
+}
+
+pub fn prompt(tab: BrowserTab) -> List<Text> { tab.texts(css(".prompt > *")) }

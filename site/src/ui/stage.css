@@ -1,0 +1,34 @@
+.stage { display: grid; gap: 10px; align-content: start }
+
+header { display: flex; align-items: center; justify-content: space-between; gap: 16px; min-height: 58px }
+h2 { margin: 0; font-size: 1.6rem; font-weight: 400; line-height: 1.2 }
+p { margin: 0; color: var(--muted-foreground) }
+strong { color: var(--truth); font-weight: 600 }
+button { flex: none; min-width: 11.5rem; min-height: 44px; font-weight: 600 }
+
+#board {
+  position: relative;
+  aspect-ratio: 4 / 3;
+  overflow: hidden;
+  border-radius: 14px;
+  background: var(--panel);
+  box-shadow: 0 12px 40px #0007;
+  cursor: crosshair;
+  user-select: none;
+}
+
+#board > :global(*) { position: absolute; inset: 0; width: 100%; height: 100% }
+#board.aiming { touch-action: none }
+
+footer { display: grid; align-items: center; min-height: 32px }
+.level { display: flex; align-items: center; gap: 14px; white-space: nowrap }
+.level input { flex: 1 }
+
+/* On a phone the button goes under the picture, in reach of a thumb. */
+@media (max-width: 600px) {
+  header { display: contents }
+  h2 { font-size: 1.3rem }
+  .prompt { min-height: 4.4rem; align-content: end }
+  button { order: 1 }
+  footer { min-height: 48px }
+}

@@ -1,0 +1,134 @@
+// The picture, with the question above it and the player's mark on it.
+import icons { Icon }
+
+import ../light/camera { Spot, picture_height, picture_width }
+import ../rules/round { Round }
+import ./game
+import ./marks { Answer, Crosshair }
+import ./picture { Picture }
+import ./words
+
+pub view Stage(round: Round) {
+  <section class="stage">
+    <Prompt round={round}/>
+    <Board round={round}/>
+    <Controls round={round}/>
+  </section>
+}
+
+view Prompt(round: Round) {
+  fn press() {
+    game.go_on()
+    Window.focus("board")
+  }
+
+  <header>
+    <div class="prompt" role="status">
+      if game.stage == :draining {
+        <h2>"Draining…"</h2>
+        <p>"Only the light is moving. The {round.puzzle.scene.target.thing.label} stays put."</p>
+      } else if game.outcome is some(shot) {
+        <h2>{words.headline(shot)}</h2>
+        <p>{words.result_of(shot)}</p>
+      } else {
+        <h2>{words.question(round.puzzle.scene.target.thing)}</h2>
+        <p>{words.setting(round.puzzle)}</p>
+      }
+    </div>
+    if round.mark is :final(_) {
+      <button class="primary" disabled={game.stage != :revealed} on.click={press()}>
+        "Next round" <Icon name={icons.arrow_right}/>
+      </button>
+    } else {
+      <button class="primary" disabled={round.mark is :unplaced} on.click={press()}>
+        <Icon name={icons.droplets}/> "Lock in and drain"
+      </button>
+    }
+  </header>
+}
+
+view Board(round: Round) {
+  // The pointer that is dragging the mark.
+  var holder: Int? = none
+
+  fn grab(event: PointerEvent) {
+    if event.button != 0 { return }
+    @holder = event.id
+    follow(event)
+  }
+
+  fn follow(event: PointerEvent) {
+    if @holder == event.id { game.place_mark(spot_under(event)) }
+  }
+
+  <div
+    id="board"
+    class.aiming={game.stage == :aiming}
+    tabindex="0"
+    role="application"
+    aria-label="The picture. The arrow keys move your mark, and Enter locks it in."
+    on.keydown={press_key(event)}
+  >
+    <Picture scene={round.puzzle.scene} fill={round.fill}/>
+    <svg
+      id="marks"
+      viewBox="0 0 {picture_width} {picture_height}"
+      on.pointerdown={grab(event)}
+      on.pointermove={follow(event)}
+      on.pointerup={@holder = none}
+      on.pointercancel={@holder = none}
+    >
+      if round.mark is :final(mark) {
+        <Answer puzzle={round.puzzle} mark={mark} shows_truth={game.stage != :draining}/>
+      }
+      if round.spot() is some(spot) { <Crosshair spot={spot}/> }
+    </svg>
+  </div>
+}
+
+fn spot_under(event: PointerEvent) -> Spot {
+  scale = F64(picture_width) / event.width
+  Spot { x: event.x * scale, y: event.y * scale }
+}
+
+fn press_key(event: KeyEvent) {
+  if event.alt or event.ctrl or event.meta { return }
+  step = if event.shift { 20.0 } else { 4.0 }
+  match event.key {
+    "ArrowLeft" => game.nudge_mark(-step, 0)
+    "ArrowRight" => game.nudge_mark(step, 0)
+    "ArrowUp" => game.nudge_mark(0, -step)
+    "ArrowDown" => game.nudge_mark(0, step)
+    "Enter" => if not event.repeat { game.go_on() }
+    else => return
+  }
+
+  event.prevent_default()
+}
+
+view Controls(round: Round) {
+  live percent = (round.fill * 100.0).round().to_int_clamped(0, 100)
+
+  <footer>
+    if round.mark is :final(_) {
+      <label class="level">
+        <span>"Pour it back"</span>
+        <input
+          type="range"
+          min="0"
+          max="100"
+          disabled={game.stage != :revealed}
+          value={@percent}
+          on.input={game.set_fill(F64(value) / 100.0)}
+        />
+      </label>
+    } else if round.mark is :unplaced {
+      <p>
+        <strong>"Click or tap where it will be once the liquid has gone."</strong>
+        " It isn't where it looks."
+      </p>
+    } else {
+      <p>"Drag or use the arrow keys to adjust your mark. Once you lock it in, it's final."</p>
+    }
+  </footer>
+}
