@@ -1,5 +1,5 @@
 // Finds what a straight ray meets first.
-import ./solid { Solid }
+import ./solid { Solid, Span }
 import ./space { Ray, Vec, up, vec }
 import ./world { Glassware, World }
 
@@ -25,7 +25,10 @@ fn Hit.try_plane(edit self, obstacle: Obstacle, distance: F64, normal: Vec) {
 }
 
 fn Hit.try_solid(edit self, obstacle: Obstacle, solid: Solid, ray: Ray) {
-  span = solid.span(ray, @distance) else return
+  if solid.span(ray, @distance) is some(span) { @try_span(obstacle, solid, ray, span) }
+}
+
+fn Hit.try_span(edit self, obstacle: Obstacle, solid: Solid, ray: Ray, span: Span) {
   distance = if span.enter > 0.0 { span.enter } else { span.leave }
   if distance < @distance {
     self = Hit { obstacle, distance, normal: solid.normal_at(ray.at(distance)) }
@@ -33,10 +36,11 @@ fn Hit.try_solid(edit self, obstacle: Obstacle, solid: Solid, ray: Ray) {
 }
 
 fn Hit.try_glassware(edit self, glass: Glassware, ray: Ray) {
-  @try_solid(:clear, glass.body, ray)
+  span = glass.body.span(ray, @distance) else return
+  @try_span(:clear, glass.body, ray, span)
 
   // A ray from outside has to cross the body before it can meet anything within.
-  if not glass.body.contains(ray.origin) { return }
+  if span.enter > 0.0 { return }
   @try_solid(:clear, glass.hollow, ray)
   for layer in glass.layers {
     @try_plane(:clear, (layer.top - ray.origin.y) / ray.direction.y, up)

@@ -25,6 +25,7 @@ const clearance = 1e-6
 // directions, so following a line of sight finds where its light came from.
 pub fn trace(world: World, ray: Ray) -> LightPath {
   var legs = List<Leg>()
+  legs.reserve(8)
   var leg = leg_along(world, ray, :air)
   while leg.obstacle == :clear and legs.size < max_legs {
     legs.push(leg)

@@ -43,7 +43,11 @@ pub const tank_length = 1.45
 pub const bowl_lift = 0.84
 
 // The space within the outside of the glass, up to the rim.
-pub fn Vessel.body(self) -> Solid { Solid { surfaces: @sides(0) + [:plane(up, @height)] } }
+pub fn Vessel.body(self) -> Solid {
+  // This sphere cuts nothing off. It comes first since it's the quickest way to rule out a ray.
+  bounds = Surface.sphere(@foot + up * (@height / 2.0), @reach().hypot(@height / 2.0) + 0.1)
+  Solid { surfaces: [bounds] + @sides(0) + [:plane(up, @height)] }
+}
 
 // The space within the inside of the glass. It has no lid, so that the body is open at the top.
 pub fn Vessel.hollow(self) -> Solid {

@@ -8,7 +8,7 @@ import ./sunlight { Sunlight }
 
 // Drafts are quick enough to show liquid moving. `scale` is the pixels for each unit of a Spot.
 pub table Quality | scale: F64 | sun_cells: Int {
-  draft           | 0.6        | 150
+  draft           | 0.6        | 100
   fine            | 1.5        | 400
 }
 

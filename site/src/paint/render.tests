@@ -23,7 +23,7 @@ test "the coin is painted at its image in water, and at its true place once drai
 test "at any level, each pixel has the color of the light that the diagram would show for it" {
   (scene, fill) = (coin_in_tank(), each(1.0, 0.6, 0.0))
   pixels = paint(scene, fill, :draft, :bottom_left)
-  sunlight = Sunlight.on(World.of(scene, fill), 150)
+  sunlight = Sunlight.on(World.of(scene, fill), 100)
   for i in 0..240 * 180 by 7 {
     spot = Spot { x: (F64(i % 240) + 0.5) / 0.6, y: 300.0 + (F64(i / 240) + 0.5) / 0.6 }
     expect pixels[i * 4..i * 4 + 4]
@@ -32,7 +32,7 @@ test "at any level, each pixel has the color of the light that the diagram would
 }
 
 test "the open table is in full sun, and a tank shades the side away from the sun" {
-  sunlight = Sunlight.on(World.of(coin_in_tank(), 1), each(150, 400))
+  sunlight = Sunlight.on(World.of(coin_in_tank(), 1), each(100, 400))
   expect sunlight.at(vec(-15, 0, 0)).y.is_near(1, 1e-6)
   expect sunlight.at(vec(90, 0, 0)).y == 1.0
 

@@ -20,7 +20,8 @@ pub fn Sunlight.on(world: World, cells_across: Int) -> Sunlight {
     }
   }
 
-  for _ in 0..(cells_across / 150).pow(2) {
+  // Blurring hides the grid of beams where a vessel has spread them apart.
+  for _ in 0..cells_across / 100 {
     light.blur(1)
     light.blur(cells_across)
   }

@@ -6,7 +6,7 @@ import ../rules/deal { Ticket }
 import ../rules/round { Round }
 import ../rules/shot { Shot }
 
-const drain_ms = 2600.0
+const drain_ms = 3000.0
 
 var ticket = Ticket { seed: 1, number: 0 }
 pub var current: Round? = none
