@@ -69,6 +69,22 @@ pub fn Vessel.reach(self) -> F64 {
   }
 }
 
+// The points around its outside at one height, which are its corners if it has any.
+pub fn Vessel.ring(self, y: F64) -> List<Vec> {
+  (front, side) = (heading(@turn) * @radius, heading(@turn + 90.0) * (@radius * tank_length))
+  offsets: List<Vec> = match @shape {
+    :tumbler => @spokes(48, @radius)
+    :bowl => @spokes(48, (@radius.powi(2) - (y - @radius * bowl_lift).powi(2)).sqrt())
+    :tank => [front + side, front - side, -front - side, side - front]
+    :prism => @spokes(3, -@reach())
+  }
+  offsets.map(offset => @foot + offset + up * y)
+}
+
+fn Vessel.spokes(self, count: Int, length: F64) -> List<Vec> {
+  List.filled_by(count, i => heading(@turn + 360.0 * F64(i) / F64(count)) * length)
+}
+
 fn Vessel.sides(self, inset: F64) -> List<Surface> {
   near = @radius - inset
   far = @radius * tank_length - inset
