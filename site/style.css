@@ -11,6 +11,7 @@
   --rule: #27454f;
   --truth: #ffcf5c;
   --seemed: #7fe0ff;
+  --probe: #9df59a;
 }
 
 html,
@@ -44,6 +45,12 @@ h1 { margin: 0; font-size: 1.4rem; font-weight: 400 }
 h1 em { display: inline-block; color: var(--truth); translate: 0 0.18em }
 
 main { display: grid; grid-template-columns: minmax(0, 3fr) minmax(0, 2fr); gap: 24px }
+
+aside { display: grid; grid-template-columns: minmax(0, 1fr); gap: 12px; align-content: start }
+
+.panel { display: grid; gap: 8px; padding: 10px 14px 12px; border-radius: 14px; background: var(--panel) }
+.panel > header { display: flex; flex-wrap: wrap; align-items: center; gap: 4px 12px }
+.panel h2 { flex: 1; margin: 0; font-size: 1.15rem; font-weight: 400; white-space: nowrap }
 
 button.primary { border-color: transparent; background: var(--truth); color: #231a00 }
 

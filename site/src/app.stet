@@ -1,5 +1,6 @@
 import site
 
+import ./ui/explainer { Explainer }
 import ./ui/game
 import ./ui/stage { Stage }
 
@@ -13,6 +14,9 @@ view Page() {
     <main>
       if game.current is some(round) {
         <Stage round={round}/>
+        <aside>
+          <Explainer round={round}/>
+        </aside>
       } else {
         <p class="muted">"Pouring the first round…"</p>
       }

@@ -15,17 +15,22 @@ pub type Point = vectors.Vec2<F64>
 // the eye, to 1 for a close-up of the vessel.
 pub data Vantage { tilt: F64 = 0.0, zoom: F64 = 0.0 }
 
+// Eases from one vantage to another, as `time` goes from 0 to 1.
+pub fn Vantage.toward(self, other: Vantage, time: F64) -> Vantage {
+  if time >= 1.0 { return other }
+  share = time * time * (3.0 - 2.0 * time)
+  Vantage { tilt: @tilt + (other.tilt - @tilt) * share, zoom: @zoom + (other.zoom - @zoom) * share }
+}
+
 pub data Projection { tilt: F64, scale: F64 = 1.0, origin: Point = vec2(0.0, 0.0) }
 
-// The framing ignores where the target is, so that it gives nothing away.
-pub fn Projection.of(scene: Scene, vantage: Vantage) -> Projection {
+// The framing ignores where the target is, so that it gives nothing away. A close-up takes in the
+// places in `also` too.
+pub fn Projection.of(scene: Scene, vantage: Vantage, also: [Vec] = []) -> Projection {
   vessel = scene.vessel
   var points = skin_of(vessel, 0, vessel.height)
   if scene.target.thing == :cherry { points.push(vec(0, 0, -vessel.reach() - 5.0)) }
-
-  // An image can seem to be under the table.
-  points.push(vec(0, -1.5, 0))
-  close = fitted(points, vantage.tilt)
+  close = fitted(points + also, vantage.tilt)
   wide = fitted(points + [scene.camera.eye], vantage.tilt)
   Projection {
     tilt: vantage.tilt,

@@ -78,6 +78,7 @@ pub fn Vessel.ring(self, y: F64) -> List<Vec> {
     :tank => [front + side, front - side, -front - side, side - front]
     :prism => @spokes(3, -@reach())
   }
+
   offsets.map(offset => @foot + offset + up * y)
 }
 

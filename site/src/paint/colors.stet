@@ -15,9 +15,9 @@ pub fn color(hex: Int) -> Color {
 
 pub fn screen_level(amount: F64) -> u8 { u8((amount.sqrt() * 255.0 + 0.5).to_int_clamped(0, 255)) }
 
-// The picture and the diagram share these.
+// The color that each liquid gives to white light.
 pub table liquid_hex(liquid: Liquid) -> Int {
-  :water   => 0xcdeef8
+  :water   => 0xdcf3ff
   :mint    => 0x9fecb4
   :curacao => 0x86ccf8
   :rose    => 0xfcaec0

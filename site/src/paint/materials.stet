@@ -25,7 +25,7 @@ pub fn color_of(path: LightPath, target: Target, sunlight: Sunlight) -> Color {
 pub fn passed_by(leg: Leg) -> Color {
   absorbed = match leg.medium {
     :air => return white
-    :glass => vec(0.2, 0.07, 0.09) * leg.length
+    :glass => vec(0.42, 0.17, 0.17) * leg.length
     :liquid(liquid) => (white.over(color(liquid_hex(liquid))) - white) * (leg.length / 7.0)
   }
 
@@ -68,7 +68,8 @@ fn surface_color(leg: Leg, target: Target, sunlight: Sunlight) -> Color {
   match leg.obstacle {
     :tabletop => cloth_color(point).times(shade + sunshine.times(sunlight.at(point)))
     :wall => tile_color(point)
-    :target => glossy(target_color(target, point - target.center), leg)
+    :target =>
+      glossy(target_color(target, point - target.center), leg, is_metal: target.thing == :coin)
     :stem => glossy(stem_color(target, point - target.center), leg)
     :sky | :clear => room_color(leg.ray.direction).min(white)
   }
@@ -111,11 +112,11 @@ fn stem_color(target: Target, offset: Vec) -> Color {
   white.mix(color(0x1d3f8f), stripe(along + twist * 1.8, 1.8, 0.4))
 }
 
-fn glossy(paint: Color, leg: Leg) -> Color {
+fn glossy(paint: Color, leg: Leg, is_metal: Bool = false) -> Color {
   lighting =
     shade * (1.15 + 0.5 * leg.normal.y) + sunshine * (1.2 * max(0.0, leg.normal.dot(toward_sun)))
   highlight = band(reflect(leg.ray.direction, leg.normal).dot(toward_sun), 1, 0.07)
-  paint.times(lighting) + white * (0.8 * highlight)
+  paint.times(lighting) + (if is_metal { paint } else { white }) * (0.8 * highlight)
 }
 
 // It's 1 within `half_width` of each multiple of the period, and 0 elsewhere, with a soft edge.

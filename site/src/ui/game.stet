@@ -14,6 +14,9 @@ pub var current: Round? = none
 // How the current round's final mark was judged.
 pub var outcome: Shot? = none
 
+// Once the mark is final, the diagram traces the light from whichever spot the player points at.
+pub var probe: Spot? = none
+
 pub type Stage = pouring | aiming | draining | revealed
 
 pub live stage: Stage = if next_round.running or @current is none {
@@ -37,6 +40,7 @@ pub action next_round() {
   @ticket = next
   @current = Round(puzzle)
   @outcome = none
+  @probe = none
 }
 
 pub fn place_mark(spot: Spot) {
@@ -45,6 +49,10 @@ pub fn place_mark(spot: Spot) {
 
 pub fn nudge_mark(right: F64, down: F64) {
   place_mark((@current?.spot() else middle).moved(right, down))
+}
+
+pub fn set_probe(spot: Spot?) {
+  @probe = if @stage == :revealed { spot } else { none }
 }
 
 // Does what the page's one main button says.

@@ -20,8 +20,8 @@ button { flex: none; min-width: 11.5rem; min-height: 44px; font-weight: 600 }
 #board > :global(*) { position: absolute; inset: 0; width: 100%; height: 100% }
 #board.aiming { touch-action: none }
 
-footer { display: grid; align-items: center; min-height: 32px }
-.level { display: flex; align-items: center; gap: 14px; white-space: nowrap }
+footer { display: flex; flex-wrap: wrap; align-items: center; gap: 4px 28px; min-height: 32px }
+.level { display: flex; flex: 1 1 14rem; align-items: center; gap: 14px; white-space: nowrap }
 .level input { flex: 1 }
 
 /* On a phone the button goes under the picture, in reach of a thumb. */

@@ -59,6 +59,7 @@ view Board(round: Round) {
 
   fn follow(event: PointerEvent) {
     if @holder == event.id { game.place_mark(spot_under(event)) }
+    game.set_probe(spot_under(event))
   }
 
   <div
@@ -77,6 +78,7 @@ view Board(round: Round) {
       on.pointermove={follow(event)}
       on.pointerup={@holder = none}
       on.pointercancel={@holder = none}
+      on.pointerleave={if not event.touch { game.set_probe(none) }}
     >
       if round.mark is :final(mark) {
         <Answer puzzle={round.puzzle} mark={mark} shows_truth={game.stage != :draining}/>
@@ -122,6 +124,7 @@ view Controls(round: Round) {
           on.input={game.set_fill(F64(value) / 100.0)}
         />
       </label>
+      <p>"Point anywhere in the picture to trace its light."</p>
     } else if round.mark is :unplaced {
       <p>
         <strong>"Click or tap where it will be once the liquid has gone."</strong>

@@ -1,6 +1,10 @@
 // The sentences that describe a round.
+import ../diagram/rays { Bend, bends_in }
+import ../light/camera { Spot }
 import ../light/target { Thing }
-import ../light/vessel { Vessel }
+import ../light/vessel { Shape, Vessel }
+import ../light/world { Medium }
+import ../rules/images { light_at }
 import ../rules/puzzle { Puzzle }
 import ../rules/shot { Lean, Shot, lean_of }
 
@@ -38,3 +42,55 @@ table headline_for(lean: Lean, miss_mm: Int) -> Str {
 }
 
 pub fn result_of(shot: Shot) -> Text { "Off by {shot.miss_mm} mm, for {shot.points()} points." }
+
+pub fn hint(vessel: Vessel) -> Text {
+  speeds = vessel.layers.reversed()
+    .map(layer => "{layer.liquid.index} times slower in {layer.liquid.label}")
+  "{habit_of(vessel.shape)} Light bends because it's {speeds.join(" and ")} than in air."
+}
+
+table habit_of(shape: Shape) -> Str {
+  :tumbler => "A round wall is a lens, which tends to push things out toward the sides."
+  :tank    => "Each flat face can show its own image, shifted toward that face."
+  :bowl    => "A bowl's curved wall magnifies, and its flat surface lifts things up."
+  :prism   => "The more a face slants away from you, the further it shifts what's inside."
+}
+
+// Tells the story of the light that the mark was judged against.
+pub fn explanation(puzzle: Puzzle, mark: Spot, shot: Shot) -> Text {
+  image = puzzle.image_nearest(mark)
+  bends = bends_in(light_at(puzzle.scene, image)).map(describe_bend).join(", then ")
+  thing = puzzle.scene.target.thing.label
+  shift = "{puzzle.mm_from_truth(image).to_fixed(0)} mm {direction(puzzle.truth(), image)}"
+  "The light bent {bends}. Your eye follows it straight back, so the {thing} seemed {shift}. "
+    + describe_correction(shot.correction)
+}
+
+fn describe_bend(bend: Bend) -> Text {
+  "{bend.degrees.to_fixed(0)}° from {name_of(bend.from)} into {name_of(bend.into)}"
+}
+
+fn name_of(medium: Medium) -> Str {
+  match medium {
+    :air => "air"
+    :glass => "glass"
+    :liquid(liquid) => liquid.label
+  }
+}
+
+fn direction(from: Spot, to: Spot) -> Text {
+  (right, down) = (to.x - from.x, to.y - from.y)
+  sideways = if right > 0.0 { "further right" } else { "further left" }
+  upright = if down > 0.0 { "lower" } else { "higher" }
+  if down.abs() > right.abs() * 2.5 { return upright }
+  if right.abs() > down.abs() * 2.5 { return sideways }
+  "{upright} and {sideways}"
+}
+
+fn describe_correction(correction: Int) -> Text {
+  match correction {
+    0 => "You allowed for none of that."
+    200 => "You allowed for at least twice that."
+    else => "You allowed for {correction}% of that."
+  }
+}

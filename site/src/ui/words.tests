@@ -1,0 +1,22 @@
+import ../light/camera { middle }
+import ../light/samples { coin_in_tank }
+import ../light/vessel { Layer }
+
+test "the explanation gives the bend, the shift and the correction" {
+  puzzle = Puzzle.of(coin_in_tank()) else panic("the coin is in view")
+  expect explanation(puzzle, middle, Shot.of(puzzle, middle))
+    == "The light bent 13° from water into air. Your eye follows it straight back, so the coin "
+      + "seemed 21 mm higher. You allowed for none of that."
+}
+
+test "layers are named from the top down" {
+  layers: List<Layer> = [Layer { liquid: :honey, top: 3 }, Layer { liquid: :water, top: 6 }]
+  expect describe(Vessel { ..coin_in_tank().vessel, layers }) == "a tank of water over honey"
+}
+
+expect direction(middle, middle.moved(50, 5)) == "further right"
+expect direction(middle, middle.moved(-5, 50)) == "lower"
+expect direction(middle, middle.moved(-50, -40)) == "higher and further left"
+
+expect headline(Shot { shape: :tank, miss_mm: 13, correction: 100 })
+  == "About the right amount, but wide"
