@@ -1,7 +1,9 @@
 import site
+import widgets/dialog
 
 import ./ui/explainer { Explainer }
 import ./ui/game
+import ./ui/scoreboard { Scoreboard }
 import ./ui/stage { Stage }
 
 const config = site.Config { base: "./", wasm: ["site/src/paint/render", "site/src/rules/images"] }
@@ -16,10 +18,12 @@ view Page() {
         <Stage round={round}/>
         <aside>
           <Explainer round={round}/>
+          <Scoreboard/>
         </aside>
       } else {
         <p class="muted">"Pouring the first round…"</p>
       }
     </main>
+    <dialog.ConfirmDialog/>
   </div>
 }

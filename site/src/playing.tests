@@ -1,9 +1,11 @@
 // Steps that the page tests share.
-import test_tabs { BrowserTab, css, open_tab, wait }
+import json
+import test_tabs { BrowserTab, css, open_blank_tab, wait }
 
 import ./light/camera { Spot }
 import ./rules/deal { Ticket }
 import ./rules/puzzle { Puzzle }
+import ./rules/shot { Shot }
 
 // In the first round the eye is at (0.598, 22.690, 26.620), looking down by 32.5°, and the straw's
 // tip is at (-2.099, 1.150, -0.902). That's 34.79 cm ahead, where a pixel covers 0.3865 mm.
@@ -12,8 +14,11 @@ pub const first_image = Spot { x: 296, y: 417 }
 
 pub fn puzzle_for(number: Size) -> Puzzle { deal.deal(Ticket { seed: 1, number }) }
 
-pub fn open_game() -> BrowserTab {
-  tab = open_tab("/")
+// Opens the page for a player who has already made these shots.
+pub fn open_game(shots: List<Shot> = []) -> BrowserTab {
+  tab = open_blank_tab()
+  tab.store(:local, "scorebook", `{"seed":1,"shots":` + json.encode(shots) + "}")
+  tab.visit("/")
   tab.set_frame_rate(2)
   wait(200ms)
   tab

@@ -36,7 +36,11 @@ pub proof fn a_smaller_miss_never_scores_less(near: Shot, far: Shot) {
   claim if near.miss_mm <= far.miss_mm { near.points() >= far.points() }
 }
 
-pub type Lean = too_little | about_right | too_much
+pub table Lean | label: Str {
+  too_little   | "too little"
+  about_right  | "about right"
+  too_much     | "too much"
+}
 
 pub table lean_of(correction: Int) -> Lean {
   ..=84    => :too_little

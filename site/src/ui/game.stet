@@ -1,14 +1,19 @@
 // The game's state, and everything that the player can do to it.
+import storage
 import worker
 
 import ../light/camera { Spot, middle }
 import ../rules/deal { Ticket }
 import ../rules/round { Round }
+import ../rules/scorebook { Scorebook }
 import ../rules/shot { Shot }
 
 const drain_ms = 3000.0
 
-var ticket = Ticket { seed: 1, number: 0 }
+var blank_book = new_book()
+live book = storage.slot("scorebook", @blank_book, on.outside_change: next_round())
+
+pub var ticket = Ticket { seed: 0, number: 0 }
 pub var current: Round? = none
 
 // How the current round's final mark was judged.
@@ -29,13 +34,26 @@ pub live stage: Stage = if next_round.running or @current is none {
   :revealed
 }
 
+// A mark is saved as soon as it's final, but its score isn't shown until the draining is over.
+pub live shots: List<Shot> = {
+  saved = @book.value.shots
+  if @stage == :draining { saved[..min(saved.size, @ticket.number)] } else { saved }
+}
+
 task begin { next_round() }
+
+fn new_book() -> Scorebook { Scorebook(Random.below(1_000_000_000)) }
+
+pub fn start_over() {
+  @book.set(new_book())
+  next_round()
+}
 
 pub action next_round() {
   restart if running
 
   drain.stop()
-  next = Ticket { ..@ticket, number: if @current is none { 0 } else { @ticket.number + 1 } }
+  next = @book.value.next_ticket()
   puzzle = await worker.run(() => deal.deal(next)) else deal.deal(next)
   @ticket = next
   @current = Round(puzzle)
@@ -66,7 +84,9 @@ pub fn go_on() {
 
 fn commit_mark() {
   if edit @current is some(round) { @outcome = round.commit() }
-  if @outcome is not none { drain() }
+  shot = @outcome else return
+  played = @ticket
+  if @book.change(it => it.record(played, shot)) { drain() } else { next_round() }
 }
 
 pub fn set_fill(fill: F64) {

@@ -1,0 +1,92 @@
+import test_tabs { BrowserTab, css, open_tab, wait }
+
+import ../playing { drain, first_image, first_truth, mark, open_game }
+import ../rules/shot { Shot }
+
+with test_tabs
+
+fn readings(tab: BrowserTab) -> List<Text> { tab.texts(css(".reading")) }
+
+// Where an element's two ends are on a gauge's track, as corrections.
+fn extent(tab: BrowserTab, gauge: Str, part: Str) -> (F64, F64) {
+  track = tab.bounding_box(css("{gauge} .track"))
+  box = tab.bounding_box(css("{gauge} {part}"))
+  scale = 200.0 / track.width
+  (((box.x - track.x) * scale).round(), ((box.x + box.width - track.x) * scale).round())
+}
+
+test "each vessel's gauge shows its own marks, until the player starts over" {
+  set_time_limit(2m)
+  tab = open_game(shots: [
+    Shot { shape: :tumbler, miss_mm: 9, correction: 40 },
+    Shot { shape: :tank, miss_mm: 9, correction: 150 },
+    Shot { shape: :tumbler, miss_mm: 9, correction: 70 },
+    Shot { shape: :bowl, miss_mm: 9, correction: 104 },
+  ])
+  expect readings(tab)
+    == ["55%, too little", "150%, too much", "104%, about right", "not yet tried"]
+  expect extent(tab, "#gauge-tumbler", ".bar") == (55.0, 100.0)
+  expect extent(tab, "#gauge-tank", ".bar") == (100.0, 150.0)
+  (left, right) = extent(tab, "#gauge-tumbler", ".dot:last-child")
+  expect (left + right) / 2.0 == 70.0 and tab.count(css(".dot")) == 4
+
+  tab.click("Start over")
+  tab.click("Cancel")
+  expect tab.count(css(".dot")) == 4
+  tab.click("Start over")
+  tab.click("Clear my score")
+  wait(50ms)
+  expect readings(tab).all(reading => reading == "not yet tried")
+  expect tab.is_visible("Where does the straw really end?")
+}
+
+test "reloading in the middle of draining keeps the mark, and gives no second try" {
+  set_time_limit(2m)
+  tab = open_game()
+  mark(tab, first_image)
+  tab.click("Lock in and drain")
+  wait(1s)
+  expect readings(tab)[0] == "not yet tried"
+  tab.reload()
+  wait(50ms)
+  expect readings(tab)[0] == "0%, too little"
+  expect tab.has_text(css(".prompt"), "a tank of water")
+}
+
+test "two tabs that have both marked the same round get one final mark between them" {
+  set_time_limit(2m)
+  first = open_game()
+  second = open_tab("/")
+  wait(50ms)
+  mark(first, first_image)
+  mark(second, first_truth)
+  first.click("Lock in and drain")
+  second.press_in(css("#board"), "enter")
+  wait(50ms)
+  expect readings(second)[0] == "0%, too little" and second.count(css(".dot")) == 1
+  expect second.has_text(css(".prompt"), "a tank of water") and second.count(css(".crosshair")) == 0
+}
+
+test "starting over in the middle of draining gives a clean first round" {
+  set_time_limit(2m)
+  tab = open_game(shots: [Shot { shape: :tumbler, miss_mm: 9, correction: 40 }])
+  mark(tab, first_image)
+  tab.click("Lock in and drain")
+  tab.click("Start over")
+  tab.click("Clear my score")
+  wait(4s)
+  expect tab.is_visible("Where does the straw really end?")
+  expect tab.count(css(".dot")) == 0 and tab.count(css("#marks > *")) == 0
+}
+
+test "the game goes on when the score can't be saved" {
+  set_time_limit(2m)
+  tab = open_game()
+  tab.set_storage_full(true)
+  mark(tab, first_truth)
+  drain(tab)
+  expect readings(tab)[0] == "100%, about right"
+  tab.click("Next round")
+  wait(50ms)
+  expect tab.has_text(css(".prompt"), "a tank of water")
+}
