@@ -3,6 +3,7 @@ import widgets/dialog
 
 import ./ui/explainer { Explainer }
 import ./ui/game
+import ./ui/results { Progress, Results }
 import ./ui/scoreboard { Scoreboard }
 import ./ui/stage { Stage }
 
@@ -12,6 +13,7 @@ view Page() {
   <div class="page dark">
     <header class="masthead">
       <h1>"Where the Straw " <em>"Really"</em> " Ends"</h1>
+      if game.current is not none { <Progress flight={game.flight}/> }
     </header>
     <main>
       if game.current is some(round) {
@@ -24,6 +26,7 @@ view Page() {
         <p class="muted">"Pouring the first round…"</p>
       }
     </main>
+    if game.shows_results { <Results flight={game.flight}/> }
     <dialog.ConfirmDialog/>
   </div>
 }

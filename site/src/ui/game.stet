@@ -4,6 +4,7 @@ import worker
 
 import ../light/camera { Spot, middle }
 import ../rules/deal { Ticket }
+import ../rules/flight { Flight }
 import ../rules/round { Round }
 import ../rules/scorebook { Scorebook }
 import ../rules/shot { Shot }
@@ -40,6 +41,9 @@ pub live shots: List<Shot> = {
   if @stage == :draining { saved[..min(saved.size, @ticket.number)] } else { saved }
 }
 
+pub live flight = Flight.around(@ticket.number, @shots)
+pub var shows_results = false
+
 task begin { next_round() }
 
 fn new_book() -> Scorebook { Scorebook(Random.below(1_000_000_000)) }
@@ -53,6 +57,7 @@ pub action next_round() {
   restart if running
 
   drain.stop()
+  close_results()
   next = @book.value.next_ticket()
   puzzle = await worker.run(() => deal.deal(next)) else deal.deal(next)
   @ticket = next
@@ -77,10 +82,12 @@ pub fn set_probe(spot: Spot?) {
 pub fn go_on() {
   match @stage {
     :aiming => commit_mark()
-    :revealed => next_round()
+    :revealed => if @flight.is_over() { @shows_results = true } else { next_round() }
     :pouring | :draining => {}
   }
 }
+
+pub fn close_results() { @shows_results = false }
 
 fn commit_mark() {
   if edit @current is some(round) { @outcome = round.commit() }

@@ -37,7 +37,8 @@ view Prompt(round: Round) {
     </div>
     if round.mark is :final(_) {
       <button class="primary" disabled={game.stage != :revealed} on.click={press()}>
-        "Next round" <Icon name={icons.arrow_right}/>
+        if game.flight.is_over() { "See results" } else { "Next round" }
+        <Icon name={icons.arrow_right}/>
       </button>
     } else {
       <button class="primary" disabled={round.mark is :unplaced} on.click={press()}>

@@ -1,0 +1,45 @@
+import test_tabs { css, wait }
+
+import ../playing { drain, mark, open_game, puzzle_for }
+import ../rules/shot { Shot }
+
+// These are worth 90, 50, 0, 75, 25, 95 and 60 points.
+const seven_shots: List<Shot> = [
+  Shot { shape: :tumbler, miss_mm: 2, correction: 95 },
+  Shot { shape: :tank, miss_mm: 10, correction: 150 },
+  Shot { shape: :tumbler, miss_mm: 31, correction: 20 },
+  Shot { shape: :bowl, miss_mm: 5, correction: 80 },
+  Shot { shape: :prism, miss_mm: 15, correction: 40 },
+  Shot { shape: :tank, miss_mm: 1, correction: 104 },
+  Shot { shape: :prism, miss_mm: 8, correction: 70 },
+]
+
+test "the eighth round ends a flight, whose results add up, and another follows" with test_tabs {
+  set_time_limit(2m)
+  tab = open_game(shots: seven_shots)
+  expect tab.texts(css("#round-number, #total")) == ["Round 8 of 8", "395 points"]
+  mark(tab, puzzle_for(7).truth())
+  drain(tab)
+  expect tab.texts(css("#round-number, #total")) == ["Round 8 of 8", "495 points"]
+
+  tab.click("See results")
+  expect tab.is_visible("You have the eye of a kingfisher")
+  expect tab.texts(css("#summary")) == ["495 of 800 points."]
+  expect tab.texts(css(".rounds strong")) == ["90", "50", "0", "75", "25", "95", "60", "100"]
+  expect tab.texts(css(".rounds small"))[..3] == ["about right", "too much", "too little"]
+
+  tab.press("escape")
+  expect tab.count(css("#summary")) == 0 and tab.is_visible("Right on it!")
+  tab.click("See results")
+  tab.click("Pour 8 more")
+  wait(50ms)
+  expect tab.texts(css("#round-number, #total")) == ["Round 1 of 8", "0 points"]
+  expect tab.count(css("#summary")) == 0 and tab.count(css(".dot")) == 8
+}
+
+test "a flight has to pass the best total to beat it" {
+  expect comparison(Flight { number: 2, shots: seven_shots, earlier_best: 390 })
+    == " That beats your best of 390."
+  expect comparison(Flight { number: 2, shots: seven_shots, earlier_best: 395 })
+    == " Your best is 395."
+}
