@@ -18,13 +18,13 @@ data Course { shape: Shape, things: List<Thing>, is_layered: Bool = false }
 
 const courses: List<Course> = [
   Course { shape: :tumbler, things: [:straw] },
-  Course { shape: :tank, things: [:coin, :cherry] },
+  Course { shape: :tank, things: [:coin, :marble] },
   Course { shape: :tumbler, things: [:cherry] },
   Course { shape: :bowl, things: [:straw, :marble] },
   Course { shape: :prism, things: [:marble, :coin] },
-  Course { shape: :tank, things: [:straw, :coin], is_layered: true },
-  Course { shape: :prism, things: [:straw, :marble], is_layered: true },
-  Course { shape: :bowl, things: [:cherry] },
+  Course { shape: :tank, things: [:cherry, :straw] },
+  Course { shape: :bowl, things: [:coin, :marble], is_layered: true },
+  Course { shape: :prism, things: [:straw], is_layered: true },
 ]
 
 const syrups: List<Liquid> = [:mint, :curacao, :rose, :honey]

@@ -1,5 +1,5 @@
 import ../light/world { World }
-import ./images { light_at }
+import ./images { find_images, light_at }
 
 test "a ticket always gives the same puzzle, and another ticket gives another" {
   puzzle = deal(Ticket { seed: 5, number: 0 })
@@ -19,6 +19,7 @@ test "every dealt target is in view, isn't where it seems, and shows at the answ
     puzzle = deal(Ticket { seed: 11, number })
     expect light_at(puzzle.scene, puzzle.images[0]).reaches_target()
     expect puzzle.images.all(image => puzzle.mm_from_truth(image) >= 14.0)
+    expect find_images(puzzle.scene).all(image => image.extent <= 200)
     expect light_at(puzzle.scene, puzzle.truth(), fill: 0).reaches_target()
   }
 }

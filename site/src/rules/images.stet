@@ -11,17 +11,22 @@ const least_cells = 6
 
 type Cell = (Int, Int)
 
+// `spot` is where it comes closest to showing the target's middle. `extent` is its width or its
+// height in pixels, whichever is more.
+pub data Image { spot: Spot, extent: Int }
+
 // The light that reaches the player from one spot in the picture.
 pub fn light_at(scene: Scene, spot: Spot, fill: F64 = 1.0) -> LightPath {
   trace(World.of(scene, fill), scene.camera.line_of_sight(spot))
 }
 
-// One spot for each image in the full vessel, where it shows the target's middle. The largest is
-// first.
-export fn find_images(scene: Scene) -> List<Spot> {
+// Every image in the full vessel, with the largest first.
+export fn find_images(scene: Scene) -> List<Image> {
   patches =
     split_into_patches(cells_showing_target(scene)).filter(patch => patch.size >= least_cells)
-  patches.sorted_by(patch => -patch.size).map(patch => middle_of(scene, patch))
+  patches
+    .sorted_by(patch => -patch.size)
+    .map(patch => Image { spot: middle_of(scene, patch), extent: extent_of(patch) })
 }
 
 fn cells_showing_target(scene: Scene) -> List<Cell> {
@@ -60,6 +65,12 @@ fn claim_patch(edit unclaimed: Set<Cell>, first: Cell) -> List<Cell> {
   }
 
   patch
+}
+
+fn extent_of(patch: [Cell]) -> Int {
+  columns = Set.of(patch.map(cell => cell.0))
+  rows = Set.of(patch.map(cell => cell.1))
+  max(columns.size, rows.size) * cell_size
 }
 
 fn middle_of(scene: Scene, patch: [Cell]) -> Spot {

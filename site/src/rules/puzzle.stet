@@ -12,16 +12,23 @@ pub type Puzzle { pub readonly scene: Scene, pub readonly images: List<Spot> }
 // An image that is nearer than this to the truth would leave the player nothing to correct.
 const least_shift_mm = 14.0
 
+// A lens can smear a target right across the glass, and then it doesn't seem to be anywhere.
+const widest_image = 200
+
 // Returns none unless the target can be seen, and the scene makes a fair question.
 pub fn Puzzle.of(scene: Scene) -> Puzzle? {
   if not is_revealed_by_draining(scene) { return none }
+  found = find_images(scene)
+  if found.any(image => image.extent > widest_image) { return none }
 
   // A reflection in a wall may show too, but marks are only judged against bent light.
-  images = find_images(scene).filter(image => not is_mirrored(light_at(scene, image)))
+  images = found.map(image => image.spot).filter(spot => not is_mirrored(light_at(scene, spot)))
   if images.is_empty() or not images.all(image => is_seen_at(scene, image)) { return none }
-  if not shows_middle(scene, images[0]) or not is_well_formed(scene, images[0]) { return none }
   puzzle = Puzzle { scene, images }
-  if not puzzle.images.all(image => puzzle.is_fair(image)) { return none }
+  if not is_recognizable(scene, images[0]) or not images.all(image => puzzle.is_fair(image)) {
+    return none
+  }
+
   puzzle
 }
 
@@ -52,16 +59,12 @@ fn is_revealed_by_draining(scene: Scene) -> Bool {
     and light_at(scene, truth, fill: 0).reaches_target()
 }
 
-fn shows_middle(scene: Scene, image: Spot) -> Bool {
+// A recognizable image shows the target's middle, and isn't squeezed to a thread.
+fn is_recognizable(scene: Scene, image: Spot) -> Bool {
   center = scene.target.center
+  around = [image.moved(-8, 0), image.moved(8, 0), image.moved(0, -8), image.moved(0, 8)]
   (light_at(scene, image).last().ray.nearest_to(center) - center).length() < 0.1
-}
-
-// A well formed image isn't squeezed to a thread, or smeared right across the glass by a lens.
-fn is_well_formed(scene: Scene, image: Spot) -> Bool {
-  near = [image.moved(-8, 0), image.moved(8, 0), image.moved(0, -8), image.moved(0, 8)]
-  far = [image.moved(-130, 0), image.moved(130, 0), image.moved(0, -130), image.moved(0, 130)]
-  near.all(spot => is_seen_at(scene, spot)) and not far.any(spot => is_seen_at(scene, spot))
+    and around.all(spot => is_seen_at(scene, spot))
 }
 
 // A fair image is well away from the truth. It's made by the round's own vessel, so that the score

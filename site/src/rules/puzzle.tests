@@ -15,7 +15,7 @@ test "the coin seems to be in the middle of the picture, and is really 2.1 cm lo
 
 test "the coin also shows through the tank's front, and its reflection in the back doesn't count" {
   (front, reflection) = (Spot { x: 400, y: 447 }, Spot { x: 400, y: 104 })
-  expect find_images(coin_in_tank()) == [middle, front, reflection]
+  expect find_images(coin_in_tank()).map(image => image.spot) == [middle, front, reflection]
   expect Puzzle.of(coin_in_tank()) is some(puzzle) and puzzle.images == [middle, front]
 }
 
@@ -40,7 +40,7 @@ test "a target outside the picture isn't used" {
 
 test "a target that is seen where it is makes no puzzle" {
   scene = Scene { ..coin_in_tank(), camera: Camera.facing(vec(0, 0.53, -2.022), 35, 90) }
-  expect find_images(scene) == [middle]
+  expect find_images(scene).map(image => image.spot) == [middle]
   expect Puzzle.of(scene) is none
 }
 
@@ -52,6 +52,6 @@ test "a cherry at a tumbler's focus is smeared across it, and isn't used" {
   }
 
   images = find_images(scene)
-  expect images.size >= 1 and not is_well_formed(scene, images[0])
+  expect images.size >= 1 and images[0].extent > 250
   expect Puzzle.of(scene) is none
 }
