@@ -1,4 +1,4 @@
-import test_tabs { BrowserTab, css, wait }
+import test_tabs { BrowserTab, css, open_blank_tab, wait }
 
 import ./light/camera { Spot }
 import ./playing { drain, first_image, first_truth, is_drawn_at, mark, open_game, prompt }
@@ -81,4 +81,25 @@ test "a round can be played from the keyboard, and the next starts clean" {
   wait(200ms)
   expect tab.has_text(css(".prompt"), "a tank of water")
   expect tab.count(css("#marks > *")) == 0 and tab.is_disabled("Lock in and drain")
+}
+
+test "the page fits a phone, where a second finger takes over the mark from the first" {
+  set_time_limit(2m)
+  tab = open_game()
+  tab.resize(340, 700)
+  tab.finger_down(css("#marks"), 100, 100)
+  tab.finger_down(css("#marks"), 400, 200, finger: 2)
+  tab.finger_move(css("#marks"), 600, 400, finger: 2)
+  tab.finger_move(css("#marks"), 200, 300)
+  expect is_drawn_at(tab, ".crosshair", Spot { x: 600, y: 400 })
+  expect not tab.overflows_horizontally(css("html"))
+}
+
+test "a first visit, or one with a damaged score, opens on a straw" {
+  set_time_limit(2m)
+  tab = open_blank_tab()
+  if each(false, true) { tab.store(:local, "scorebook", `{"seed":1,"shots":[7]}`) }
+  tab.visit("/")
+  wait(50ms)
+  expect tab.is_visible("Where does the straw really end?") and tab.is_visible("0 points")
 }

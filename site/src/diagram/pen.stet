@@ -4,18 +4,19 @@ import math { tau }
 
 import ./projection { Point, diagram_height, diagram_width }
 
-// The canvas has this many pixels for each of the diagram's units.
-pub const sharpness = 2.5
-
 pub data Pen { context: CanvasRenderingContext2D }
 
 pub fn ink(hex: Int, opacity: F64 = 1.0) -> Text {
   "rgb({hex >> 16} {(hex >> 8) & 255} {hex & 255} / {opacity.to_fixed(2)})"
 }
 
+// Wipes the canvas, and gives it as many pixels as it covers on the screen.
 pub fn Pen.clear(self) {
+  canvas = @context.canvas
+  sharpness = F64(canvas.client_width) * window.device_pixel_ratio / diagram_width
+  canvas.width = (diagram_width * sharpness).round()
+  canvas.height = (diagram_height * sharpness).round()
   @context.set_transform(sharpness, 0, 0, sharpness, 0, 0)
-  @context.clear_rect(0, 0, diagram_width, diagram_height)
   @context.line_join = :round
   @context.line_cap = :round
 }

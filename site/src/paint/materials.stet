@@ -13,9 +13,12 @@ const shade = vec(0.34, 0.38, 0.45)
 // The color of the light that comes back along a line of sight.
 pub fn color_of(path: LightPath, target: Target, sunlight: Sunlight) -> Color {
   var light = surface_color(path.last(), target, sunlight)
+
+  // A green syrup would turn a cherry to mud, so the target keeps more of its own color.
+  tinting = if path.reaches_target() { 0.35 } else { 1.0 }
   for i, leg in reverse path.legs {
     if path.legs.get(i + 1) is some(next) { light = with_glint(light, leg, next) }
-    light = light.times(passed_by(leg)) + glow_of(leg)
+    light = light.mix(light.times(passed_by(leg)) + glow_of(leg), tinting)
   }
 
   light

@@ -2,7 +2,7 @@
 import browser
 
 import ../diagram/drawing
-import ../diagram/pen { Pen, sharpness }
+import ../diagram/pen { Pen }
 import ../diagram/projection { Vantage, diagram_height, diagram_width }
 import ../rules/round { Round }
 import ./game
@@ -14,6 +14,7 @@ pub view Explainer(round: Round) {
   var is_from_above = false
   var is_close = false
   var vantage = Vantage {}
+  var width = 0
 
   // The diagram turns to whichever view shows the shift best, and then moves in for a closer look.
   task follow_round {
@@ -37,7 +38,7 @@ pub view Explainer(round: Round) {
   }
 
   task redraw {
-    restart on round, @vantage, game.stage, game.probe
+    restart on round, @vantage, @width, game.stage, game.probe
 
     await next_draw()
     context = document.element("canvas#diagram").get_context("2d") else return
@@ -60,8 +61,8 @@ pub view Explainer(round: Round) {
     </header>
     <canvas
       id="diagram"
-      width={diagram_width * sharpness}
-      height={diagram_height * sharpness}
+      style.aspect-ratio={diagram_width / diagram_height}
+      on.mount={ResizeObserver(_ => @width = element.client_width).observe(element)}
       role="img"
       aria-label="A diagram of the vessel, with your eye to the left"
     ></canvas>
@@ -70,7 +71,7 @@ pub view Explainer(round: Round) {
       if round.mark is :final(mark) and game.outcome is some(shot) {
         {words.explanation(round.puzzle, mark, shot)}
       } else {
-        {words.hint(round.puzzle.scene.vessel)}
+        {words.hint(round.puzzle.scene)}
       }
     </p>
   </section>

@@ -36,3 +36,10 @@ li[data-lean="too_much"] { --tone: #ff8fa8 }
 .scale { margin-top: -6px; color: var(--tone); font-size: 0.7rem; white-space: nowrap }
 .scale div { display: grid; grid-column: 2; grid-template-columns: 1fr auto 1fr; gap: 6px; margin-inline: -20px }
 .scale span:last-child { text-align: end }
+
+/* On a phone each track gets a line of its own. */
+@media (max-width: 480px) {
+  li { grid-template-columns: 1fr auto; gap: 4px }
+  .track { grid-area: 2 / 1 / auto / -1 }
+  .scale div { grid-column: 1 / -1; margin-inline: 0 }
+}

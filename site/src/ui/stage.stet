@@ -3,6 +3,7 @@ import icons { Icon }
 
 import ../light/camera { Spot, picture_height, picture_width }
 import ../rules/round { Round }
+import ../rules/shot { points_per_mm }
 import ./game
 import ./marks { Answer, Crosshair }
 import ./picture { Picture }
@@ -26,7 +27,7 @@ view Prompt(round: Round) {
     <div class="prompt" role="status">
       if game.stage == :draining {
         <h2>"Draining…"</h2>
-        <p>"Only the light is moving. The {round.puzzle.scene.target.thing.label} stays put."</p>
+        <p>"The {round.puzzle.scene.target.thing.label} stays put. Only its image moves."</p>
       } else if game.outcome is some(shot) {
         <h2>{words.headline(shot)}</h2>
         <p>{words.result_of(shot)}</p>
@@ -132,7 +133,9 @@ view Controls(round: Round) {
         " It isn't where it looks."
       </p>
     } else {
-      <p>"Drag or use the arrow keys to adjust your mark. Once you lock it in, it's final."</p>
+      <p>
+        "Drag to adjust, then lock it in. Each millimeter off costs {points_per_mm} of 100 points."
+      </p>
     }
   </footer>
 }

@@ -3,7 +3,7 @@ import ../diagram/rays { Bend, bends_in }
 import ../light/camera { Spot }
 import ../light/target { Thing }
 import ../light/vessel { Shape, Vessel }
-import ../light/world { Medium }
+import ../light/world { Medium, Scene }
 import ../rules/images { light_at }
 import ../rules/puzzle { Puzzle }
 import ../rules/shot { Lean, Shot, lean_of }
@@ -43,17 +43,21 @@ table headline_for(lean: Lean, miss_mm: Int) -> Str {
 
 pub fn result_of(shot: Shot) -> Text { "Off by {shot.miss_mm} mm, for {shot.points()} points." }
 
-pub fn hint(vessel: Vessel) -> Text {
+pub fn hint(scene: Scene) -> Text {
+  vessel = scene.vessel
+  trick = trick_of(vessel.shape, scene.target.thing)
   speeds = vessel.layers.reversed()
     .map(layer => "{layer.liquid.index} times slower in {layer.liquid.label}")
-  "{habit_of(vessel.shape)} Light bends because it's {speeds.join(" and ")} than in air."
+  "{trick} Light bends because it's {speeds.join(" and ")} than in air."
 }
 
-table habit_of(shape: Shape) -> Str {
-  :tumbler => "A round wall is a lens, which tends to push things out toward the sides."
-  :tank    => "Each flat face can show its own image, shifted toward that face."
-  :bowl    => "A bowl's curved wall magnifies, and its flat surface lifts things up."
-  :prism   => "The more a face slants away from you, the further it shifts what's inside."
+table trick_of(shape: Shape, thing: Thing) -> Str {
+  :tumbler | :cherry => "A round glass is a lens, which can show what's behind it on the wrong side."
+  :tumbler | _       => "A round wall is a lens, which tends to push things out toward the sides."
+  :tank    | :cherry => "Light that crosses two parallel walls keeps its direction, but steps aside."
+  :tank    | _       => "Each flat face can show its own image, shifted toward that face."
+  :bowl    | _       => "A bowl's curved wall magnifies, and its flat surface lifts things up."
+  :prism   | _       => "The more a face slants away from you, the further it shifts what's inside."
 }
 
 // Tells the story of the light that the mark was judged against.
