@@ -89,8 +89,10 @@ test "the page fits a phone, where a second finger takes over the mark from the 
   tab.resize(340, 700)
   tab.finger_down(css("#marks"), 100, 100)
   tab.finger_down(css("#marks"), 400, 200, finger: 2)
-  tab.finger_move(css("#marks"), 600, 400, finger: 2)
   tab.finger_move(css("#marks"), 200, 300)
+  expect is_drawn_at(tab, ".crosshair", Spot { x: 400, y: 200 })
+  tab.finger_up()
+  tab.finger_move(css("#marks"), 600, 400, finger: 2)
   expect is_drawn_at(tab, ".crosshair", Spot { x: 600, y: 400 })
   expect not tab.overflows_horizontally(css("html"))
 }

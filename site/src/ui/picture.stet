@@ -5,6 +5,8 @@ import worker
 import ../light/world { Scene }
 import ../paint/render { Quality, Quarter }
 
+const settling_time = 120ms
+
 data Frame { scene: Scene, fill: F64 }
 
 pub view Picture(scene: Scene, fill: F64) {
@@ -14,13 +16,19 @@ pub view Picture(scene: Scene, fill: F64) {
     loop {
       frame = @wanted
       await show(canvas, frame, :draft)
-      if @wanted == frame { await sleep(60ms) }
-      if @wanted == frame { await show(canvas, frame, :fine) }
+
+      // Sharpening can take seconds on a phone, so it's given up as soon as it's out of date.
+      await race(() => await sharpen(canvas, frame), () => await until @wanted != frame)
       await until @wanted != frame
     }
   }
 
   <canvas id="picture" aria-hidden="true" on.mount={await keep_painted(element)}></canvas>
+}
+
+fn sharpen(canvas: HTMLCanvasElement, frame: Frame) {
+  await sleep(settling_time)
+  await show(canvas, frame, :fine)
 }
 
 fn show(canvas: HTMLCanvasElement, frame: Frame, quality: Quality) {

@@ -64,6 +64,10 @@ view Board(round: Round) {
     game.set_probe(spot_under(event))
   }
 
+  fn let_go(event: PointerEvent) {
+    if @holder == event.id { @holder = none }
+  }
+
   <div
     id="board"
     class.aiming={game.stage == :aiming}
@@ -78,8 +82,8 @@ view Board(round: Round) {
       viewBox="0 0 {picture_width} {picture_height}"
       on.pointerdown={grab(event)}
       on.pointermove={follow(event)}
-      on.pointerup={@holder = none}
-      on.pointercancel={@holder = none}
+      on.pointerup={let_go(event)}
+      on.pointercancel={let_go(event)}
       on.pointerleave={if not event.touch { game.set_probe(none) }}
     >
       if round.mark is :final(mark) {
