@@ -14,11 +14,12 @@ const shade = vec(0.34, 0.38, 0.45)
 pub fn color_of(path: LightPath, target: Target, sunlight: Sunlight) -> Color {
   var light = surface_color(path.last(), target, sunlight)
 
-  // A green syrup would turn a cherry to mud, so the target keeps more of its own color.
-  tinting = if path.reaches_target() { 0.35 } else { 1.0 }
+  // Green syrup would turn a cherry to mud, and glare would bleach it, so the target gets less of
+  // both.
+  strength = if path.reaches_target() { 0.35 } else { 1.0 }
   for i, leg in reverse path.legs {
-    if path.legs.get(i + 1) is some(next) { light = with_glint(light, leg, next) }
-    light = light.mix(light.times(passed_by(leg)) + glow_of(leg), tinting)
+    arriving = if path.legs.get(i + 1) is some(next) { with_glint(light, leg, next) } else { light }
+    light = light.mix(arriving.times(passed_by(leg)) + glow_of(leg), strength)
   }
 
   light
@@ -63,7 +64,7 @@ fn room_color(direction: Vec) -> Color {
   }
 
   vec(0.42, 0.5, 0.52) * (1.0 + 0.9 * direction.y)
-    + white * (7.0 * windows * band(direction.y, 0.1, 0.75))
+    + white * (4.0 * windows * band(direction.y, 0.1, 0.75))
 }
 
 fn surface_color(leg: Leg, target: Target, sunlight: Sunlight) -> Color {

@@ -12,6 +12,7 @@ const bent_part = vec(-2.44, 2.66, 1.81)
 const unbent_part = vec(-2.97, 2.72, 2.75)
 
 const gold = TestColor { r: 0xff, g: 0xcf, b: 0x5c, a: 255 }
+const blue = TestColor { r: 0x7f, g: 0xe0, b: 0xff, a: 255 }
 const red = TestColor { r: 0xf0, g: 0x22, b: 0x2e, a: 255 }
 const white = TestColor { r: 255, g: 255, b: 255, a: 255 }
 
@@ -37,6 +38,10 @@ test "the diagram keeps the secret until the mark is final, and then traces the 
   ]
   from_above = Vantage { tilt: 1, zoom: 1 }
   expect color_at(tab, from_above, tip) == red and color_at(tab, from_above, bent_part) == gold
+
+  // The dashes carry on along the line that the light had in the air.
+  dashes = List.filled_by(8, i => unbent_part + vec(-0.114, -0.637, -0.762) * (F64(i) / 15.0))
+  expect dashes.any(place => color_at(tab, from_above, place) == blue)
 
   // The mark is 17 pixels left of the tip and 15 below it, which is here at the tip's distance.
   expect color_at(tab, from_above, vec(-2.764, 0.674, -0.599)) == white
