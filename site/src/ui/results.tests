@@ -27,6 +27,8 @@ test "the eighth round ends a flight, whose results add up, and another follows"
   expect tab.texts(css("#summary")) == ["495 of 800 points."]
   expect tab.texts(css(".rounds strong")) == ["90", "50", "0", "75", "25", "95", "60", "100"]
   expect tab.texts(css(".rounds small"))[..3] == ["about right", "too much", "too little"]
+  expect tab.attribute(css(".rounds li:nth-child(2) .glass span"), "style") == "height: 50%;"
+  expect tab.attribute(css(".pips li:nth-child(4) span"), "style") == "height: 75%;"
 
   tab.press("escape")
   expect tab.count(css("#summary")) == 0 and tab.is_visible("Right on it!")

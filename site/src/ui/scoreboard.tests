@@ -90,3 +90,14 @@ test "the game goes on when the score can't be saved" {
   wait(50ms)
   expect tab.has_text(css(".prompt"), "a tank of water")
 }
+
+test "a tab that is left alone moves on when another plays its round" {
+  set_time_limit(2m)
+  first = open_game()
+  second = open_tab("/")
+  wait(50ms)
+  mark(first, first_image)
+  first.click("Lock in and drain")
+  wait(50ms)
+  expect second.is_visible("Round 2 of 8") and second.has_text(css(".prompt"), "a tank of water")
+}
