@@ -1,7 +1,7 @@
 import ./camera { middle }
 import ./samples { coin_in_tank }
 import ./space { degrees_between, up, vec }
-import ./vessel { Layer, Shape, Vessel }
+import ./vessel { Layer, Liquid, Shape, Vessel }
 import ./world { Scene }
 
 fn sine_to(normal: Vec, leg: Leg) -> F64 { leg.ray.direction.cross(normal).length() }
@@ -13,6 +13,36 @@ test "light that meets water at 45° goes on at 32.1°, and finds the coin" {
   path = trace(World.of(scene, 1), scene.camera.line_of_sight(middle))
   expect path.reaches_target() and path.last().medium == :liquid(:water)
   expect degrees_between(path.last().ray.direction, -up).is_near(32.118, 0.001)
+}
+
+// These are asin(sin 45° / n), for indexes of 1.33, 1.38, 1.42, 1.45 and 1.49.
+table degrees_in(liquid: Liquid) -> F64 {
+  :water   => 32.118
+  :mint    => 30.824
+  :curacao => 29.865
+  :rose    => 29.187
+  :honey   => 28.331
+}
+
+test "each liquid bends light by its own amount" {
+  scene = coin_in_tank()
+  for liquid in Liquid.all {
+    world = standing(Vessel { ..scene.vessel, layers: [Layer { liquid, top: 8.53 }] })
+    wet = trace(world, scene.camera.line_of_sight(middle)).legs[2]
+    expect wet.medium == :liquid(liquid)
+    expect degrees_between(wet.ray.direction, -up).is_near(degrees_in(liquid), 0.001)
+  }
+}
+
+test "light bends again where water lies on honey, and both layers thin as they drain" {
+  layers: List<Layer> = [Layer { liquid: :honey, top: 3.4 }, Layer { liquid: :water, top: 8.4 }]
+  scene = Scene { ..coin_in_tank(), vessel: Vessel { ..coin_in_tank().vessel, layers } }
+  (fill, air, water, honey) = each((1.0, 3.6, 5.0, 3.0), (0.5, 7.6, 2.5, 1.5))
+  legs = trace(World.of(scene, fill), Ray.between(vec(5, 12, 8), vec(5, 11, 7))).legs
+  expect legs.map(leg => leg.medium) == [:air, :air, :liquid(:water), :liquid(:honey), :glass]
+
+  // For each centimeter down, it goes back by 1 in air, 0.62773 in water and 0.53915 in honey.
+  expect legs[3].end().z.is_near(8.0 - air - water * 0.62773 - honey * 0.53915, 0.001)
 }
 
 test "once the water has gone, the same line of sight goes straight over the coin" {
