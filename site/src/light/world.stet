@@ -45,7 +45,10 @@ pub fn Medium.index(self) -> F64 {
 
 pub proof fn syrup_bends_light_more_than_water_and_less_than_glass(syrup: Liquid) {
   claim if syrup != :water {
-    Medium.air.index() < Medium.liquid(:water).index() < Medium.liquid(syrup).index() < Medium.glass.index()
+    Medium.air.index()
+      < Medium.liquid(:water).index()
+      < Medium.liquid(syrup).index()
+      < Medium.glass.index()
   }
 }
 
