@@ -1,6 +1,8 @@
 import site
 import widgets/dialog
 
+import ./light/hit
+import ./light/optics
 import ./ui/explainer { Explainer }
 import ./ui/game
 import ./ui/results { Progress, Results }
@@ -8,6 +10,10 @@ import ./ui/scoreboard { Scoreboard }
 import ./ui/stage { Stage }
 
 const config = site.Config { base: "./", wasm: ["site/src/paint/render", "site/src/rules/images"] }
+
+// Nothing on the page follows or bends light, except by way of the one tracer.
+claim never uses hit.first_hit except [optics.trace]
+claim never uses optics.refract except [optics.trace]
 
 view Page() {
   <div class="page dark">

@@ -2,6 +2,7 @@
 import ../light/camera { Spot, picture_height, picture_width }
 import ../light/optics { trace }
 import ../light/world { Scene, World }
+import ../rules/images { light_at }
 import ./colors { Color, black, screen_level }
 import ./materials { color_of }
 import ./sunlight { Sunlight }
@@ -33,6 +34,17 @@ data Studio { scene: Scene, world: World, sunlight: Sunlight, corner: Spot, scal
 
 // Returns rows of pixels, each with a byte for red, green, blue and opacity.
 export fn paint(scene: Scene, fill: F64, quality: Quality, quarter: Quarter) -> List<u8> {
+  // Each pixel has the color of the light that the diagram would trace from its middle. In the
+  // sharp picture it may instead be a blend of four such colors, from within the pixel.
+  spec size = quality.quarter_size()
+  spec order = Order { scene, fill, quality, quarter }
+  claim result.size == size.0 * size.1 * 4
+  claim every i in 0..size.0 * size.1 {
+    has_pixel(result, i, order.explained_color(F64(i % size.0) + 0.5, F64(i / size.0) + 0.5))
+      or (quality == :fine
+        and has_pixel(result, i, order.explained_blend(F64(i % size.0), F64(i / size.0))))
+  }
+
   world = World.of(scene, fill)
   sunlight = Sunlight.on(world, quality.sun_cells)
   corner = Spot {
@@ -44,9 +56,20 @@ export fn paint(scene: Scene, fill: F64, quality: Quality, quarter: Quarter) -> 
   (width, height) = quality.quarter_size()
   var colors =
     List.filled_by(width * height, i => studio.sample(F64(i % width) + 0.5, F64(i / width) + 0.5))
+  prove every i in 0..colors.size {
+    identical(colors[i], order.explained_color(F64(i % width) + 0.5, F64(i / width) + 0.5))
+  }
+
   if quality == :fine {
     for i in edges_in(colors, width) {
+      invariant colors.size == width * height
+      invariant every j in 0..colors.size {
+        identical(colors[j], order.explained_color(F64(j % width) + 0.5, F64(j / width) + 0.5))
+          or identical(colors[j], order.explained_blend(F64(j % width), F64(j / width)))
+      }
+
       colors[i] = studio.smooth_sample(F64(i % width), F64(i / width))
+      prove identical(colors[i], order.explained_blend(F64(i % width), F64(i / width)))
     }
   }
 
@@ -81,10 +104,43 @@ fn edges_in(colors: [Color], width: Int) -> List<Int> {
 }
 
 fn to_bytes(colors: [Color]) -> List<u8> {
+  claim result.size == colors.size * 4
+  claim every i, light in colors { has_pixel(result, i, light) }
+
   var bytes = List<u8>()
   for light in colors {
     bytes.extend([screen_level(light.x), screen_level(light.y), screen_level(light.z), 255])
   }
 
   bytes
+}
+
+// The rest is only for the claims, and shares none of the Studio's code.
+data Order { scene: Scene, fill: F64, quality: Quality, quarter: Quarter }
+
+spec fn Order.explained_color(self, x: F64, y: F64) -> Color {
+  spot = Spot {
+    x: F64(@quarter.column * 400) + x / @quality.scale,
+    y: F64(@quarter.row * 300) + y / @quality.scale,
+  }
+
+  sunlight = Sunlight.on(World.of(@scene, @fill), @quality.sun_cells)
+  color_of(light_at(@scene, spot, fill: @fill), @scene.target, sunlight)
+}
+
+spec fn Order.explained_blend(self, left: F64, top: F64) -> Color {
+  (
+    black + @explained_color(left + 0.125, top + 0.375)
+      + @explained_color(left + 0.625, top + 0.125) + @explained_color(left + 0.875, top + 0.625)
+      + @explained_color(left + 0.375, top + 0.875)
+  ) / 4.0
+}
+
+spec fn has_pixel(bytes: [u8], i: Int, light: Color) -> Bool {
+  0 <= i
+    and i * 4 + 3 < bytes.size
+    and bytes[i * 4] == screen_level(light.x)
+    and bytes[i * 4 + 1] == screen_level(light.y)
+    and bytes[i * 4 + 2] == screen_level(light.z)
+    and bytes[i * 4 + 3] == 255
 }
