@@ -24,6 +24,11 @@ pub fn open_game(shots: List<Shot> = []) -> BrowserTab {
   tab
 }
 
+// Opens the page on a later round, for a player who has scored nothing so far.
+pub fn open_round(number: Size) -> BrowserTab {
+  open_game(shots: List.filled(number, Shot { shape: :tumbler, miss_mm: 20, correction: 0 }))
+}
+
 pub fn mark(tab: BrowserTab, spot: Spot) {
   tab.point_at(css("#marks"), spot.x, spot.y)
   tab.pointer_down()

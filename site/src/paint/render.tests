@@ -1,6 +1,8 @@
 import ../light/camera { middle }
 import ../light/samples { coin_in_tank }
 import ../light/space { vec }
+import ../light/target { Thing }
+import ../rules/deal { Ticket }
 import ../rules/images { light_at }
 
 // Reads a draft's pixel at a spot in the picture's lower right quarter.
@@ -29,6 +31,33 @@ test "at any level, each pixel has the color of the light that the diagram would
     expect pixels[i * 4..i * 4 + 4]
       == to_bytes([color_of(light_at(scene, spot, fill: fill), scene.target, sunlight)])
   }
+}
+
+// Whether a pixel has the hue that a player would know the thing by.
+fn looks_like(thing: Thing, pixel: [u8]) -> Bool {
+  (red, green, blue) = (Int(pixel[0]), Int(pixel[1]), Int(pixel[2]))
+  match thing {
+    :straw | :cherry => red > green + 40 and red > blue + 40
+    :coin => red > green + 20 and green > blue + 10
+    :marble => blue > green + 30 and blue > red + 20
+  }
+}
+
+// A highlight or a marble's stripe may cover the very spot, so this looks just around it too.
+fn is_painted_near(scene: Scene, fill: F64, spot: Spot) -> Bool {
+  sunlight = Sunlight.on(World.of(scene, fill), 20)
+  List.filled_by(9, i => spot.moved(F64(i % 3 - 1) * 4.0, F64(i / 3 - 1) * 4.0)).any(near => {
+    path = light_at(scene, near, fill: fill)
+    path.reaches_target()
+      and looks_like(scene.target.thing, to_bytes([color_of(path, scene.target, sunlight)]))
+  })
+}
+
+test "a dealt target keeps its own color at each image, and at the answer once it's drained" {
+  set_time_limit(2m)
+  puzzle = deal.deal(Ticket { seed: 77, number: each(0..64) })
+  for image in puzzle.images { expect is_painted_near(puzzle.scene, 1, image) }
+  expect is_painted_near(puzzle.scene, 0, puzzle.truth())
 }
 
 test "the open table is in full sun, and a tank shades the side away from the sun" {
