@@ -2,6 +2,7 @@
 import vectors { vec2 }
 
 import ../light/camera { Spot }
+import ../light/optics { LightPath }
 import ../light/space { Vec, heading, up, vec }
 import ../light/target { Target }
 import ../light/vessel { Layer, Liquid, Vessel, floor_height }
@@ -35,6 +36,23 @@ data Sheet { pen: Pen, projection: Projection }
 // `progress` is how far the light has got on its way to the eye. `probe` is any other spot in the
 // picture whose light the player has asked to see.
 pub fn draw(pen: Pen, round: Round, vantage: Vantage, progress: F64, probe: Spot?) {
+  claim if round.mark is not :final(_) { light_at never called and Sheet.draw_target never called }
+  claim before Sheet.draw_target(_, target) { identical(target, round.puzzle.scene.target) }
+
+  // Each ray is the light of an image in the full vessel, or of the probe at the present level.
+  claim before corners_of(path) {
+    (probe is some(spot) and identical(path, light_at(round.puzzle.scene, spot, fill: round.fill)))
+      or any image in round.puzzle.images { identical(path, light_at(round.puzzle.scene, image)) }
+  }
+
+  // The bold ray, the dashes and the bends all belong to the image that the mark was judged from.
+  claim before Sheet.draw_bold_light(_, path, _) { is_judged_light(round, path) }
+  claim before Sheet.draw_illusion(_, path, ghost, _) {
+    is_judged_light(round, path)
+      and round.mark is :final(mark)
+      and identical(ghost, straight_back(round.puzzle.scene, round.puzzle.image_nearest(mark)))
+  }
+
   scene = round.puzzle.scene
   images: List<Spot> = if round.mark is :final(_) { round.puzzle.images } else { [] }
   ghosts = images.map(image => straight_back(scene, image))
@@ -54,6 +72,11 @@ pub fn draw(pen: Pen, round: Round, vantage: Vantage, progress: F64, probe: Spot
   }
 
   sheet.draw_eye(scene.camera.eye)
+}
+
+spec fn is_judged_light(round: Round, path: LightPath) -> Bool {
+  round.mark is :final(mark)
+    and identical(path, light_at(round.puzzle.scene, round.puzzle.image_nearest(mark)))
 }
 
 fn Sheet.draw_table(self) {
@@ -105,22 +128,29 @@ fn Sheet.draw_answer(self, puzzle: Puzzle, mark: Spot, progress: F64) {
   @draw_target(scene.target)
   @draw_mark(scene.camera.eye, straight_back(scene, mark))
   judged = puzzle.image_nearest(mark)
+  path = light_at(scene, judged)
   for image in puzzle.images {
-    light = first_part(corners_of(light_at(scene, image)), progress)
     if image == judged {
-      @line(light, ink(gold), 3)
+      @draw_bold_light(path, progress)
     } else {
-      @line(light, ink(gold, opacity: 0.4), 1.5)
+      @line(first_part(corners_of(light_at(scene, image)), progress), ink(gold, opacity: 0.4), 1.5)
     }
   }
 
   if progress < 1.0 { return }
-  path = light_at(scene, judged)
-  ghost = straight_back(scene, judged)
+  @draw_illusion(path, straight_back(scene, judged), scene.camera.eye)
+}
+
+fn Sheet.draw_bold_light(self, path: LightPath, progress: F64) {
+  @line(first_part(corners_of(path), progress), ink(gold), 3)
+}
+
+// `ghost` is where the path's light seems to come from.
+fn Sheet.draw_illusion(self, path: LightPath, ghost: Vec, eye: Vec) {
   @line([path.legs[0].end(), ghost], ink(blue), 2, dash: 4)
   @pen.ring(@at(ghost), 9, ink(blue), dash: 2.3)
   for bend in bends_in(path) { @draw_bend(bend) }
-  @draw_way_to_eye(@at(path.legs[0].end()), @at(scene.camera.eye))
+  @draw_way_to_eye(@at(path.legs[0].end()), @at(eye))
 }
 
 // In a close-up, an arrow shows where the light leaves for the eye.

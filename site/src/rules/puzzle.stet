@@ -42,6 +42,9 @@ pub fn Puzzle.mm_from_truth(self, spot: Spot) -> F64 {
 
 // The image that a player most likely started from.
 pub fn Puzzle.image_nearest(self, mark: Spot) -> Spot {
+  claim any image in @images { identical(image, result) }
+  claim every image in @images { not (image.distance_to(mark) < result.distance_to(mark)) }
+
   @images.min_by(image => image.distance_to(mark)) else panic("a puzzle has an image")
 }
 

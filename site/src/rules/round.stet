@@ -35,7 +35,7 @@ pub fn Round.place(edit self, spot: Spot) {
 pub fn Round.commit(edit self) -> Shot? {
   claim (result is not none) == (old @mark is :placed(_))
   claim if old @mark is :placed(spot) {
-    identical(@mark, :final(spot))
+    identical(@mark, :final(spot)) and result == Shot.of(@puzzle, spot)
   } else {
     identical(self, old self)
   }

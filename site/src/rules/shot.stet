@@ -15,6 +15,9 @@ pub data Shot { shape: Shape, miss_mm: u16, correction: Correction }
 pub Shot is Json
 
 pub fn Shot.of(puzzle: Puzzle, mark: Spot) -> Shot {
+  claim result.shape == puzzle.scene.vessel.shape
+  claim result.correction == correction_of(puzzle.image_nearest(mark), puzzle.truth(), mark)
+
   Shot {
     shape: puzzle.scene.vessel.shape,
     miss_mm: u16(puzzle.mm_from_truth(mark).round().to_int_clamped(0, 65_535)),
