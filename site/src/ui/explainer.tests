@@ -1,8 +1,11 @@
 import test_tabs { BrowserTab, TestColor, css, wait }
 
 import ../diagram/projection { Projection }
+import ../light/camera { Spot }
 import ../light/space { Vec, vec }
-import ../playing { drain, first_image, first_truth, mark, open_game, puzzle_for }
+import ../playing {
+  drain, first_image, first_truth, is_drawn_at, mark, open_game, open_round, puzzle_for,
+}
 
 // The first round's light leaves the straw's tip, and crosses the glass at (-2.74, 4.00, 4.27).
 const tip = vec(-2.1, 1.15, -1.1)
@@ -17,8 +20,12 @@ const red = TestColor { r: 0xf0, g: 0x22, b: 0x2e, a: 255 }
 const white = TestColor { r: 255, g: 255, b: 255, a: 255 }
 
 fn color_at(tab: BrowserTab, vantage: Vantage, place: Vec) -> TestColor {
+  color_in(tab, Projection.of(puzzle_for(0).scene, vantage), place)
+}
+
+fn color_in(tab: BrowserTab, projection: Projection, place: Vec) -> TestColor {
   scale = tab.bounding_box(css("#diagram")).width / diagram_width
-  point = Projection.of(puzzle_for(0).scene, vantage).point(place) * scale
+  point = projection.point(place) * scale
   tab.color_at(css("#diagram"), point.x, point.y)
 }
 
@@ -73,4 +80,65 @@ test "the pointer's light goes straight through the empty glass, and bends once 
   tab.point_at(css("#marks"), first_image.x, first_image.y)
   expect is_green(color_at(tab, Vantage {}, bent_part))
   expect not is_green(color_at(tab, Vantage {}, unbent_part))
+}
+
+// One of the three images of the second round's coin. `wet_part` is on its light's way through the
+// water, `exit` is where that bends into the air, and `ghost` is where it seems to come from. They
+// were worked out from the tank's measurements, without the tracer.
+data Sighting { image: Spot, wet_part: Vec, exit: Vec, ghost: Vec }
+
+const through_end = Sighting {
+  image: Spot { x: 447, y: 445 },
+  wet_part: vec(2.26, 2.54, 4.72),
+  exit: vec(2.61, 3.63, 6.41),
+  ghost: vec(2.9, -0.48, 2.45),
+}
+
+const through_top = Sighting {
+  image: Spot { x: 417, y: 358 },
+  wet_part: vec(1.52, 5.53, 5.15),
+  exit: vec(1.47, 8.03, 6.88),
+  ghost: vec(1.69, 2.34, 0.32),
+}
+
+const through_front = Sighting {
+  image: Spot { x: 347, y: 446 },
+  wet_part: vec(0.08, 3.05, 5.24),
+  exit: vec(-0.76, 4.39, 7.18),
+  ghost: vec(-1.16, -0.51, 2.47),
+}
+
+test "of three images, the ring, the diagram and the words all explain the one nearest the mark"
+    with test_tabs {
+  set_time_limit(2m)
+  sightings = [through_end, through_top, through_front]
+  puzzle = puzzle_for(1)
+  expect puzzle.images == sightings.map(sighting => sighting.image)
+
+  // Each mark is a quarter of the way from its image to the coin, which is at (415.4, 413.9).
+  (judged, spot, tilt, bend, shift) = each(
+    (through_top, Spot { x: 417, y: 372 }, 0.0, "15°", "23 mm higher"),
+    (through_front, Spot { x: 364, y: 438 }, 1.0, "25°", "31 mm lower and further left"),
+  )
+  tab = open_round(1)
+  mark(tab, spot)
+  tab.click("Lock in and drain")
+  expect is_drawn_at(tab, ".ring.seemed", judged.image) and tab.count(css(".ring.truth")) == 0
+  wait(6s)
+  expect is_drawn_at(tab, ".ring.seemed", judged.image)
+  expect is_drawn_at(tab, ".ring.truth", Spot { x: 415, y: 414 })
+  expect tab.texts(css(".story")) == [
+    "The light bent {bend} from water into air. Your eye follows it straight back, so the coin "
+      + "seemed {shift}. You allowed for 25% of that.",
+  ]
+
+  ghosts = sightings.map(sighting => sighting.ghost)
+  projection = Projection.of(puzzle.scene, Vantage { tilt, zoom: 1 }, also: ghosts)
+  for sighting in sightings {
+    // The other images' light is gold too, but faint.
+    light = color_in(tab, projection, sighting.wet_part)
+    expect light.r > light.b and (light == gold) == (sighting == judged)
+    dashes = List.filled_by(8, i => sighting.exit.mix(sighting.ghost, 0.7 + F64(i) / 80.0))
+    expect dashes.any(place => color_in(tab, projection, place) == blue) == (sighting == judged)
+  }
 }
