@@ -89,11 +89,18 @@ pub fn go_on() {
 
 pub fn close_results() { @shows_results = false }
 
+// Another tab may have played this round unheard, so nothing shows until the book has taken the mark.
 fn commit_mark() {
-  if edit @current is some(round) { @outcome = round.commit() }
-  shot = @outcome else return
+  var round = @current else return
+  shot = round.commit() else return
   played = @ticket
-  if @book.change(it => it.record(played, shot)) { drain() } else { next_round() }
+  if @book.change(it => it.record(played, shot)) { show_outcome(round, shot) } else { next_round() }
+}
+
+fn show_outcome(take round: Round, shot: Shot) {
+  @current = round
+  @outcome = shot
+  drain()
 }
 
 pub fn set_fill(fill: F64) {

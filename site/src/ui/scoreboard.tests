@@ -1,6 +1,6 @@
 import test_tabs { BrowserTab, css, open_tab, wait }
 
-import ../playing { drain, first_image, first_truth, mark, open_game }
+import ../playing { drain, first_image, first_truth, mark, open_game, puzzle_for }
 import ../rules/shot { Shot }
 
 with test_tabs
@@ -89,6 +89,9 @@ test "the game goes on when the score can't be saved" {
   tab.click("Next round")
   wait(50ms)
   expect tab.has_text(css(".prompt"), "a tank of water")
+  mark(tab, puzzle_for(1).truth())
+  drain(tab)
+  expect readings(tab)[..2] == ["100%, about right", "100%, about right"]
 }
 
 test "a tab that is left alone moves on when another plays its round" {
@@ -100,4 +103,23 @@ test "a tab that is left alone moves on when another plays its round" {
   first.click("Lock in and drain")
   wait(50ms)
   expect second.is_visible("Round 2 of 8") and second.has_text(css(".prompt"), "a tank of water")
+}
+
+// A tab that's frozen, or in the back/forward cache, doesn't hear what another one saves.
+test "a tab that missed another's final mark neither saves nor judges a second one" {
+  set_time_limit(2m)
+  tab = open_game()
+  mark(tab, first_truth)
+  played = `{"seed":1,"shots":[{"shape":"tumbler","miss_mm":17,"correction":0}]}`
+  tab.store(:local, "scorebook", played, is_heard: false)
+  always(
+    () => not tab.is_visible("Right on it!") and tab.count(css(".ring")) == 0,
+    () => {
+      tab.click("Lock in and drain")
+      wait(50ms)
+    },
+  )
+
+  expect tab.stored(:local, "scorebook") == played
+  expect readings(tab)[0] == "0%, too little" and tab.is_visible("Round 2 of 8")
 }
