@@ -3,6 +3,7 @@ import widgets/dialog
 
 import ./light/hit
 import ./light/optics
+import ./rules/round { Round }
 import ./ui/explainer { Explainer }
 import ./ui/game
 import ./ui/results { Progress, Results }
@@ -14,6 +15,11 @@ const config = site.Config { base: "./", wasm: ["site/src/paint/render", "site/s
 // Nothing on the page follows or bends light, except by way of the one tracer.
 claim never uses hit.first_hit except [optics.trace]
 claim never uses optics.refract except [optics.trace]
+
+// Nothing else makes a mark final, writes the saved score or clears it.
+claim never uses Round.commit except [game.commit_mark]
+claim never uses Storage.set except [game.commit_mark, game.start_over]
+claim never uses game.start_over except [Scoreboard]
 
 view Page() {
   <div class="page dark">

@@ -89,7 +89,8 @@ pub fn go_on() {
 
 pub fn close_results() { @shows_results = false }
 
-// Another tab may have played this round unheard, so nothing shows until the book has taken the mark.
+// Another tab may have played this round unheard, so nothing shows until the book has taken the
+// mark.
 fn commit_mark() {
   var round = @current else return
   shot = round.commit() else return
@@ -98,6 +99,8 @@ fn commit_mark() {
 }
 
 fn show_outcome(take round: Round, shot: Shot) {
+  proved require round.mark is :final(mark) and shot == Shot.of(round.puzzle, mark)
+
   @current = round
   @outcome = shot
   drain()
