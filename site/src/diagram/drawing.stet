@@ -37,6 +37,7 @@ data Sheet { pen: Pen, projection: Projection }
 // picture whose light the player has asked to see.
 pub fn draw(pen: Pen, round: Round, vantage: Vantage, progress: F64, probe: Spot?) {
   claim if round.mark is not :final(_) { light_at never called and Sheet.draw_target never called }
+  claim before Projection.of(_, _, also) { round.mark is :final(_) or also.is_empty() }
   claim before Sheet.draw_target(_, target) { identical(target, round.puzzle.scene.target) }
 
   // Each ray is the light of an image in the full vessel, or of the probe at the present level.

@@ -2,6 +2,7 @@
 import vectors { vec2 }
 
 import ../light/space { Vec, vec }
+import ../light/target { Target }
 import ../light/vessel { Vessel }
 import ../light/world { Scene }
 
@@ -37,6 +38,15 @@ pub fn Projection.of(scene: Scene, vantage: Vantage, also: [Vec] = []) -> Projec
     scale: wide.scale + (close.scale - wide.scale) * vantage.zoom,
     origin: wide.origin.mix(close.origin, vantage.zoom),
   }
+}
+
+pub proof fn framing_gives_nothing_away(scene: Scene, vantage: Vantage, moved: Target) {
+  require moved.thing == scene.target.thing
+
+  claim identical(
+    Projection.of(Scene { ..scene, target: moved }, vantage),
+    Projection.of(scene, vantage),
+  )
 }
 
 pub fn Projection.point(self, place: Vec) -> Point {

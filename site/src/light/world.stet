@@ -29,6 +29,14 @@ pub proof fn draining_never_moves_the_target(scene: Scene, fill: F64) {
   claim identical(World.of(scene, fill).stem, World.of(scene, 1).stem)
 }
 
+pub proof fn draining_changes_only_the_rounds_own_liquid(scene: Scene, fill: F64) {
+  spec (drained, full) = (World.of(scene, fill).glassware, World.of(scene, 1).glassware)
+  claim drained.size == full.size and full.size == scene.others.size + 1
+  claim identical(drained[0].body, full[0].body) and identical(drained[0].hollow, full[0].hollow)
+  claim every i in 1..full.size { identical(drained[i], full[i]) }
+  claim drained[0].layers.size == if fill <= 0.0 { 0 } else { scene.vessel.layers.size }
+}
+
 fn glassware_of(vessel: Vessel, fill: F64) -> Glassware {
   Glassware { body: vessel.body(), hollow: vessel.hollow(), layers: vessel.layers_at(fill) }
 }

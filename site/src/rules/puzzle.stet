@@ -8,6 +8,8 @@ pub type Puzzle { pub readonly scene: Scene, pub readonly images: List<Spot> }
   // Some of the target is visible from the player's viewpoint.
   claim @images.size >= 1
   claim every image in @images { is_seen_at(@scene, image) }
+  // The answer is in the picture, and the target shows there once it's drained, but not before.
+  claim is_revealed_by_draining(@scene)
 
 // An image that is nearer than this to the truth would leave the player nothing to correct.
 const least_shift_mm = 14.0
@@ -17,6 +19,8 @@ const widest_image = 200
 
 // Returns none unless the target can be seen, and the scene makes a fair question.
 pub fn Puzzle.of(scene: Scene) -> Puzzle? {
+  claim if result is some(made) { identical(made.scene, scene) }
+
   if not is_revealed_by_draining(scene) { return none }
   found = find_images(scene)
   if found.any(image => image.extent > widest_image) { return none }
@@ -34,6 +38,10 @@ pub fn Puzzle.of(scene: Scene) -> Puzzle? {
 
 // The right answer, which is where the target would be seen if light went straight.
 pub fn Puzzle.truth(self) -> Spot { @scene.camera.spot_of(@scene.target.center) }
+
+pub proof fn draining_shows_the_target_at_the_truth(puzzle: Puzzle) {
+  claim light_at(puzzle.scene, puzzle.truth(), fill: 0).last().obstacle == :target
+}
 
 // It's measured across the line of sight, as far away as the target.
 pub fn Puzzle.mm_from_truth(self, spot: Spot) -> F64 {
@@ -56,6 +64,11 @@ fn is_seen_at(scene: Scene, spot: Spot) -> Bool {
 }
 
 fn is_revealed_by_draining(scene: Scene) -> Bool {
+  spec answer = scene.camera.spot_of(scene.target.center)
+  claim if result { 0.0 <= answer.x <= 800.0 and 0.0 <= answer.y <= 600.0 }
+  claim if result { light_at(scene, answer, fill: 0).last().obstacle == :target }
+  claim if result { light_at(scene, answer, fill: 1).last().obstacle != :target }
+
   truth = scene.camera.spot_of(scene.target.center)
   truth.is_in_picture(margin: 40)
     and not is_seen_at(scene, truth)
