@@ -9,6 +9,25 @@ pub data Habit { corrections: List<Correction>, average: Int }
 
 // Returns none if the player hasn't met the shape yet.
 pub fn habit_with(shape: Shape, shots: [Shot]) -> Habit? {
+  spec own = shots.filter(shot => shot.shape == shape)
+  spec count = min(own.size, 8)
+  claim (result is none) == every shot in shots { shot.shape != shape }
+  claim if result is some(habit) {
+    habit.corrections.size == count
+      and every i in 0..count { habit.corrections[i] == own[own.size - count + i].correction }
+  }
+
+  // The average is right to the nearest percent.
+  claim if result is some(habit) {
+    2 * (habit.average * count - habit.corrections.sum()).abs() <= count
+  }
+
+  // A player is never told of a lean that none of those marks has.
+  claim if result is some(habit) {
+    (any correction in habit.corrections { correction <= habit.average })
+      and any correction in habit.corrections { correction >= habit.average }
+  }
+
   all = shots.filter(shot => shot.shape == shape).map(shot => shot.correction)
   if all.is_empty() { return none }
   latest = all[max(0, all.size - remembered_marks)..]

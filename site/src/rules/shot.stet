@@ -33,7 +33,11 @@ fn correction_of(image: Spot, truth: Spot, mark: Spot) -> Correction {
 
 pub const points_per_mm = 5
 
-pub fn Shot.points(self) -> Points { max(0, 100 - points_per_mm * Int(@miss_mm)) }
+pub fn Shot.points(self) -> Points {
+  claim result == if @miss_mm < 20 { 100 - 5 * Int(@miss_mm) } else { 0 }
+
+  max(0, 100 - points_per_mm * Int(@miss_mm))
+}
 
 pub proof fn a_smaller_miss_never_scores_less(near: Shot, far: Shot) {
   claim if near.miss_mm <= far.miss_mm { near.points() >= far.points() }

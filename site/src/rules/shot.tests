@@ -1,4 +1,5 @@
 import ../light/samples { coin_in_tank }
+import ./deal { Ticket }
 
 // The coin shows at heights of 300 and 447 in the picture, and is really at 348.34. A pixel there
 // is 0.4357 mm.
@@ -24,6 +25,22 @@ test "a mark near the second image is judged from that one" {
 test "a wild mark counts as 0% or 200%" {
   expect shot_at(400, 0).correction == 0
   expect correction_of(Spot { x: 0, y: 0 }, Spot { x: 30, y: 40 }, Spot { x: 300, y: 400 }) == 200
+}
+
+test "in any dealt round the truth is perfect, and a mark on an image allows for nothing" {
+  set_time_limit(2m)
+  puzzle = deal.deal(Ticket { seed: 77, number: each(0..32) })
+  expect Shot.of(puzzle, puzzle.truth())
+    == Shot { shape: puzzle.scene.vessel.shape, miss_mm: 0, correction: 100 }
+  for image in puzzle.images {
+    shot = Shot.of(puzzle, image)
+    expect shot.correction == 0 and shot.points() <= 30
+  }
+}
+
+test "a mark that is midway between two images is judged from the larger" {
+  expect shot_at(400, 373.5).correction == 152
+  expect shot_at(400, 373.6).correction == 74
 }
 
 test "each millimeter costs five points, down to none" {
