@@ -71,6 +71,16 @@ fn is_in_target(target: Target, point: Vec) -> Bool {
   }
 }
 
+fn is_in_stem(target: Target, point: Vec) -> Bool {
+  offset = point - target.center
+  (along, across) = (offset.dot(target.lean), offset.cross(target.lean).length())
+  match target.thing {
+    :straw => 0.55 < along < 17.0 and across < 0.38
+    :cherry => 0.55 < along < 2.9 and across < 0.07
+    :coin | :marble => false
+  }
+}
+
 fn check_path(scene: Scene, fill: F64, legs: [Leg]) {
   for i, leg in legs {
     // A leg that went straight through a surface or the target would be caught partway along.
@@ -78,9 +88,12 @@ fn check_path(scene: Scene, fill: F64, legs: [Leg]) {
       point = leg.ray.at(leg.length * (F64(step) + 0.01) / 19.02)
       expect plain_medium(scene, fill, point) == leg.medium
       expect point.y > 0.0 and not is_in_target(scene.target, point)
+      expect not is_in_stem(scene.target, point)
     }
 
-    expect (leg.obstacle == :target) == is_in_target(scene.target, leg.ray.at(leg.length + 1e-7))
+    beyond = leg.ray.at(leg.length + 1e-7)
+    expect (leg.obstacle == :target) == is_in_target(scene.target, beyond)
+    expect (leg.obstacle == :stem) == is_in_stem(scene.target, beyond)
     next = legs.get(i + 1) else return
     expect (next.ray.origin - leg.end()).length() < 1e-5
     expect (next.ray.direction - plain_direction_after(scene, fill, leg)).length() < 1e-6

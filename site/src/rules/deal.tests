@@ -13,6 +13,27 @@ test "a flight has each shape twice" {
   expect Shape.all.all(shape => courses.count(course => course.shape == shape) == 2)
 }
 
+test "any seed's flight opens with water, and ends with water lying on syrup" (seed: Int) {
+  set_time_limit(2m)
+  place = each(0, 1, 6, 7)
+  liquids = deal(Ticket { seed, number: place }).scene.vessel.layers.map(layer => layer.liquid)
+  expect if place < 2 {
+    liquids == [:water]
+  } else {
+    liquids is [syrup, :water] and syrup != :water
+  }
+}
+
+test "every liquid and every thing gets its turn" {
+  set_time_limit(2m)
+  scenes = List.filled_by(48, number => deal(Ticket { seed: 77, number }).scene)
+  for liquid in Liquid.all {
+    expect scenes.any(scene => scene.vessel.layers.map(layer => layer.liquid) == [liquid])
+  }
+
+  expect Thing.all.all(thing => scenes.any(scene => scene.target.thing == thing))
+}
+
 test "every dealt target is in view, isn't where it seems, and shows at the answer once drained" {
   set_time_limit(2m)
   for number in 0..96 {

@@ -55,3 +55,16 @@ test "a cherry at a tumbler's focus is smeared across it, and isn't used" {
   expect images.size >= 1 and images[0].extent > 250
   expect Puzzle.of(scene) is none
 }
+
+test "a coin that shows as just a speck isn't used" {
+  scene = Scene { ..coin_in_tank(), camera: Camera.facing(vec(0, 8.53, 3), 170, 45) }
+  expect is_seen_at(scene, middle)
+  expect find_images(scene).is_empty() and Puzzle.of(scene) is none
+}
+
+test "a coin that is seen through a second glass isn't used, since the score is for one vessel" {
+  pane = Vessel { shape: :tank, foot: vec(0, 0, 14), radius: 2, height: 30 }
+  scene = Scene { ..coin_in_tank(), others: [pane] }
+  expect is_revealed_by_draining(scene) and is_recognizable(scene, find_images(scene)[0].spot)
+  expect Puzzle.of(scene) is none
+}
