@@ -12,5 +12,10 @@ test "a flight counts its own shots, and remembers the best before it" {
     and third.earlier_best == 720
 }
 
+test "the best flight needn't be the first or the latest, and isn't the one that's being played" {
+  shots = missing_by(8, 10) + missing_by(8, 2) + missing_by(8, 5) + missing_by(8, 0)
+  expect Flight.around(31, shots).earlier_best == 720
+}
+
 expect Flight.around(8, missing_by(8, 0)) == Flight { number: 2, shots: [], earlier_best: 800 }
 expect Flight.around(0, []) == Flight { number: 1, shots: [], earlier_best: none }

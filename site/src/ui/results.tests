@@ -45,3 +45,12 @@ test "a flight has to pass the best total to beat it" {
   expect comparison(Flight { number: 2, shots: seven_shots, earlier_best: 395 })
     == " Your best is 395."
 }
+
+test rank_of {
+  249 => "The fish are safe from you"
+  250 => "You have the eye of a young heron"
+  449 => "You have the eye of a young heron"
+  450 => "You have the eye of a kingfisher"
+  649 => "You have the eye of a kingfisher"
+  650 => "You have the eye of an archerfish"
+}

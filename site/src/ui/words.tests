@@ -1,5 +1,6 @@
 import ../light/camera { middle }
 import ../light/samples { coin_in_tank }
+import ../light/space { vec }
 import ../light/vessel { Layer }
 
 test "the explanation gives the bend, the shift and the correction" {
@@ -7,6 +8,20 @@ test "the explanation gives the bend, the shift and the correction" {
   expect explanation(puzzle, middle, Shot.of(puzzle, middle))
     == "The light bent 13° from water into air. Your eye follows it straight back, so the coin "
       + "seemed 21 mm higher. You allowed for none of that."
+}
+
+// The light is at 28.3° in 3 cm of honey, at 32.1° in 5 cm of water, and at 45° in the air.
+test "with two layers, the words give each liquid's own index, and the bends in the light's order" {
+  var scene = coin_in_tank()
+  scene.vessel.layers.insert(0, Layer { liquid: :honey, top: 3.53 })
+  scene.target.center = vec(0, 0.53, -1.756)
+  expect hint(scene)
+    .ends_with("1.33 times slower in water and 1.49 times slower in honey than in air.")
+
+  puzzle = Puzzle.of(scene) else panic("the coin is in view")
+  expect explanation(puzzle, middle, Shot.of(puzzle, middle))
+    == "The light bent 4° from honey into water, then 13° from water into air. Your eye follows it "
+      + "straight back, so the coin seemed 23 mm higher. You allowed for none of that."
 }
 
 test "layers are named from the top down" {
