@@ -16,21 +16,49 @@ It's written in Stet, whose pages are experimental. It has only been tried in Ch
 
 A round is worth 100 points, less 5 for each millimeter between your mark and the target's middle. That's measured across the picture at the target's distance, so you never have to guess depth. Eight rounds make a flight.
 
-Your *correction* is how far you went from the image toward the truth, counted from 0% to 200%. Under 85% is too little, and over 115% is too much. If a vessel shows several images, you're judged from the one nearest your mark, leaving out reflections and slivers. Each vessel's gauge averages your last eight marks on it.
+Your *correction* is how far you went from the image toward the truth, counted from 0% to 200%. Under 85% is too little, and over 115% is too much. If a vessel shows several images, you're judged from the one nearest your mark, leaving out reflections and slivers. A tie goes to the larger image. Each vessel's gauge averages your last eight marks on it.
 
 The score is saved in the browser. If another tab plays a round or starts over, this one moves on with it.
 
 ## The rules that it keeps
 
-**The picture and the explanatory rays use the same refraction calculation.** Both get their paths from `trace` in light/optics.stet, and Snell's law is private to that file. This is how the code is arranged, and isn't a proved claim. Tests compare painted pixels with the diagram's paths, and compare paths with angles worked out by hand.
+`stet prove` checks the proofs. Most say nothing about a call that panics or never ends, and none says what a view draws.
 
-**A target is used only if some of it is visible from the player's viewpoint.** Every scene is checked as it's dealt, and thrown away if it fails. It's proved that no round can skip that check: each has a spot in the picture whose line of sight, traced through the full vessel, ends on the target. That the tracing is right, that the spot is painted so, and that the dealer finds a scene that passes are only tested.
+### The picture and the explanatory rays use the same refraction calculation
 
-**Each round accepts one final mark.** It's proved that a placed mark can be locked in, that it then can't be moved or locked in again, and that no liquid drains before that. It's also proved that the scorebook takes a result only for the next unplayed round, and never two for one round. That the page uses these properly through double clicks, reloads and two tabs is only tested. Browsers don't lock their storage, so if two tabs lock in within a few milliseconds, one of the two marks is kept.
+Both get their paths from `trace` in light/optics.stet. The compiler checks that nothing else calls its Snell's law, or its search for the next surface.
 
-**Draining never moves the target.** It's proved that draining or refilling leaves the target, the vessels, the viewpoint and the mark as they were, and that light is traced to the same target at every level. That the drained picture shows the target under the ring is only tested.
+- **Proved:** for any scene and level, each pixel that the painter returns has the color of the light that the diagram would trace from that pixel's middle. In the sharp picture it may instead be a blend of four such rays from within the pixel.
+- **Proved:** each path that the diagram turns into a ray is an image's light in the full vessel, or the pointer's light at the present level. The path that's used for the bold ray, the dashes and the bends in the words is that of the image that the mark was judged from, and no image is nearer to the mark.
+- **Proved:** every syrup's index is more than water's, and less than glass's.
+- **Only tested:** that the tracing is right, since the picture and the diagram would share a mistake in it. Each liquid's bend is compared with an angle worked out by hand, and a flight's light with a plain model of the glassware.
+- **Only tested:** turning a path into a color, lines or words, putting those on the page, and placing the two rings. Tests in Chromium read back the sharp picture in rounds with two layers, and the diagram, the words and the rings in a round with three images.
 
-It's also proved that a smaller miss never scores fewer points. Measuring the miss, the corrections, the averages, the totals, the sentences and the diagram are only tested.
+### A target is used only if some of it is visible from the player's viewpoint
+
+- **Checked as each scene is dealt:** one that fails is thrown away.
+- **Proved:** no round can skip that check. Each has a spot in the picture whose line of sight, traced through the full vessel, ends on the target.
+- **Only tested:** that the dealer finds a scene that passes, that the target has its own color there, and that specks, smears, reflections and views through a second glass are left out.
+
+### Each round accepts one final mark
+
+- **Proved:** a placed mark can be locked in, it then can't be moved or locked in again, and the verdict is for that mark. Before that, no liquid drains, and the diagram traces no light, draws no target and is framed the same wherever the target is.
+- **Proved:** the scorebook takes a result only for the next unplayed round, and never two for one round. The compiler checks that only locking in and starting over write the saved score.
+- **Only tested:** that the page uses these properly through double clicks, reloads and two tabs, that it shows no verdict on a mark that the scorebook refused, and that it asks before clearing the score.
+- **Not kept:** browsers don't lock their storage, so if two tabs lock in within a few milliseconds, both may show a verdict, though only one mark is saved. If storage is full the game goes on, but a reload then loses the unsaved marks, and those rounds can be played again.
+
+### Draining never moves the target
+
+- **Proved:** draining or refilling leaves the target, the vessels, the viewpoint and the mark as they were. At every level, light is traced to the same target through the same glass, and the other vessels stay full.
+- **Checked as each scene is dealt, and proved never to be skipped:** the right answer is in the picture, and its line of sight ends on the target once the vessel is empty, but not while it's full.
+- **Only tested:** the heights of the layers on the way down, and that the drained picture shows the target under the ring.
+
+### The score
+
+- **Proved:** a round is worth 100 points less 5 for each millimeter, down to none, so a smaller miss never scores less. A flight's total adds up just its own rounds.
+- **Proved:** a result is put down to the round's own vessel. A gauge's average is that of the last eight corrections on that vessel, to the nearest percent, and lies between the least and the greatest of them.
+- **Checked as it's loaded:** a saved score that can't be read gives way to a new one.
+- **Only tested:** measuring the miss and the correction, calling that too little or too much, the best earlier flight, the ranks, and drawing the gauges.
 
 ## What the optics leave out
 
