@@ -1,4 +1,4 @@
-// Scenes that are simple enough to work out by hand.
+// Scenes that the tests share. The first is simple enough to work out by hand.
 import ./camera { Camera }
 import ./space { vec }
 import ./target { Target }
@@ -19,5 +19,71 @@ pub fn coin_in_tank() -> Scene {
       layers: [Layer { liquid: :water, top: 8.53 }],
     },
     target: Target { thing: :coin, center: vec(0, 0.53, -2.022) },
+  }
+}
+
+// The marble's largest image is low on the left, where it runs into a reflection.
+pub fn marble_by_its_reflection() -> Scene {
+  Scene {
+    camera: Camera.facing(vec(-0.56, 5.17, 0), 31.6, 40.8),
+    vessel: Vessel {
+      shape: :bowl,
+      foot: vec(0, 0, 0),
+      radius: 6.89,
+      height: 10.33,
+      layers: [Layer { liquid: :mint, top: 3.72 }, Layer { liquid: :water, top: 7.44 }],
+    },
+    target: Target { thing: :marble, center: vec(-2.52, 1.26, -1.67) },
+  }
+}
+
+// The prism's right face shows a second straw, which is just a few pixels wide.
+pub fn thin_straw_in_prism() -> Scene {
+  Scene {
+    camera: Camera.facing(vec(-0.47, 5.08, 0), 35, 30.7),
+    vessel: Vessel {
+      shape: :prism,
+      foot: vec(0, 0, 0),
+      radius: 4.07,
+      height: 10.16,
+      turn: -52.5,
+      layers: [Layer { liquid: :honey, top: 4.33 }, Layer { liquid: :water, top: 8.65 }],
+    },
+    target: Target {
+      thing: :straw,
+      center: vec(-0.9, 1.15, -0.2),
+      lean: vec(0.53, 0.78, -0.33).normalize_or_zero(),
+    },
+  }
+}
+
+// The cherry is drawn out into a band, which passes under its true place.
+pub fn stretched_cherry() -> Scene {
+  Scene {
+    camera: Camera.facing(vec(-0.57, 5.27, 0), 30.1, 14.6),
+    vessel: Vessel {
+      shape: :tumbler,
+      foot: vec(0, 0, 0),
+      radius: 4.28,
+      height: 10.55,
+      layers: [Layer { liquid: :honey, top: 9 }],
+    },
+    target: Target { thing: :cherry, center: vec(-0.43, 1.01, -7.59) },
+  }
+}
+
+// The prism's back walls mirror the marble, and each reflection looks just like it.
+pub fn mirrored_marble() -> Scene {
+  Scene {
+    camera: Camera.facing(vec(0.95, 5.3, 0), 32.9, 27.5),
+    vessel: Vessel {
+      shape: :prism,
+      foot: vec(0, 0, 0),
+      radius: 3.68,
+      height: 10.6,
+      turn: -19.5,
+      layers: [Layer { liquid: :curacao, top: 8.57 }],
+    },
+    target: Target { thing: :marble, center: vec(1.45, 1.26, -3.33) },
   }
 }

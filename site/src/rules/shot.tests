@@ -1,5 +1,6 @@
 import ../light/samples { coin_in_tank }
 import ./deal { Ticket }
+import ./images { light_at }
 
 // The coin shows at heights of 300 and 447 in the picture, and is really at 348.34. A pixel there
 // is 0.4357 mm.
@@ -36,6 +37,18 @@ test "in any dealt round the truth is perfect, and a mark on an image allows for
     shot = Shot.of(puzzle, image)
     expect shot.correction == 0 and shot.points() <= 30
   }
+}
+
+test "a player who marks the target where it looks is told of correcting too little" {
+  (scene, mark) = each(
+    (samples.marble_by_its_reflection(), Spot { x: 295, y: 400 }),
+    (samples.thin_straw_in_prism(), Spot { x: 479, y: 405 }),
+    (samples.stretched_cherry(), Spot { x: 380, y: 372 }),
+    (samples.mirrored_marble(), Spot { x: 463, y: 377 }),
+  )
+  expect light_at(scene, mark).reaches_target()
+  lean = Puzzle.of(scene).map(puzzle => lean_of(Shot.of(puzzle, mark).correction))
+  expect lean is none | some(:too_little)
 }
 
 test "a mark that is midway between two images is judged from the larger" {
