@@ -1,4 +1,6 @@
+import ../light/optics { trace }
 import ../light/samples { coin_in_tank }
+import ../light/world { World }
 import ./deal { Ticket }
 import ./images { light_at }
 
@@ -49,6 +51,21 @@ test "a player who marks the target where it looks is told of correcting too lit
   expect light_at(scene, mark).reaches_target()
   lean = Puzzle.of(scene).map(puzzle => lean_of(Shot.of(puzzle, mark).correction))
   expect lean is none | some(:too_little)
+}
+
+// This looks at every seventh pixel for itself, and doesn't rely on the search for images.
+test "in any dealt round, marking what shows of the target is too little, on all but a speck of it" {
+  set_time_limit(2m)
+  puzzle = deal.deal(Ticket { seed: 77, number: each(0..64) })
+  world = World.of(puzzle.scene, 1)
+  var misjudged_pixels = 0
+  for pixel in 0..800 * 600 by 7 {
+    mark = Spot { x: F64(pixel % 800), y: F64(pixel / 800) }
+    if not trace(world, puzzle.scene.camera.line_of_sight(mark)).reaches_target() { continue }
+    if lean_of(Shot.of(puzzle, mark).correction) != :too_little { misjudged_pixels += 7 }
+  }
+
+  expect misjudged_pixels < 17 * 17
 }
 
 test "a mark that is midway between two images is judged from the larger" {
