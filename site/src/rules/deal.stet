@@ -36,7 +36,7 @@ pub fn deal(ticket: Ticket) -> Puzzle {
   thing = course.things[rng.below(course.things.size)]
   liquids = choose_liquids(edit rng, course, ticket.number % flight_size)
   for _ in 0..max_attempts {
-    scene = propose(edit rng, course.shape, thing, liquids) else continue
+    scene = propose(edit rng, course.shape, thing, liquids)
     if Puzzle.of(scene) is some(puzzle) { return puzzle }
   }
 
@@ -55,14 +55,9 @@ fn choose_liquids(edit rng: Rng, course: Course, place: Int) -> List<Liquid> {
   }
 }
 
-fn propose(edit rng: Rng, shape: Shape, thing: Thing, liquids: [Liquid]) -> Scene? {
-  vessel = pour(edit rng, shape, liquids)
+fn propose(edit rng: Rng, shape: Shape, thing: Thing, liquids: [Liquid]) -> Scene {
+  (vessel, target) = arrange(edit rng, shape, thing, liquids)
   is_behind = thing == :cherry
-  target = if is_behind {
-    put_behind(edit rng, vessel)
-  } else {
-    try put_inside(edit rng, vessel, thing)
-  }
 
   // The view is never centered on the target, which would give it away.
   focus = vec(between(edit rng, -1, 1), vessel.height * 0.5, 0)
@@ -70,6 +65,15 @@ fn propose(edit rng: Rng, shape: Shape, thing: Thing, liquids: [Liquid]) -> Scen
   distance = 13.0 + 2.7 * max(vessel.reach(), vessel.height * 0.6)
   others: List<Vessel> = [bystander(edit rng, vessel, -1), bystander(edit rng, vessel, 1)]
   Scene { camera: Camera.facing(focus, distance, pitch), vessel, others, target }
+}
+
+// Tries again whenever the thing would touch the glass, which costs next to nothing.
+fn arrange(edit rng: Rng, shape: Shape, thing: Thing, liquids: [Liquid]) -> (Vessel, Target) {
+  loop {
+    vessel = pour(edit rng, shape, liquids)
+    if thing == :cherry { return (vessel, put_behind(edit rng, vessel)) }
+    if put_inside(edit rng, vessel, thing) is some(target) { return (vessel, target) }
+  }
 }
 
 fn pour(edit rng: Rng, shape: Shape, liquids: [Liquid]) -> Vessel {

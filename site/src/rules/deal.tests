@@ -84,7 +84,7 @@ test "at least one proposal in 50 is fit to play, for every course, thing and ex
     while fit < 4 {
       attempts += 1
       expect attempts <= 200
-      scene = propose(edit rng, course.shape, thing, liquids) else continue
+      scene = propose(edit rng, course.shape, thing, liquids)
       if Puzzle.of(scene) is not none { fit += 1 }
     }
   }
