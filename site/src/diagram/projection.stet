@@ -30,7 +30,7 @@ pub data Projection { tilt: F64, scale: F64 = 1.0, origin: Point = vec2(0.0, 0.0
 pub fn Projection.of(scene: Scene, vantage: Vantage, also: [Vec] = []) -> Projection {
   vessel = scene.vessel
   var points = skin_of(vessel, 0, vessel.height)
-  if scene.target.thing == :cherry { points.push(vec(0, 0, -vessel.reach() - 5.0)) }
+  if scene.target.thing == :cherry { points.push(vec(0, 0, -vessel.reach() - 7.5)) }
   close = fitted(points + also, vantage.tilt)
   wide = fitted(points + [scene.camera.eye], vantage.tilt)
   Projection {

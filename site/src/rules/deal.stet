@@ -106,8 +106,10 @@ fn bystander(edit rng: Rng, beside: Vessel, side: F64) -> Vessel {
   vessel
 }
 
+// A tumbler is a lens, which smears a cherry that is near its focus, so that one lies further back.
 fn put_behind(edit rng: Rng, vessel: Vessel) -> Target {
-  away = heading(between(edit rng, 162, 198)) * (vessel.reach() + between(edit rng, 1.3, 3.5))
+  (near, far) = if vessel.shape == :tumbler { (3.5, 6.5) } else { (1.3, 3.5) }
+  away = heading(between(edit rng, 162, 198)) * (vessel.reach() + between(edit rng, near, far))
   lean = (up + heading(between(edit rng, 0, 360)) * 0.3).normalize_or_zero()
   Target { thing: :cherry, center: away + up * Thing.cherry.rest, lean }
 }
