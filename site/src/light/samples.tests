@@ -37,7 +37,7 @@ pub fn marble_by_its_reflection() -> Scene {
   }
 }
 
-// The prism's right face shows a second straw, which is just a few pixels wide.
+// The prism's right face shows a second straw, whose tip the two layers break into slivers.
 pub fn thin_straw_in_prism() -> Scene {
   Scene {
     camera: Camera.facing(vec(-0.47, 5.08, 0), 35, 30.7),

@@ -4,16 +4,16 @@ import ../light/optics { LightPath, trace }
 import ../light/world { Scene, World }
 
 // The picture is searched at one spot in each square of this many pixels a side.
-const cell_size = 6
+const cell_size = 3
 
 // An image that covers fewer cells than this is a sliver, which nobody could be asked to find.
-const least_cells = 6
+const least_cells = 24
 
 type Cell = (Int, Int)
 
 // `spot` is where it comes closest to showing the target's middle. `extent` is its width or its
 // height in pixels, whichever is more.
-pub data Image { spot: Spot, extent: Int }
+pub data Image { spot: Spot, extent: Int, is_reflection: Bool }
 
 // The light that reaches the player from one spot in the picture.
 pub fn light_at(scene: Scene, spot: Spot, fill: F64 = 1.0) -> LightPath {
@@ -24,22 +24,34 @@ pub fn light_at(scene: Scene, spot: Spot, fill: F64 = 1.0) -> LightPath {
 export fn find_images(scene: Scene) -> List<Image> {
   patches =
     split_into_patches(cells_showing_target(scene)).filter(patch => patch.size >= least_cells)
-  patches
-    .sorted_by(patch => -patch.size)
-    .map(patch => Image { spot: middle_of(scene, patch), extent: extent_of(patch) })
+  patches.sorted_by(patch => -patch.size).map(patch => image_of(scene, patch))
 }
 
+// A spot for each cell where the target shows, even in a reflection or a sliver.
+export fn find_sightings(scene: Scene) -> List<Spot> { cells_showing_target(scene).map(spot_of) }
+
+// Tries every fifth cell of each row and column, and spreads out from any that shows the target.
 fn cells_showing_target(scene: Scene) -> List<Cell> {
   world = World.of(scene, 1)
-  var cells = List<Cell>()
+  var waiting = List<Cell>()
   for row in 0..picture_height / cell_size {
-    for column in 0..picture_width / cell_size {
-      path = trace(world, scene.camera.line_of_sight(spot_of((column, row))))
-      if path.reaches_target() { cells.push((column, row)) }
-    }
+    for column in row * 2 % 5..picture_width / cell_size by 5 { waiting.push((column, row)) }
   }
 
-  cells
+  var cells = Set<Cell>()
+  while waiting.pop() is some(cell) {
+    spot = spot_of(cell)
+    if cells.has(cell) or not spot.is_in_picture() { continue }
+    if not trace(world, scene.camera.line_of_sight(spot)).reaches_target() { continue }
+    cells.add(cell)
+    waiting.extend(block_around(cell))
+  }
+
+  cells.keys()
+}
+
+fn block_around(cell: Cell) -> List<Cell> {
+  List.filled_by(9, i => (cell.0 + i % 3 - 1, cell.1 + i / 3 - 1))
 }
 
 fn split_into_patches(cells: [Cell]) -> List<List<Cell>> {
@@ -59,12 +71,24 @@ fn claim_patch(edit unclaimed: Set<Cell>, first: Cell) -> List<Cell> {
   while waiting.pop() is some(cell) {
     if not unclaimed.swap_remove(cell) { continue }
     patch.push(cell)
-    for down in -1..=1 {
-      for right in -1..=1 { waiting.push((cell.0 + right, cell.1 + down)) }
-    }
+    waiting.extend(block_around(cell))
   }
 
   patch
+}
+
+// An image can run into its own reflection, and then it's the bent part that counts.
+fn image_of(scene: Scene, patch: [Cell]) -> Image {
+  (world, spots) = (World.of(scene, 1), patch.map(spot_of))
+  bent = spots.count(spot => not is_mirrored(trace(world, scene.camera.line_of_sight(spot))))
+  is_reflection = bent < least_cells
+  rough = best_aimed(scene, spots, is_reflection)
+  var nearby = List<Spot>()
+  for down in -cell_size..=cell_size {
+    for right in -cell_size..=cell_size { nearby.push(rough.moved(F64(right), F64(down))) }
+  }
+
+  Image { spot: best_aimed(scene, nearby, is_reflection), extent: extent_of(patch), is_reflection }
 }
 
 fn extent_of(patch: [Cell]) -> Int {
@@ -73,22 +97,12 @@ fn extent_of(patch: [Cell]) -> Int {
   max(columns.size, rows.size) * cell_size
 }
 
-fn middle_of(scene: Scene, patch: [Cell]) -> Spot {
-  rough = best_aimed(scene, patch.map(spot_of))
-  var nearby = List<Spot>()
-  for down in -cell_size..=cell_size {
-    for right in -cell_size..=cell_size { nearby.push(rough.moved(F64(right), F64(down))) }
-  }
-
-  best_aimed(scene, nearby)
-}
-
 // The spot whose light comes most nearly from the target's middle.
-fn best_aimed(scene: Scene, spots: [Spot]) -> Spot {
-  center = scene.target.center
+fn best_aimed(scene: Scene, spots: [Spot], is_reflection: Bool) -> Spot {
+  (world, center) = (World.of(scene, 1), scene.target.center)
   best = spots.min_by(spot => {
-    path = light_at(scene, spot)
-    if not path.reaches_target() { return F64.max_value() }
+    path = trace(world, scene.camera.line_of_sight(spot))
+    if not path.reaches_target() or is_mirrored(path) != is_reflection { return F64.max_value() }
     (path.last().ray.nearest_to(center) - center).length()
   })
 
@@ -96,5 +110,16 @@ fn best_aimed(scene: Scene, spots: [Spot]) -> Spot {
 }
 
 fn spot_of(cell: Cell) -> Spot {
-  Spot { x: (F64(cell.0) + 0.5) * F64(cell_size), y: (F64(cell.1) + 0.5) * F64(cell_size) }
+  Spot { x: F64(cell.0 * cell_size), y: F64(cell.1 * cell_size) }
+}
+
+fn is_mirrored(path: LightPath) -> Bool {
+  for i in 1..path.legs.size {
+    normal = path.legs[i - 1].normal
+    if normal.dot(path.legs[i - 1].ray.direction) * normal.dot(path.legs[i].ray.direction) < 0.0 {
+      return true
+    }
+  }
+
+  false
 }

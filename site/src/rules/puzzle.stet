@@ -1,7 +1,8 @@
 import ../light/camera { Spot }
 import ../light/optics { LightPath }
 import ../light/world { Scene }
-import ./images { find_images, light_at }
+import ./images { find_images, find_sightings, light_at }
+import ./shot { Shot, correction_of, lean_of }
 
 // A scene that is fit to be played. `images` are the spots where its target seems to be.
 pub type Puzzle { pub readonly scene: Scene, pub readonly images: List<Spot> }
@@ -10,12 +11,17 @@ pub type Puzzle { pub readonly scene: Scene, pub readonly images: List<Spot> }
   claim every image in @images { is_seen_at(@scene, image) }
   // The answer is in the picture, and the target shows there once it's drained, but not before.
   claim is_revealed_by_draining(@scene)
+  // A player who just marks what they see is told that they corrected too little.
+  claim misjudged_sightings(@scene, @images) < speck_size
 
 // An image that is nearer than this to the truth would leave the player nothing to correct.
 const least_shift_mm = 14.0
 
 // A lens can smear a target right across the glass, and then it doesn't seem to be anywhere.
 const widest_image = 200
+
+// Most scenes have a stray speck of the target in a wall, with fewer sightings than this.
+const speck_size = 24
 
 // Returns none unless the target can be seen, and the scene makes a fair question.
 pub fn Puzzle.of(scene: Scene) -> Puzzle? {
@@ -26,14 +32,14 @@ pub fn Puzzle.of(scene: Scene) -> Puzzle? {
   if found.any(image => image.extent > widest_image) { return none }
 
   // A reflection in a wall may show too, but marks are only judged against bent light.
-  images = found.map(image => image.spot).filter(spot => not is_mirrored(light_at(scene, spot)))
+  images = found.filter(image => not image.is_reflection).map(image => image.spot)
   if images.is_empty() or not images.all(image => is_seen_at(scene, image)) { return none }
-  puzzle = Puzzle { scene, images }
-  if not is_recognizable(scene, images[0]) or not images.all(image => puzzle.is_fair(image)) {
+  if not is_recognizable(scene, images[0]) or not images.all(image => is_fair(scene, image)) {
     return none
   }
 
-  puzzle
+  if misjudged_sightings(scene, images) >= speck_size { return none }
+  Puzzle { scene, images }
 }
 
 // The right answer, which is where the target would be seen if light went straight.
@@ -43,17 +49,50 @@ pub proof fn draining_shows_the_target_at_the_truth(puzzle: Puzzle) {
   claim light_at(puzzle.scene, puzzle.truth(), fill: 0).last().obstacle == :target
 }
 
-// It's measured across the line of sight, as far away as the target.
-pub fn Puzzle.mm_from_truth(self, spot: Spot) -> F64 {
-  spot.distance_to(@truth()) * @scene.camera.pixel_size_at(@scene.target.center) * 10.0
-}
+pub fn Puzzle.mm_from_truth(self, spot: Spot) -> F64 { mm_from_target(@scene, spot) }
 
 // The image that a player most likely started from.
 pub fn Puzzle.image_nearest(self, mark: Spot) -> Spot {
   claim any image in @images { identical(image, result) }
   claim every image in @images { not (image.distance_to(mark) < result.distance_to(mark)) }
 
-  @images.min_by(image => image.distance_to(mark)) else panic("a puzzle has an image")
+  nearest(@images, mark)
+}
+
+fn nearest(images: [Spot], mark: Spot) -> Spot {
+  images.min_by(image => image.distance_to(mark)) else panic("a puzzle has an image")
+}
+
+// It's measured across the line of sight, as far away as the target.
+fn mm_from_target(scene: Scene, spot: Spot) -> F64 {
+  (camera, center) = (scene.camera, scene.target.center)
+  spot.distance_to(camera.spot_of(center)) * camera.pixel_size_at(center) * 10.0
+}
+
+// A reflection, a sliver or the far end of a smear can lie beyond the truth, as seen from the
+// nearest image. A mark on it would count as a correction that the player never made.
+fn is_misjudged(scene: Scene, images: [Spot], sighting: Spot) -> Bool {
+  truth = scene.camera.spot_of(scene.target.center)
+  lean_of(correction_of(nearest(images, sighting), truth, sighting)) != :too_little
+}
+
+fn misjudged_sightings(scene: Scene, images: [Spot]) -> Int {
+  find_sightings(scene).count(sighting => is_misjudged(scene, images, sighting))
+}
+
+// Each sighting stands for nine pixels, so 24 of them would fill a square 15 pixels wide.
+pub proof fn marking_what_you_see_is_too_little(puzzle: Puzzle, sightings: [Spot]) {
+  require identical(sightings, find_sightings(puzzle.scene)[..])
+
+  claim if misjudged_sightings(puzzle.scene, puzzle.images) returns _ {
+    sightings.count(mark => Shot.of(puzzle, mark).correction >= 85) < 24
+  }
+
+  count_same(
+    sightings,
+    mark => Shot.of(puzzle, mark).correction >= 85,
+    mark => is_misjudged(puzzle.scene, puzzle.images, mark),
+  )
 }
 
 fn is_seen_at(scene: Scene, spot: Spot) -> Bool {
@@ -85,21 +124,10 @@ fn is_recognizable(scene: Scene, image: Spot) -> Bool {
 
 // A fair image is well away from the truth. It's made by the round's own vessel, so that the score
 // is put down to the right one.
-fn Puzzle.is_fair(self, image: Spot) -> Bool {
-  legs = light_at(@scene, image).legs
-  body = @scene.vessel.body()
-  @mm_from_truth(image) >= least_shift_mm
+fn is_fair(scene: Scene, image: Spot) -> Bool {
+  legs = light_at(scene, image).legs
+  body = scene.vessel.body()
+  mm_from_target(scene, image) >= least_shift_mm
     and legs.any(leg => leg.medium is :liquid(_))
     and legs.all(leg => leg.medium == :air or body.contains(leg.ray.origin))
-}
-
-fn is_mirrored(path: LightPath) -> Bool {
-  for i in 1..path.legs.size {
-    normal = path.legs[i - 1].normal
-    if normal.dot(path.legs[i - 1].ray.direction) * normal.dot(path.legs[i].ray.direction) < 0.0 {
-      return true
-    }
-  }
-
-  false
 }

@@ -19,6 +19,11 @@ test "the coin also shows through the tank's front, and its reflection in the ba
   expect Puzzle.of(coin_in_tank()) is some(puzzle) and puzzle.images == [middle, front]
 }
 
+test "an image that runs into a reflection still counts" {
+  largest = find_images(samples.marble_by_its_reflection())[0]
+  expect not largest.is_reflection and largest.spot.distance_to(Spot { x: 295, y: 400 }) < 40.0
+}
+
 test "a cherry that a full prism hides altogether isn't used" {
   scene = Scene {
     camera: Camera.facing(vec(0, 4, 0), 40, 0),

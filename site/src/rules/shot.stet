@@ -25,7 +25,7 @@ pub fn Shot.of(puzzle: Puzzle, mark: Spot) -> Shot {
   }
 }
 
-fn correction_of(image: Spot, truth: Spot, mark: Spot) -> Correction {
+pub fn correction_of(image: Spot, truth: Spot, mark: Spot) -> Correction {
   (right, down) = (truth.x - image.x, truth.y - image.y)
   share = ((mark.x - image.x) * right + (mark.y - image.y) * down) / (right * right + down * down)
   (share * 100.0).round().to_int_clamped(0, 200)
