@@ -87,3 +87,18 @@ pub fn mirrored_marble() -> Scene {
     target: Target { thing: :marble, center: vec(1.45, 1.26, -3.33) },
   }
 }
+
+// The bowl's rim acts as a prism, and shows a small image of the coin at about (385, 276).
+pub fn coin_under_rim() -> Scene {
+  Scene {
+    camera: Camera.facing(vec(0.5385, 5.142, 0), 31.511, 40.894),
+    vessel: Vessel {
+      shape: :bowl,
+      foot: vec(0, 0, 0),
+      radius: 6.856,
+      height: 10.284,
+      layers: [Layer { liquid: :honey, top: 4.027 }, Layer { liquid: :water, top: 8.054 }],
+    },
+    target: Target { thing: :coin, center: vec(0.074, 0.53, 1.625) },
+  }
+}

@@ -24,6 +24,15 @@ test "with two layers, the words give each liquid's own index, and the bends in 
       + "straight back, so the coin seemed 23 mm higher. You allowed for none of that."
 }
 
+test "the words don't leave out a bend at the rim, which has air on both sides" {
+  puzzle = Puzzle.of(samples.coin_under_rim()) else panic("the coin is in view")
+  mark = Spot { x: 385, y: 276 }
+  expect explanation(puzzle, mark, Shot.of(puzzle, mark))
+    == "The light bent 2° from honey into water, then 5° from water into air, then 29° through the "
+      + "glass. Your eye follows it straight back, so the coin seemed 54 mm higher. You allowed "
+      + "for none of that."
+}
+
 test "layers are named from the top down" {
   layers: List<Layer> = [Layer { liquid: :honey, top: 3 }, Layer { liquid: :water, top: 6 }]
   expect describe(Vessel { ..coin_in_tank().vessel, layers }) == "a tank of water over honey"
