@@ -1,7 +1,8 @@
 import ../light/camera { middle }
 import ../light/samples { coin_in_tank }
 import ../light/space { vec }
-import ../rules/images { light_at }
+import ../rules/deal { Ticket }
+import ../rules/images { find_sightings, light_at }
 
 fn is_near(a: Vec, b: Vec) -> Bool { (a - b).length() < 0.01 }
 
@@ -15,6 +16,16 @@ test "the coin's light runs from its top to the eye, with one bend of 12.9° at 
   [bend] = bends_in(path) else panic("there is one bend")
   expect bend.from == :liquid(:water) and bend.into == :air
   expect bend.degrees.is_near(45.0 - 32.118, 0.001) and is_near(bend.place, corners[1])
+}
+
+test "wherever a dealt target shows, the bends that are named account for its light's whole turn" {
+  set_time_limit(2m)
+  scene = deal.deal(Ticket { seed: 77, number: each(0..32) }).scene
+  for spot in find_sightings(scene) {
+    path = light_at(scene, spot)
+    turn = degrees_between(path.legs[0].ray.direction, path.last().ray.direction)
+    expect turn < bends_in(path).sum(bend => bend.degrees) + 1.0
+  }
 }
 
 test "followed straight back, that light seems to start higher up" {
