@@ -43,8 +43,10 @@ pub fn bends_in(path: LightPath) -> List<Bend> {
   var bends = List<Bend>()
   for i in reverse 1..legs.size {
     (from, into) = (legs[i], legs[i - 1])
-    if from.medium == into.medium { continue }
     degrees = degrees_between(from.ray.direction, into.ray.direction)
+
+    // A wall with air on both sides hardly turns light, except at its rim.
+    if from.medium == into.medium and degrees < 0.5 { continue }
     bends.push(Bend {
       from: from.medium,
       into: into.medium,

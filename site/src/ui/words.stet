@@ -75,6 +75,7 @@ pub fn explanation(puzzle: Puzzle, mark: Spot, shot: Shot) -> Text {
 }
 
 fn describe_bend(bend: Bend) -> Text {
+  if bend.from == bend.into { return "{bend.degrees.to_fixed(0)}° through the glass" }
   "{bend.degrees.to_fixed(0)}° from {name_of(bend.from)} into {name_of(bend.into)}"
 }
 
