@@ -1,5 +1,5 @@
 import ../light/world { World }
-import ./images { find_images, light_at }
+import ./images { find_images, find_sightings, light_at }
 
 test "a ticket always gives the same puzzle, and another ticket gives another" {
   puzzle = deal(Ticket { seed: 5, number: 0 })
@@ -70,6 +70,12 @@ fn is_clear_of_glass(scene: Scene) -> Bool {
   }
 
   true
+}
+
+test "a straw's tip doesn't sink into a bowl's sloping wall" {
+  scene = deal(Ticket { seed: 77, number: 27 }).scene
+  expect scene.vessel.shape == :bowl and scene.target.thing == :straw
+  expect find_sightings(scene).all(spot => light_at(scene, spot).last().medium != :glass)
 }
 
 // At this rate, the chance that `deal` runs out of attempts is under one in 10^40.
