@@ -1,3 +1,4 @@
+import ../light/space { Ray }
 import ../light/world { World }
 import ./images { find_images, find_sightings, light_at }
 
@@ -76,6 +77,21 @@ test "a straw's tip doesn't sink into a bowl's sloping wall" {
   scene = deal(Ticket { seed: 77, number: 27 }).scene
   expect scene.vessel.shape == :bowl and scene.target.thing == :straw
   expect find_sightings(scene).all(spot => light_at(scene, spot).last().medium != :glass)
+}
+
+test "no part of a proposed target's skin is in the glass, whatever the vessel and the thing" {
+  var rng = random.new(1)
+  (shape, thing) = (Shape.all[each(0..4)], Thing.all[each(0..4)])
+  for _ in 0..200 {
+    scene = propose(edit rng, shape, thing, [:water])
+    world = World.of(scene, 1)
+    for _ in 0..200 {
+      outward = heading(between(edit rng, 0, 360)) + up * between(edit rng, -1.5, 1.5).tan()
+      ray = Ray.between(scene.target.center, scene.target.center + outward)
+      inside = world.target.span(ray, 10) else panic("the ray starts inside the target")
+      expect world.medium_at(ray.at(inside.leave)) != :glass
+    }
+  }
 }
 
 // At this rate, the chance that `deal` runs out of attempts is under one in 10^40.
