@@ -118,7 +118,9 @@ fn put_behind(edit rng: Rng, vessel: Vessel) -> Target {
 fn put_inside(edit rng: Rng, vessel: Vessel, thing: Thing) -> Target? {
   angle = between(edit rng, 0, 360)
   center = heading(angle) * (vessel.reach() * rng.float().sqrt()) + up * (floor_height + thing.rest)
-  if not has_room(vessel, center, thing.radius + 0.3) { return none }
+
+  // A bowl is narrower below the thing's middle.
+  if not has_room(vessel, center - up * (thing.rest / 2.0), thing.radius + 0.3) { return none }
   if thing != :straw { return Target { thing, center } }
 
   across = heading(angle + between(edit rng, 110, 250)) * 0.1
