@@ -1,4 +1,4 @@
-import test_tabs { BrowserTab, css, open_tab, wait }
+import test_tabs { BrowserTab, css, open_blank_tab, open_tab, wait }
 
 import ../playing { drain, first_image, first_truth, mark, open_game, puzzle_for }
 import ../rules/shot { Shot }
@@ -122,4 +122,28 @@ test "a tab that missed another's final mark neither saves nor judges a second o
 
   expect tab.stored(:local, "scorebook") == played
   expect readings(tab)[0] == "0%, too little" and tab.is_visible("Round 2 of 8")
+}
+
+fn open_first_visit() -> BrowserTab {
+  tab = open_blank_tab()
+  tab.visit("/")
+  tab.set_frame_rate(2)
+  wait(50ms)
+  tab
+}
+
+// Makes a final mark, and returns where the target seemed to be, which tells scenes apart.
+fn lock_in(tab: BrowserTab) -> Text {
+  mark(tab, first_image)
+  tab.click("Lock in and drain")
+  tab.attribute(css(".ring.seemed"), "transform") else panic("the mark was taken")
+}
+
+test "clearing the browser's data doesn't bring back a round that has had its final mark" {
+  set_time_limit(2m)
+  tab = open_first_visit()
+  played = lock_in(tab)
+  tab.store(:local, "scorebook", none)
+  wait(50ms)
+  expect lock_in(tab) != played
 }
