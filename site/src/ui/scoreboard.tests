@@ -147,3 +147,29 @@ test "clearing the browser's data doesn't bring back a round that has had its fi
   wait(50ms)
   expect lock_in(tab) != played
 }
+
+type Loss = cleared | started_over
+
+test "however the score is lost, and however often, no scene takes a second final mark" {
+  set_time_limit(2m)
+  tab = open_first_visit()
+  var played = Set.of([lock_in(tab)])
+  for loss in each(
+    [Loss.cleared, :cleared, :cleared],
+    [Loss.started_over, :started_over, :cleared],
+  ) {
+    match loss {
+      :cleared => tab.store(:local, "scorebook", none)
+      :started_over => {
+        wait(4s)
+        tab.click("Start over")
+        tab.click("Clear my score")
+      }
+    }
+
+    wait(50ms)
+    scene = lock_in(tab)
+    expect not played.has(scene)
+    played.add(scene)
+  }
+}
