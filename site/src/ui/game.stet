@@ -11,6 +11,7 @@ import ../rules/shot { Shot }
 
 const drain_ms = 3000.0
 
+// This stands in while nothing is saved. None of its rounds has ever been played.
 var blank_book = new_book()
 live book = storage.slot("scorebook", @blank_book, on.outside_change: next_round())
 
@@ -95,7 +96,9 @@ fn commit_mark() {
   var round = @current else return
   shot = round.commit() else return
   played = @ticket
-  if @book.change(it => it.record(played, shot)) { show_outcome(round, shot) } else { next_round() }
+  is_taken = @book.change(it => it.record(played, shot))
+  @blank_book = new_book()
+  if is_taken { show_outcome(round, shot) } else { next_round() }
 }
 
 fn show_outcome(take round: Round, shot: Shot) {

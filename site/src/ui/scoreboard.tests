@@ -148,6 +148,19 @@ test "clearing the browser's data doesn't bring back a round that has had its fi
   expect lock_in(tab) != played
 }
 
+test "a first visit keeps its score from round to round, even if nothing can be saved" {
+  set_time_limit(2m)
+  tab = open_first_visit()
+  tab.set_storage_full(true)
+  _ = lock_in(tab)
+  wait(4s)
+  expect tab.is_visible("Your changes couldn't be saved on this device.")
+  tab.click("Next round")
+  wait(50ms)
+  _ = lock_in(tab)
+  expect tab.is_visible("Round 2 of 8") and tab.count(css(".dot")) == 1
+}
+
 type Loss = cleared | started_over
 
 test "however the score is lost, and however often, no scene takes a second final mark" {
