@@ -82,6 +82,21 @@ test "the pointer's light goes straight through the empty glass, and bends once 
   expect not is_green(color_at(tab, Vantage {}, unbent_part))
 }
 
+test "once the vessel has drained, the arrow keys trace light, starting from the mark"
+    with test_tabs {
+  set_time_limit(2m)
+  tab = open_game()
+  mark(tab, first_image.moved(-20, 0))
+  drain(tab)
+  tab.click("Side")
+  tab.click("Close-up")
+  wait(2s)
+  tab.press_in(css("#board"), "shift+right")
+  expect tab.is_visible("Pointer")
+  expect is_green(color_at(tab, Vantage {}, unbent_part))
+  expect is_drawn_at(tab, ".crosshair", first_image.moved(-20, 0))
+}
+
 // One of the three images of the second round's coin. `wet_part` is on its light's way through the
 // water, `exit` is where that bends into the air, and `ghost` is where it seems to come from. They
 // were worked out from the tank's measurements, without the tracer.
