@@ -1,0 +1,30 @@
+import test_tabs { BrowserTab, TestColor, css, wait }
+
+import ../playing { drain, mark, open_game }
+
+// The page's words, and a cut down the diagram, which any light to the eye has to cross.
+fn what_shows(tab: BrowserTab) -> (Text, List<TestColor>) {
+  cut = List.filled_by(100, i => tab.color_at(css("#diagram"), 130, F64(i) * 2.5))
+  (tab.screen(), cut)
+}
+
+test "the keys and the pointer get the same from the page, before and after the final mark"
+    with test_tabs {
+  set_time_limit(3m)
+  (start, goal) = (Spot { x: 340, y: 380 }, Spot { x: 360, y: 400 })
+  tab = open_game()
+  mark(tab, start)
+  if each(false, true) {
+    drain(tab)
+    wait(2s)
+  }
+
+  before = what_shows(tab)
+  tab.press("shift+right")
+  tab.press("shift+down")
+  by_keys = what_shows(tab)
+  tab.press("shift+up")
+  mark(tab, goal)
+  expect by_keys == what_shows(tab)
+  expect by_keys != before
+}
