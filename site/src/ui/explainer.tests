@@ -95,6 +95,7 @@ test "once the vessel has drained, the arrow keys trace light, starting from the
   expect tab.is_visible("Pointer")
   expect is_green(color_at(tab, Vantage {}, unbent_part))
   expect is_drawn_at(tab, ".crosshair", first_image.moved(-20, 0))
+  expect is_drawn_at(tab, "#marks .probe", first_image)
 }
 
 // One of the three images of the second round's coin. `wet_part` is on its light's way through the

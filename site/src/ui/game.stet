@@ -71,8 +71,11 @@ pub fn place_mark(spot: Spot) {
   if edit @current is some(round) { round.place(spot.kept_in_picture()) }
 }
 
-pub fn nudge_mark(right: F64, down: F64) {
-  place_mark((@current?.spot() else middle).moved(right, down))
+// Moves the mark until it's final, and after that the probe, which starts from the mark.
+pub fn nudge(right: F64, down: F64) {
+  spot = (@probe else @current?.spot() else middle).moved(right, down).kept_in_picture()
+  place_mark(spot)
+  set_probe(spot)
 }
 
 pub fn set_probe(spot: Spot?) {

@@ -9,6 +9,10 @@ pub view Crosshair(spot: Spot) {
   </g>
 }
 
+pub view Probe(spot: Spot) {
+  <g class="probe" transform="translate({spot.x.round()} {spot.y.round()})"><circle r="6"/></g>
+}
+
 pub view Answer(puzzle: Puzzle, mark: Spot, shows_truth: Bool) {
   image = puzzle.image_nearest(mark)
   truth = puzzle.truth()

@@ -5,7 +5,7 @@ import ../light/camera { Spot, picture_height, picture_width }
 import ../rules/round { Round }
 import ../rules/shot { points_per_mm }
 import ./game
-import ./marks { Answer, Crosshair }
+import ./marks { Answer, Crosshair, Probe }
 import ./picture { Picture }
 import ./words
 
@@ -73,7 +73,13 @@ view Board(round: Round) {
     class.aiming={game.stage == :aiming}
     tabindex="0"
     role="application"
-    aria-label="The picture. The arrow keys move your mark, and Enter locks it in."
+    aria-label={
+      if round.mark is :final(_) {
+        "The picture. The arrow keys trace its light, and Enter goes on."
+      } else {
+        "The picture. The arrow keys move your mark, and Enter locks it in."
+      }
+    }
     on.keydown={press_key(event)}
   >
     <Picture scene={round.puzzle.scene} fill={round.fill}/>
@@ -90,6 +96,7 @@ view Board(round: Round) {
         <Answer puzzle={round.puzzle} mark={mark} shows_truth={game.stage != :draining}/>
       }
       if round.spot() is some(spot) { <Crosshair spot={spot}/> }
+      if game.probe is some(spot) { <Probe spot={spot}/> }
     </svg>
   </div>
 }
@@ -103,10 +110,10 @@ fn press_key(event: KeyEvent) {
   if event.alt or event.ctrl or event.meta { return }
   step = if event.shift { 20.0 } else { 4.0 }
   match event.key {
-    "ArrowLeft" => game.nudge_mark(-step, 0)
-    "ArrowRight" => game.nudge_mark(step, 0)
-    "ArrowUp" => game.nudge_mark(0, -step)
-    "ArrowDown" => game.nudge_mark(0, step)
+    "ArrowLeft" => game.nudge(-step, 0)
+    "ArrowRight" => game.nudge(step, 0)
+    "ArrowUp" => game.nudge(0, -step)
+    "ArrowDown" => game.nudge(0, step)
     "Enter" => if not event.repeat { game.go_on() }
     else => return
   }
@@ -130,7 +137,7 @@ view Controls(round: Round) {
           on.input={game.set_fill(F64(value) / 100.0)}
         />
       </label>
-      <p>"Point anywhere in the picture to trace its light."</p>
+      <p>"Point, or use the arrow keys, to trace any light."</p>
     } else if round.mark is :unplaced {
       <p>
         <strong>"Click or tap where it will be once the liquid has gone."</strong>
