@@ -1,6 +1,6 @@
 import test_tabs { BrowserTab, TestColor, css, wait }
 
-import ../playing { drain, mark, open_game }
+import ../playing { drain, first_truth, is_drawn_at, mark, open_game }
 
 // The page's words, and a cut down the diagram, which any light to the eye has to cross.
 fn what_shows(tab: BrowserTab) -> (Text, List<TestColor>) {
@@ -27,4 +27,18 @@ test "the keys and the pointer get the same from the page, before and after the 
   mark(tab, goal)
   expect by_keys == what_shows(tab)
   expect by_keys != before
+}
+
+test "the keys can put the mark right on the target" with test_tabs {
+  set_time_limit(2m)
+  tab = open_game()
+  tab.focus(css("#board"))
+  for key in ["shift+left", "shift+down"] {
+    for _ in 0..4 { tab.press(key) }
+  }
+
+  // The mark is now at (320, 380).
+  for _ in 0..10 { tab.press("right") }
+  for _ in 0..7 { tab.press("down") }
+  expect is_drawn_at(tab, ".crosshair", first_truth)
 }
