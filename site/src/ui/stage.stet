@@ -108,7 +108,7 @@ fn spot_under(event: PointerEvent) -> Spot {
 
 fn press_key(event: KeyEvent) {
   if event.alt or event.ctrl or event.meta { return }
-  step = if event.shift { 20.0 } else { 4.0 }
+  step = step_for(event)
   match event.key {
     "ArrowLeft" => game.nudge(-step, 0)
     "ArrowRight" => game.nudge(step, 0)
@@ -119,6 +119,10 @@ fn press_key(event: KeyEvent) {
   }
 
   event.prevent_default()
+}
+
+fn step_for(event: KeyEvent) -> F64 {
+  if event.shift { 20.0 } else { 4.0 }
 }
 
 view Controls(round: Round) {

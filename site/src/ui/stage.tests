@@ -1,6 +1,8 @@
 import test_tabs { BrowserTab, TestColor, css, wait }
 
-import ../playing { drain, first_truth, is_drawn_at, mark, open_game }
+import ../light/camera { middle }
+import ../playing { drain, first_truth, is_drawn_at, mark, open_game, puzzle_for }
+import ../rules/shot { Shot }
 
 // The page's words, and a cut down the diagram, which any light to the eye has to cross.
 fn what_shows(tab: BrowserTab) -> (Text, List<TestColor>) {
@@ -41,4 +43,12 @@ test "the keys can put the mark right on the target" with test_tabs {
   for _ in 0..10 { tab.press("right") }
   for _ in 0..7 { tab.press("down") }
   expect is_drawn_at(tab, ".crosshair", first_truth)
+}
+
+test "in any dealt round, some mark that the keys can reach is worth full points" {
+  set_time_limit(2m)
+  puzzle = puzzle_for(each(0..32))
+  (truth, step) = (puzzle.truth(), step_for(KeyEvent {}))
+  (right, down) = (((truth.x - middle.x) / step).round(), ((truth.y - middle.y) / step).round())
+  expect Shot.of(puzzle, middle.moved(right * step, down * step)).points() == 100
 }
