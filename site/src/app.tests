@@ -71,7 +71,14 @@ test "a round can be played from the keyboard, and the next starts clean" {
     tab.press("shift+down")
   }
 
-  for key in ["right", "right", "down", "down", "down", "up"] { tab.press(key) }
+  // A press moves one pixel, and each repeat of a held key moves four.
+  for key in ["right", "down"] {
+    tab.key_down(key)
+    for _ in 0..2 { tab.key_repeat(key) }
+    tab.key_up(key)
+  }
+
+  for key in ["left", "up"] { tab.press(key) }
   expect is_drawn_at(tab, ".crosshair", Spot { x: 328, y: 388 })
   tab.press("enter")
   wait(4s)

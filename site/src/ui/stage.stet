@@ -121,8 +121,9 @@ fn press_key(event: KeyEvent) {
   event.prevent_default()
 }
 
+// One press moves as finely as a mouse can, and a key that is held goes faster.
 fn step_for(event: KeyEvent) -> F64 {
-  if event.shift { 20.0 } else { 4.0 }
+  if event.shift { 20.0 } else if event.repeat { 4.0 } else { 1.0 }
 }
 
 view Controls(round: Round) {
