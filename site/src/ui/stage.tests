@@ -1,7 +1,7 @@
 import test_tabs { BrowserTab, TestColor, css, wait }
 
 import ../light/camera { middle }
-import ../playing { drain, first_truth, is_drawn_at, mark, open_game, puzzle_for }
+import ../playing { drain, first_truth, is_drawn_at, mark, open_game, open_round, puzzle_for }
 import ../rules/shot { Shot }
 
 // The page's words, and a cut down the diagram, which any light to the eye has to cross.
@@ -51,4 +51,11 @@ test "in any dealt round, some mark that the keys can reach is worth full points
   (truth, step) = (puzzle.truth(), step_for(KeyEvent {}))
   (right, down) = (((truth.x - middle.x) / step).round(), ((truth.y - middle.y) / step).round())
   expect Shot.of(puzzle, middle.moved(right * step, down * step)).points() == 100
+}
+
+test "the page asks for the point that it scores" with test_tabs {
+  set_time_limit(2m)
+  (number, part) = each((0, "red tip"), (1, "coin"))
+  expect open_round(number).texts(css("footer strong"))
+    == ["Mark where the middle of the {part} really is."]
 }
