@@ -68,6 +68,18 @@ test "in any dealt round, marking what shows of the target is too little, on all
   expect misjudged_pixels < 17 * 17
 }
 
+// The claim on Puzzle only has the answer somewhere on the drained target, which may be 11 mm out.
+test "in any dealt round, the drained target's middle shows within 2 mm of the scored point" {
+  set_time_limit(2m)
+  puzzle = deal.deal(Ticket { seed: 77, number: each(0..64) })
+  center = puzzle.scene.target.center
+  nearby = List.filled_by(121, i => puzzle.truth().moved(F64(i % 11 - 5), F64(i / 11 - 5)))
+  expect nearby.any(spot => {
+    light = light_at(puzzle.scene, spot, fill: 0).last().ray
+    puzzle.mm_from_truth(spot) < 2.0 and (light.nearest_to(center) - center).length() < 0.05
+  })
+}
+
 test "a mark that is midway between two images is judged from the larger" {
   expect shot_at(400, 373.5).correction == 152
   expect shot_at(400, 373.6).correction == 74
