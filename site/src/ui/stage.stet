@@ -145,8 +145,8 @@ view Controls(round: Round) {
       <p>"Point, or use the arrow keys, to trace any light."</p>
     } else if round.mark is :unplaced {
       <p>
-        <strong>"Click or tap where it will be once the liquid has gone."</strong>
-        " It isn't where it looks."
+        <strong>{words.instruction(round.puzzle.scene.target.thing)}</strong>
+        " It isn't where it looks. Click, tap or use the arrow keys."
       </p>
     } else {
       <p>

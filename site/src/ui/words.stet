@@ -16,6 +16,11 @@ pub fn question(thing: Thing) -> Text {
   }
 }
 
+pub fn instruction(thing: Thing) -> Text {
+  part = if thing == :straw { "red tip" } else { thing.label }
+  "Mark where the middle of the {part} really is."
+}
+
 pub fn setting(puzzle: Puzzle) -> Text {
   vessel = describe(puzzle.scene.vessel)
   thing = puzzle.scene.target.thing
