@@ -67,6 +67,12 @@ test "a coin that shows as just a speck isn't used" {
   expect find_images(scene).is_empty() and Puzzle.of(scene) is none
 }
 
+test "light that passes through no liquid makes no fair image, however far it is from the truth" {
+  (scene, beside_tank) = (coin_in_tank(), Spot { x: 10, y: 10 })
+  expect light_at(scene, beside_tank).legs.size == 1 and mm_from_target(scene, beside_tank) > 14.0
+  expect is_fair(scene, middle) and not is_fair(scene, beside_tank)
+}
+
 test "a coin that is seen through a second glass isn't used, since the score is for one vessel" {
   pane = Vessel { shape: :tank, foot: vec(0, 0, 14), radius: 2, height: 30 }
   scene = Scene { ..coin_in_tank(), others: [pane] }
