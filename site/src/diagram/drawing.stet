@@ -2,7 +2,7 @@
 import vectors { vec2 }
 
 import ../light/camera { Spot }
-import ../light/optics { LightPath }
+import ../light/optics { LightPath, trace }
 import ../light/space { Vec, heading, up, vec }
 import ../light/target { Target }
 import ../light/vessel { Layer, Liquid, Vessel, floor_height }
@@ -36,7 +36,7 @@ data Sheet { pen: Pen, projection: Projection }
 // `progress` is how far the light has got on its way to the eye. `probe` is any other spot in the
 // picture whose light the player has asked to see.
 pub fn draw(pen: Pen, round: Round, vantage: Vantage, progress: F64, probe: Spot?) {
-  claim if round.mark is not :final(_) { light_at never called and Sheet.draw_target never called }
+  claim if round.mark is not :final(_) { trace never called and Sheet.draw_target never called }
   claim before Projection.of(_, _, also) { round.mark is :final(_) or also.is_empty() }
   claim before Sheet.draw_target(_, target) { identical(target, round.puzzle.scene.target) }
 

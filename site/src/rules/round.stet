@@ -9,7 +9,11 @@ pub type Round { pub readonly puzzle: Puzzle, pub readonly mark: Mark, pub reado
   // Nobody gets to peek, since no liquid leaves before the mark is final.
   claim @mark is :final(_) or @fill == 1.0
 
-pub fn Round.new(take puzzle: Puzzle) -> Round { Round { puzzle, mark: :unplaced, fill: 1 } }
+pub fn Round.new(take puzzle: Puzzle) -> Round {
+  claim result.mark is :unplaced and identical(result.puzzle, puzzle)
+
+  Round { puzzle, mark: :unplaced, fill: 1 }
+}
 
 pub fn Round.spot(self) -> Spot? {
   match @mark {

@@ -8,7 +8,11 @@ import ./shot { Shot }
 pub type Scorebook { pub readonly seed: Int, pub readonly shots: List<Shot> }
 pub Scorebook is Json
 
-pub fn Scorebook.new(seed: Int) -> Scorebook { Scorebook { seed, shots: [] } }
+pub fn Scorebook.new(seed: Int) -> Scorebook {
+  claim result.seed == seed and result.shots.is_empty()
+
+  Scorebook { seed, shots: [] }
+}
 
 pub fn Scorebook.next_ticket(self) -> Ticket { Ticket { seed: @seed, number: @shots.size } }
 
