@@ -19,8 +19,8 @@ claim never uses optics.refract except [optics.trace]
 // Nothing else opens a round, makes a mark final, writes the saved score or clears it.
 claim never uses Round.new except [game.next_round]
 claim never uses Round.commit except [game.commit_mark]
-claim never uses Storage.set except [game.commit_mark, game.start_over]
-claim never uses game.start_over except [Scoreboard]
+claim never uses Storage.set except [game.commit_mark, game.ask_to_start_over]
+claim never uses game.ask_to_start_over except [Scoreboard]
 
 view Page() {
   <div class="page dark">

@@ -1,6 +1,7 @@
 // The game's state, and everything that the player can do to it.
 import storage
 import worker
+import widgets/dialog
 
 import ../light/camera { Spot, middle }
 import ../rules/deal { Ticket }
@@ -49,7 +50,15 @@ task begin { next_round() }
 
 fn new_book() -> Scorebook { Scorebook(Random.below(1_000_000_000)) }
 
-pub fn start_over() {
+pub fn ask_to_start_over() {
+  is_sure = await dialog.confirm(
+    "Start over?",
+    detail: "This clears all of your marks and points.",
+    accept: "Clear my score",
+    is_destructive: true,
+  )
+
+  if not is_sure { return }
   @book.set(new_book())
   next_round()
 }

@@ -1,6 +1,5 @@
 // The running score, which shows which way the player leans with each shape of vessel.
 import icons { Icon }
-import widgets/dialog
 
 import ../light/vessel { Shape }
 import ../rules/habit { Habit, habit_with, remembered_marks }
@@ -8,25 +7,13 @@ import ../rules/shot { lean_of }
 import ./game
 
 pub view Scoreboard() {
-  fn ask_to_start_over() {
-    detail = "This clears all of your marks and points."
-    if await dialog.confirm(
-      "Start over?",
-      detail: detail,
-      accept: "Clear my score",
-      is_destructive: true,
-    ) {
-      game.start_over()
-    }
-  }
-
   <section class="panel">
     <header>
       <h2>"How much you correct"</h2>
       <button
         class="ghost small"
         disabled={game.shots.is_empty()}
-        on.click={await ask_to_start_over()}
+        on.click={await game.ask_to_start_over()}
       >
         "Start over"
       </button>
