@@ -146,7 +146,7 @@ view Controls(round: Round) {
     } else if round.mark is :unplaced {
       <p>
         <strong>{words.instruction(round.puzzle.scene.target.thing)}</strong>
-        " It isn't where it looks. Click, tap or use the arrow keys."
+        " Click, tap or use the arrow keys."
       </p>
     } else {
       <p>
