@@ -8,17 +8,25 @@ A game about refraction. A straw, a cherry, a coin or a marble is in or behind a
 
 It's written in Stet, whose pages are experimental. It has only been tried in Chromium.
 
+## Questions for the owner
+
+1. **Should a browser that can't save be allowed to play?** Today it is, with a notice that the save failed. A reload then loses the unsaved marks, and those rounds take a second one. The page could refuse to play, or deal new scenes at each load, which would let a player skip a hard round.
+2. **Should a player say which image they aimed from?** Today it's taken to be the nearest. With images on opposite sides, going far past the truth from one reads as too little from the other.
+3. **Should reflections and slivers count as images?** Today they don't, so a mark on one is explained by another image's light. Up to a speck of them, about 15 pixels square in all, may be judged as about right or too much. Counting them would make the second question come up more often.
+4. **Should a straw be scored from its very end?** Today it's scored from the middle of its red tip, as the instruction says. A mark on the very end loses about 20 points.
+5. **Should a flight's results outlast a reload?** Today the marks are kept, but a reload after the eighth goes on to the next flight. It also drops a mark that isn't locked in.
+
 ## How to play
 
-1. Click, tap or drag in the picture to place your mark. The arrow keys move it too, and go further with Shift.
+1. Click, tap or drag in the picture to place your mark. The arrow keys move it a pixel at a time, and go further when held or with Shift.
 2. Choose **Lock in and drain**, or press Enter.
-3. See the light from the side or from above, pour the liquid back, or point anywhere in the picture to trace that spot's light.
+3. See the light from the side or from above, pour the liquid back, or point anywhere in the picture to trace that spot's light. The arrow keys move that spot too.
 
 A round is worth 100 points, less 5 for each millimeter between your mark and the target's middle. That's measured across the picture at the target's distance, so you never have to guess depth. Eight rounds make a flight.
 
 Your *correction* is how far you went from the image toward the truth, counted from 0% to 200%. Under 85% is too little, and over 115% is too much. If a vessel shows several images, you're judged from the one nearest your mark, leaving out reflections and slivers. A tie goes to the larger image. Each vessel's gauge averages your last eight marks on it.
 
-The score is saved in the browser. If another tab plays a round or starts over, this one moves on with it.
+The score is saved in the browser. If another tab plays a round or starts over, this one moves on with it. If the browser's data is cleared, play starts over with new scenes.
 
 ## The rules that it keeps
 
@@ -32,7 +40,7 @@ Both get their paths from `trace` in light/optics.stet. The compiler checks that
 - **Proved:** each path that the diagram turns into a ray is an image's light in the full vessel, or the pointer's light at the present level. The path that's used for the bold ray, the dashes and the bends in the words is that of the image that the mark was judged from, and no image is nearer to the mark.
 - **Proved:** every syrup's index is more than water's, and less than glass's.
 - **Only tested:** that the tracing is right, since the picture and the diagram would share a mistake in it. Each liquid's bend is compared with an angle worked out by hand, and a flight's light with a plain model of the glassware.
-- **Only tested:** turning a path into a color, lines or words, putting those on the page, and placing the two rings. Tests in Chromium read back the sharp picture in rounds with two layers, and the diagram, the words and the rings in a round with three images.
+- **Only tested:** turning a path into a color, lines or words, putting those on the page, and placing the two rings. The bends that are named have to account for the light's whole turn. Tests in Chromium read back the sharp picture in rounds with two layers, and the diagram, the words and the rings in a round with three images.
 
 ### A target is used only if some of it is visible from the player's viewpoint
 
@@ -43,20 +51,21 @@ Both get their paths from `trace` in light/optics.stet. The compiler checks that
 ### Each round accepts one final mark
 
 - **Proved:** a placed mark can be locked in, it then can't be moved or locked in again, and the verdict is for that mark. Before that, no liquid drains, and the diagram traces no light, draws no target and is framed the same wherever the target is.
-- **Proved:** the scorebook takes a result only for the next unplayed round, and never two for one round. The compiler checks that only locking in and starting over write the saved score.
-- **Only tested:** that the page uses these properly through double clicks, reloads and two tabs, that it shows no verdict on a mark that the scorebook refused, and that it asks before clearing the score.
-- **Not kept:** browsers don't lock their storage, so if two tabs lock in within a few milliseconds, both may show a verdict, though only one mark is saved. If storage is full the game goes on, but a reload then loses the unsaved marks, and those rounds can be played again.
+- **Proved:** the scorebook takes a result only for the next unplayed round, and never two for one round. The compiler checks that only dealing opens a round, and that only locking in and starting over write the saved score.
+- **Only tested:** that the page uses these properly through double clicks, reloads, two tabs and cleared data, that it shows no verdict on a mark that the scorebook refused, and that it asks before clearing the score.
+- **Not kept:** browsers don't lock their storage, so if two tabs lock in within a few milliseconds, both may start to drain. Only one mark is saved, and the other tab moves on when it hears of that. If storage is full, a reload lets rounds be played again (question 1).
 
 ### Draining never moves the target
 
 - **Proved:** draining or refilling leaves the target, the vessels, the viewpoint and the mark as they were. At every level, light is traced to the same target through the same glass, and the other vessels stay full.
 - **Checked as each scene is dealt, and proved never to be skipped:** the right answer is in the picture, and its line of sight ends on the target once the vessel is empty, but not while it's full.
-- **Only tested:** the heights of the layers on the way down, and that the drained picture shows the target under the ring.
+- **Only tested:** the heights of the layers on the way down, and that the drained picture shows the target under the ring, with its middle within 2 mm of the answer.
 
 ### The score
 
 - **Proved:** a round is worth 100 points less 5 for each millimeter, down to none, so a smaller miss never scores less. A flight's total adds up just its own rounds.
 - **Proved:** a result is put down to the round's own vessel. A gauge's average is that of the last eight corrections on that vessel, to the nearest percent, and lies between the least and the greatest of them.
+- **Checked as each scene is dealt, and proved never to be skipped:** a mark on the target where it looks is judged as under 85%, at all but at most 23 of the spots where it was found to show. Those spots are three pixels apart. Finding them is only tested.
 - **Checked as it's loaded:** a saved score that can't be read gives way to a new one.
 - **Only tested:** measuring the miss and the correction, calling that too little or too much, the best earlier flight, the ranks, and drawing the gauges.
 
