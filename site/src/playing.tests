@@ -12,12 +12,12 @@ import ./rules/shot { Shot }
 pub const first_truth = Spot { x: 330, y: 387 }
 pub const first_image = Spot { x: 296, y: 417 }
 
-pub fn puzzle_for(number: Size) -> Puzzle { deal.deal(Ticket { seed: 1, number }) }
+pub fn puzzle_for(number: Size, seed: Int = 1) -> Puzzle { deal.deal(Ticket { seed, number }) }
 
 // Opens the page for a player who has already made these shots.
-pub fn open_game(shots: List<Shot> = []) -> BrowserTab {
+pub fn open_game(shots: List<Shot> = [], seed: Int = 1) -> BrowserTab {
   tab = open_blank_tab()
-  tab.store(:local, "scorebook", `{"seed":1,"shots":` + json.encode(shots) + "}")
+  tab.store(:local, "scorebook", `{"seed":` + "{seed}" + `,"shots":` + json.encode(shots) + "}")
   tab.visit("/")
   tab.set_frame_rate(2)
   wait(200ms)
@@ -25,13 +25,21 @@ pub fn open_game(shots: List<Shot> = []) -> BrowserTab {
 }
 
 // Opens the page on a later round, for a player who has scored nothing so far.
-pub fn open_round(number: Size) -> BrowserTab {
-  open_game(shots: List.filled(number, Shot { shape: :tumbler, miss_mm: 20, correction: 0 }))
+pub fn open_round(number: Size, seed: Int = 1) -> BrowserTab {
+  shots = List.filled(number, Shot { shape: :tumbler, miss_mm: 20, correction: 0 })
+  open_game(shots: shots, seed: seed)
 }
 
 pub fn mark(tab: BrowserTab, spot: Spot) {
   tab.point_at(css("#marks"), spot.x, spot.y)
   tab.pointer_down()
+  tab.pointer_up()
+}
+
+pub fn drag_mark(tab: BrowserTab, from: Spot, to: Spot) {
+  tab.point_at(css("#marks"), from.x, from.y)
+  tab.pointer_down()
+  tab.point_at(css("#marks"), to.x, to.y)
   tab.pointer_up()
 }
 
