@@ -1,8 +1,8 @@
 // Which image a mark is judged from, in rounds that have several.
-import test_tabs { css }
+import test_tabs { css, wait }
 
 import ./light/camera { Spot }
-import ./playing { drag_mark, drain, is_drawn_at, open_game, prompt }
+import ./playing { drag_mark, drain, is_drawn_at, open_game, open_round, prompt, puzzle_for }
 
 with test_tabs
 
@@ -22,4 +22,22 @@ test "a mark that is dragged from an image to well past the truth is too much" {
       + "seemed 16 mm lower. You allowed for 150% of that.",
   ]
   expect tab.texts(css("#gauge-tumbler .reading")) == ["150%, too much"]
+}
+
+test "whichever image a player starts from, they are told how far they went from that one" {
+  set_time_limit(3m)
+  number = each(0, 1, 4)
+  puzzle = puzzle_for(number, seed: 77)
+  truth = puzzle.truth()
+  tab = open_round(number, seed: 77)
+  unplayed = tab.stored(:local, "scorebook")
+  expect puzzle.images.size > 1
+  for image in puzzle.images {
+    drag_mark(tab, image, image.moved((truth.x - image.x) * 1.5, (truth.y - image.y) * 1.5))
+    tab.click("Lock in and drain")
+    expect is_drawn_at(tab, ".ring.seemed", image)
+    expect tab.has_text(css(".story"), "You allowed for 150% of that.")
+    tab.store(:local, "scorebook", unplayed)
+    wait(50ms)
+  }
 }
