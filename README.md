@@ -11,10 +11,9 @@ It's written in Stet, whose pages are experimental. It has only been tried in Ch
 ## Questions for the owner
 
 1. **Should a browser that can't save be allowed to play?** Today it is, with a notice that the save failed. A reload then loses the unsaved marks, and those rounds take a second one. The page could refuse to play, or deal new scenes at each load, which would let a player skip a hard round.
-2. **Should a player say which image they aimed from?** Today it's taken to be the nearest. With images on opposite sides, going far past the truth from one reads as too little from the other.
-3. **Should reflections and slivers count as images?** Today they don't, so a mark on one is explained by another image's light. Up to a speck of them, about 15 pixels square in all, may be judged as about right or too much. Counting them would make the second question come up more often.
-4. **Should a straw be scored from its very end?** Today it's scored from the middle of its red tip, as the instruction says. A mark on the very end loses about 20 points.
-5. **Should a flight's results outlast a reload?** Today the marks are kept, but a reload after the eighth goes on to the next flight. It also drops a mark that isn't locked in.
+2. **Should reflections and slivers count as images?** Today they don't, so a mark on one is explained by another image's light. Up to a speck of them, about 15 pixels square in all, may be judged as about right or too much.
+3. **Should a straw be scored from its very end?** Today it's scored from the middle of its red tip, as the instruction says. A mark on the very end loses about 20 points.
+4. **Should a flight's results outlast a reload?** Today the marks are kept, but a reload after the eighth goes on to the next flight. It also drops a mark that isn't locked in.
 
 ## How to play
 
@@ -24,7 +23,13 @@ It's written in Stet, whose pages are experimental. It has only been tried in Ch
 
 A round is worth 100 points, less 5 for each millimeter between your mark and the target's middle. That's measured across the picture at the target's distance, so you never have to guess depth. Eight rounds make a flight.
 
-Your *correction* is how far you went from the image toward the truth, counted from 0% to 200%. Under 85% is too little, and over 115% is too much. If a vessel shows several images, you're judged from the one nearest your mark, leaving out reflections and slivers. A tie goes to the larger image. Each vessel's gauge averages your last eight marks on it.
+Your *correction* is how far you went from the image toward the truth, counted from 0% to 200%. Under 85% is too little, and over 115% is too much. Each vessel's gauge averages your last eight marks on it.
+
+If a vessel shows several images, the one that you'll be judged from is ringed as **Aiming from**, and joined to your mark. It decides your correction and how the light is explained, but not your points.
+
+- Until you choose, it's the image nearest your mark. A tie goes to the larger.
+- Pressing within 20 of the picture's 800 by 600 pixels of an image's middle chooses it, or the nearer of two. Dragging over it and the arrow keys don't.
+- A choice stays however the mark moves, until you make another. It becomes final with the mark, and each round starts without one.
 
 The score is saved in the browser. If another tab plays a round or starts over, this one moves on with it. If the browser's data is cleared, play starts over with new scenes.
 
@@ -37,7 +42,7 @@ The score is saved in the browser. If another tab plays a round or starts over, 
 Both get their paths from `trace` in light/optics.stet. The compiler checks that nothing else calls its Snell's law, or its search for the next surface.
 
 - **Proved:** for any scene and level, each pixel that the painter returns has the color of the light that the diagram would trace from that pixel's middle. In the sharp picture it may instead be a blend of four such rays from within the pixel.
-- **Proved:** each path that the diagram turns into a ray is an image's light in the full vessel, or the pointer's light at the present level. The path that's used for the bold ray, the dashes and the bends in the words is that of the image that the mark was judged from, and no image is nearer to the mark.
+- **Proved:** each path that the diagram turns into a ray is an image's light in the full vessel, or the pointer's light at the present level. The path that's used for the bold ray, the dashes and the bends in the words is that of the image that the mark was judged from.
 - **Proved:** every syrup's index is more than water's, and less than glass's.
 - **Only tested:** that the tracing is right, since the picture and the diagram would share a mistake in it. Each liquid's bend is compared with an angle worked out by hand, and a flight's light with a plain model of the glassware.
 - **Only tested:** turning a path into a color, lines or words, putting those on the page, and placing the two rings. The bends that are named have to account for the light's whole turn. Tests in Chromium read back the sharp picture in rounds with two layers, and the diagram, the words and the rings in a round with three images.
@@ -65,7 +70,7 @@ Both get their paths from `trace` in light/optics.stet. The compiler checks that
 
 - **Proved:** a round is worth 100 points less 5 for each millimeter, down to none, so a smaller miss never scores less. A flight's total adds up just its own rounds.
 - **Proved:** a result is put down to the round's own vessel. A gauge's average is that of the last eight corrections on that vessel, to the nearest percent, and lies between the least and the greatest of them.
-- **Checked as each scene is dealt, and proved never to be skipped:** a mark on the target where it looks is judged as under 85%, at all but at most 23 of the spots where it was found to show. Those spots are three pixels apart. Finding them is only tested.
+- **Checked as each scene is dealt, and proved never to be skipped:** a mark on the target where it looks is under 85% when it's judged from the nearest image, at all but at most 23 of the spots where it was found to show. Those spots are three pixels apart. Finding them is only tested. A player who chooses another image gets no such promise.
 - **Checked as it's loaded:** a saved score that can't be read gives way to a new one.
 - **Only tested:** measuring the miss and the correction, calling that too little or too much, the best earlier flight, the ranks, and drawing the gauges.
 

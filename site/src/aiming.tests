@@ -2,18 +2,20 @@
 import test_tabs { css, wait }
 
 import ./light/camera { Spot }
-import ./playing { drag_mark, drain, is_drawn_at, open_game, open_round, prompt, puzzle_for }
+import ./playing { drag_mark, drain, is_drawn_at, mark, open_game, open_round, prompt, puzzle_for }
 
 with test_tabs
 
 // The first round of seed 77 shows the straw's tip twice, on opposite sides of the truth.
 const low_tip = Spot { x: 342, y: 418 }
+const high_tip = Spot { x: 353, y: 310 }
 const past_truth = Spot { x: 362, y: 352 }
 
 test "a mark that is dragged from an image to well past the truth is too much" {
   set_time_limit(2m)
   tab = open_game(seed: 77)
   drag_mark(tab, low_tip, past_truth)
+  expect is_drawn_at(tab, ".ring.aiming-from", low_tip)
   drain(tab)
   expect prompt(tab) == ["You corrected too much", "Off by 8 mm, for 60 points."]
   expect is_drawn_at(tab, ".ring.seemed", low_tip)
@@ -22,6 +24,48 @@ test "a mark that is dragged from an image to well past the truth is too much" {
       + "seemed 16 mm lower. You allowed for 150% of that.",
   ]
   expect tab.texts(css("#gauge-tumbler .reading")) == ["150%, too much"]
+}
+
+test "until an image is chosen, the nearest is ringed and joined to the mark, and judged from" {
+  set_time_limit(2m)
+  tab = open_game(seed: 77)
+  expect tab.count(css("#marks > *")) == 0
+
+  // Dragging over an image doesn't choose it.
+  tab.point_at(css("#marks"), 342, 468)
+  tab.pointer_down()
+  tab.point_at(css("#marks"), low_tip.x, low_tip.y)
+  tab.point_at(css("#marks"), 342, 378)
+  tab.pointer_up()
+  expect is_drawn_at(tab, ".ring.aiming-from", low_tip)
+  ends = ["x1", "y1", "x2", "y2"].map(
+    name => tab.attribute(css(".tether line"), name)?.to_float()?.to_fixed(0) else ""
+  )
+  expect ends == ["342", "418", "342", "378"]
+
+  mark(tab, past_truth)
+  expect is_drawn_at(tab, ".ring.aiming-from", high_tip)
+  expect tab.texts(css("#marks text")) == ["Aiming from"]
+  drain(tab)
+  expect prompt(tab) == ["You corrected too little", "Off by 8 mm, for 60 points."]
+  expect tab.texts(css("#gauge-tumbler .reading")) == ["66%, too little"]
+  expect tab.texts(css("#marks text")) == ["Seemed here", "Really here"]
+}
+
+test "a press on a second image replaces the choice, and the next round starts without one" {
+  set_time_limit(2m)
+  tab = open_game(seed: 77)
+  mark(tab, low_tip)
+  mark(tab, high_tip)
+  drain(tab)
+  expect is_drawn_at(tab, ".ring.seemed", high_tip)
+  expect prompt(tab) == ["You corrected too little", "Off by 22 mm, for 0 points."]
+  expect tab.texts(css("#gauge-tumbler .reading")) == ["0%, too little"]
+
+  tab.click("Next round")
+  wait(50ms)
+  mark(tab, Spot { x: 270, y: 430 })
+  expect is_drawn_at(tab, ".ring.aiming-from", Spot { x: 298, y: 404 })
 }
 
 test "whichever image a player starts from, they are told how far they went from that one" {

@@ -11,6 +11,7 @@ import ../paint/colors { thing_hex }
 import ../rules/images { light_at }
 import ../rules/puzzle { Puzzle }
 import ../rules/round { Round }
+import ../rules/shot { Aim }
 import ./pen { Pen, ink }
 import ./projection { Point, Projection, Vantage, diagram_height, diagram_width }
 import ./rays { Bend, bends_in, corners_of, first_part, straight_back }
@@ -50,8 +51,8 @@ pub fn draw(pen: Pen, round: Round, vantage: Vantage, progress: F64, probe: Spot
   claim before Sheet.draw_bold_light(_, path, _) { is_judged_light(round, path) }
   claim before Sheet.draw_illusion(_, path, ghost, _) {
     is_judged_light(round, path)
-      and round.mark is :final(mark)
-      and identical(ghost, straight_back(round.puzzle.scene, round.puzzle.image_nearest(mark)))
+      and round.mark is :final(aim)
+      and identical(ghost, straight_back(round.puzzle.scene, aim.image))
   }
 
   scene = round.puzzle.scene
@@ -64,8 +65,8 @@ pub fn draw(pen: Pen, round: Round, vantage: Vantage, progress: F64, probe: Spot
   match round.mark {
     :unplaced => {}
     :placed(mark) => sheet.draw_aim(scene, mark)
-    :final(mark) => {
-      sheet.draw_answer(round.puzzle, mark, progress)
+    :final(aim) => {
+      sheet.draw_answer(round.puzzle, aim, progress)
       if probe is some(spot) {
         sheet.draw_probe(corners_of(light_at(scene, spot, fill: round.fill)))
       }
@@ -76,8 +77,7 @@ pub fn draw(pen: Pen, round: Round, vantage: Vantage, progress: F64, probe: Spot
 }
 
 spec fn is_judged_light(round: Round, path: LightPath) -> Bool {
-  round.mark is :final(mark)
-    and identical(path, light_at(round.puzzle.scene, round.puzzle.image_nearest(mark)))
+  round.mark is :final(aim) and identical(path, light_at(round.puzzle.scene, aim.image))
 }
 
 fn Sheet.draw_table(self) {
@@ -124,14 +124,13 @@ fn Sheet.draw_aim(self, scene: Scene, mark: Spot) {
   @line([sight.origin, sight.at(120)], ink(white), 1.5)
 }
 
-fn Sheet.draw_answer(self, puzzle: Puzzle, mark: Spot, progress: F64) {
+fn Sheet.draw_answer(self, puzzle: Puzzle, aim: Aim, progress: F64) {
   scene = puzzle.scene
   @draw_target(scene.target)
-  @draw_mark(scene.camera.eye, straight_back(scene, mark))
-  judged = puzzle.image_nearest(mark)
-  path = light_at(scene, judged)
+  @draw_mark(scene.camera.eye, straight_back(scene, aim.mark))
+  path = light_at(scene, aim.image)
   for image in puzzle.images {
-    if image == judged {
+    if image == aim.image {
       @draw_bold_light(path, progress)
     } else {
       @line(first_part(corners_of(light_at(scene, image)), progress), ink(gold, opacity: 0.4), 1.5)
@@ -139,7 +138,7 @@ fn Sheet.draw_answer(self, puzzle: Puzzle, mark: Spot, progress: F64) {
   }
 
   if progress < 1.0 { return }
-  @draw_illusion(path, straight_back(scene, judged), scene.camera.eye)
+  @draw_illusion(path, straight_back(scene, aim.image), scene.camera.eye)
 }
 
 fn Sheet.draw_bold_light(self, path: LightPath, progress: F64) {

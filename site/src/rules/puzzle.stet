@@ -2,7 +2,7 @@ import ../light/camera { Spot }
 import ../light/optics { LightPath }
 import ../light/world { Scene }
 import ./images { find_images, find_sightings, light_at }
-import ./shot { Shot, correction_of, lean_of }
+import ./shot { Aim, Shot, correction_of, lean_of }
 
 // A scene that is fit to be played. `images` are the spots where its target seems to be.
 pub type Puzzle { pub readonly scene: Scene, pub readonly images: List<Spot> }
@@ -11,7 +11,7 @@ pub type Puzzle { pub readonly scene: Scene, pub readonly images: List<Spot> }
   claim every image in @images { is_seen_at(@scene, image) }
   // The answer is in the picture, and the target shows there once it's drained, but not before.
   claim is_revealed_by_draining(@scene)
-  // A player who just marks what they see is told that they corrected too little.
+  // A player who just marks what they see is told, from the nearest image, that it's too little.
   claim misjudged_sightings(@scene, @images) < speck_size
 
 // An image that is nearer than this to the truth would leave the player nothing to correct.
@@ -51,12 +51,19 @@ pub proof fn draining_shows_the_target_at_the_truth(puzzle: Puzzle) {
 
 pub fn Puzzle.mm_from_truth(self, spot: Spot) -> F64 { mm_from_target(@scene, spot) }
 
-// The image that a player most likely started from.
+// The image that a player most likely started from, if they haven't said.
 pub fn Puzzle.image_nearest(self, mark: Spot) -> Spot {
   claim any image in @images { identical(image, result) }
   claim every image in @images { not (image.distance_to(mark) < result.distance_to(mark)) }
 
   nearest(@images, mark)
+}
+
+// An image's place in `images`, which has the largest first.
+pub fn Puzzle.rank_of(self, image: Spot) -> Int {
+  claim 0 <= result < @images.size and @images[result] == image
+
+  @images.find(image) else panic("the image is one of this puzzle's")
 }
 
 fn nearest(images: [Spot], mark: Spot) -> Spot {
@@ -85,12 +92,12 @@ pub proof fn marking_what_you_see_is_too_little(puzzle: Puzzle, sightings: [Spot
   require identical(sightings, find_sightings(puzzle.scene)[..])
 
   claim if misjudged_sightings(puzzle.scene, puzzle.images) returns _ {
-    sightings.count(mark => Shot.of(puzzle, mark).correction >= 85) < 24
+    sightings.count(mark => Shot.of(puzzle, Aim.from_nearest(puzzle, mark)).correction >= 85) < 24
   }
 
   count_same(
     sightings,
-    mark => Shot.of(puzzle, mark).correction >= 85,
+    mark => Shot.of(puzzle, Aim.from_nearest(puzzle, mark)).correction >= 85,
     mark => is_misjudged(puzzle.scene, puzzle.images, mark),
   )
 }

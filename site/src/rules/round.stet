@@ -1,24 +1,52 @@
 import ../light/camera { Spot }
 import ./puzzle { Puzzle }
-import ./shot { Shot }
+import ./shot { Aim, Shot }
 
-pub type Mark = unplaced | placed(Spot) | final(Spot)
+pub type Mark = unplaced | placed(Spot) | final(Aim)
 
-// `fill` is the share of the liquid that is left in the vessel.
-pub type Round { pub readonly puzzle: Puzzle, pub readonly mark: Mark, pub readonly fill: F64 }
+// A press chooses an image if it's within this many pixels of the image's middle.
+const choosing_reach = 20.0
+
+// `choice` is the rank of the image that the player has said they're aiming from. `fill` is the
+// share of the liquid that is left in the vessel.
+pub type Round {
+  pub readonly puzzle: Puzzle,
+  pub readonly mark: Mark,
+  pub readonly choice: Int?,
+  pub readonly fill: F64,
+}
+  // A mark is only ever judged from one of the round's own images.
+  claim if @choice is some(rank) { 0 <= rank < @puzzle.images.size }
+  claim if @mark is :final(aim) {
+    any image in @puzzle.images { identical(image, aim.image) }
+  }
   // Nobody gets to peek, since no liquid leaves before the mark is final.
   claim @mark is :final(_) or @fill == 1.0
 
 pub fn Round.new(take puzzle: Puzzle) -> Round {
-  claim result.mark is :unplaced and identical(result.puzzle, puzzle)
+  claim result.mark is :unplaced and result.choice is none and identical(result.puzzle, puzzle)
 
-  Round { puzzle, mark: :unplaced, fill: 1 }
+  Round { puzzle, mark: :unplaced, choice: none, fill: 1 }
 }
 
-pub fn Round.spot(self) -> Spot? {
-  match @mark {
-    :unplaced => none
-    :placed(spot) | :final(spot) => spot
+// The mark, with the image that it will be judged from, or has been.
+pub fn Round.aim(self) -> Aim? {
+  claim (result is none) == (@mark is :unplaced)
+  claim if @mark is :final(aim) { identical(result, some(aim)) }
+  claim if @mark is :placed(mark) and result is some(aim) {
+    identical(aim.mark, mark)
+      and if @choice is some(rank) {
+        identical(aim.image, @puzzle.images[rank])
+      } else {
+        identical(aim.image, @puzzle.image_nearest(mark))
+      }
+  }
+
+  match (@mark, @choice) {
+    (:unplaced, _) => none
+    (:placed(mark), none) => Aim.from_nearest(@puzzle, mark)
+    (:placed(mark), some(rank)) => Aim { image: @puzzle.images[rank], mark }
+    (:final(aim), _) => aim
   }
 }
 
@@ -30,25 +58,42 @@ pub fn Round.place(edit self, spot: Spot) {
     identical(@mark, :placed(spot))
   }
 
-  claim identical(@puzzle, old @puzzle)
+  claim identical(@puzzle, old @puzzle) and @choice == old @choice
 
   if @mark is not :final(_) { @mark = :placed(spot) }
+}
+
+// Chooses the image that a press landed on, if there is one and the mark isn't final.
+pub fn Round.choose_at(edit self, press: Spot) {
+  spec nearest = (old @puzzle).image_nearest(press)
+  claim if old @mark is not :final(_) and nearest.distance_to(press) <= 20.0 {
+    @choice is some(rank) and @puzzle.images[rank] == nearest
+  } else {
+    identical(self, old self)
+  }
+
+  claim identical(@puzzle, old @puzzle) and identical(@mark, old @mark)
+
+  if @mark is :final(_) { return }
+  image = @puzzle.image_nearest(press)
+  if image.distance_to(press) <= choosing_reach { @choice = @puzzle.rank_of(image) }
 }
 
 // Makes the mark final, and judges it. It returns none if there's no mark, or it's final already.
 pub fn Round.commit(edit self) -> Shot? {
   claim (result is not none) == (old @mark is :placed(_))
-  claim if old @mark is :placed(spot) {
-    identical(@mark, :final(spot)) and result == Shot.of(@puzzle, spot)
+  claim if old @mark is :placed(_) {
+    old @aim() is some(aim) and identical(@mark, :final(aim)) and result == Shot.of(@puzzle, aim)
   } else {
     identical(self, old self)
   }
 
   claim identical(@puzzle, old @puzzle)
 
-  :placed(spot) = @mark else return none
-  @mark = :final(spot)
-  Shot.of(@puzzle, spot)
+  if @mark is :final(_) { return none }
+  aim = try @aim()
+  @mark = :final(aim)
+  Shot.of(@puzzle, aim)
 }
 
 // Drains or refills the vessel, once the mark is final.

@@ -1,5 +1,6 @@
 import ../light/camera { middle }
 import ../light/samples { coin_in_tank }
+import ./deal { Ticket }
 
 fn new_round() -> Round {
   Round(Puzzle.of(coin_in_tank()) else panic("the coin is in view"))
@@ -12,7 +13,7 @@ test "a mark can be moved until it's final, and is judged once" {
   round.place(middle)
   expect round.commit() == Shot { shape: :tank, miss_mm: 21, correction: 0 }
   round.place(round.puzzle.truth())
-  expect round.commit() is none and round.mark == :final(middle)
+  expect round.commit() is none and round.mark == :final(Aim { image: middle, mark: middle })
 }
 
 test "the vessel drains only after the mark is final, and no further than empty" {
@@ -23,4 +24,43 @@ test "the vessel drains only after the mark is final, and no further than empty"
   _ = round.commit()
   round.set_fill(-0.2)
   expect round.fill == 0.0
+}
+
+// The coin's smaller image. The larger is in the middle, and the truth is between them.
+const front = Spot { x: 400, y: 447 }
+
+test "a press chooses an image from 20 pixels away, and no further" {
+  (press, image) = each((front.moved(12, 16), front), (front.moved(12, 16.1), middle))
+  var round = new_round()
+  round.choose_at(press)
+  round.place(middle)
+  expect round.aim() == Aim { image, mark: middle }
+}
+
+test "a choice outlasts a press on nothing, gives way to another, and is final with the mark" {
+  var round = new_round()
+  round.choose_at(front)
+  round.choose_at(Spot { x: 10, y: 10 })
+  round.place(middle)
+  expect round.aim()?.image == front
+  round.choose_at(middle)
+  round.place(front)
+  expect round.commit()?.correction == 200
+  round.choose_at(front)
+  expect round.aim() == Aim { image: middle, mark: front }
+}
+
+test "in any dealt round, a mark is judged by how far it went from the image that was pressed" {
+  set_time_limit(2m)
+  puzzle = deal.deal(Ticket { seed: 77, number: each(0..32) })
+  truth = puzzle.truth()
+  for image in puzzle.images {
+    for percent in [0, 50, 100, 150, 200] {
+      share = F64(percent) / 100.0
+      var round = Round(puzzle)
+      round.choose_at(image)
+      round.place(image.moved((truth.x - image.x) * share, (truth.y - image.y) * share))
+      expect round.commit()?.correction == percent
+    }
+  }
 }

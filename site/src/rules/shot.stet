@@ -11,17 +11,24 @@ pub type Correction = Int where 0 <= it <= 200
 
 pub type Points = Int where 0 <= it <= 100
 
+// A mark, and the image that it's judged from.
+pub data Aim { image: Spot, mark: Spot }
+
+pub fn Aim.from_nearest(puzzle: Puzzle, mark: Spot) -> Aim {
+  Aim { image: puzzle.image_nearest(mark), mark }
+}
+
 pub data Shot { shape: Shape, miss_mm: u16, correction: Correction }
 pub Shot is Json
 
-pub fn Shot.of(puzzle: Puzzle, mark: Spot) -> Shot {
+pub fn Shot.of(puzzle: Puzzle, aim: Aim) -> Shot {
   claim result.shape == puzzle.scene.vessel.shape
-  claim result.correction == correction_of(puzzle.image_nearest(mark), puzzle.truth(), mark)
+  claim result.correction == correction_of(aim.image, puzzle.truth(), aim.mark)
 
   Shot {
     shape: puzzle.scene.vessel.shape,
-    miss_mm: u16(puzzle.mm_from_truth(mark).round().to_int_clamped(0, 65_535)),
-    correction: correction_of(puzzle.image_nearest(mark), puzzle.truth(), mark),
+    miss_mm: u16(puzzle.mm_from_truth(aim.mark).round().to_int_clamped(0, 65_535)),
+    correction: correction_of(aim.image, puzzle.truth(), aim.mark),
   }
 }
 
@@ -41,6 +48,10 @@ pub fn Shot.points(self) -> Points {
 
 pub proof fn a_smaller_miss_never_scores_less(near: Shot, far: Shot) {
   claim if near.miss_mm <= far.miss_mm { near.points() >= far.points() }
+}
+
+pub proof fn the_image_never_changes_the_points(puzzle: Puzzle, aim: Aim, other: Spot) {
+  claim Shot.of(puzzle, Aim { ..aim, image: other }).points() == Shot.of(puzzle, aim).points()
 }
 
 pub table Lean | label: Str {

@@ -4,10 +4,14 @@ import ../light/world { World }
 import ./deal { Ticket }
 import ./images { light_at }
 
+fn from_nearest(puzzle: Puzzle, mark: Spot) -> Shot {
+  Shot.of(puzzle, Aim.from_nearest(puzzle, mark))
+}
+
 // The coin shows at heights of 300 and 447 in the picture, and is really at 348.34. A pixel there
 // is 0.4357 mm.
 fn shot_at(x: F64, y: F64) -> Shot {
-  Shot.of(Puzzle.of(coin_in_tank()) else panic("the coin is in view"), Spot { x, y })
+  from_nearest(Puzzle.of(coin_in_tank()) else panic("the coin is in view"), Spot { x, y })
 }
 
 test "a mark is judged by how far it went from the image toward the truth" {
@@ -33,10 +37,10 @@ test "a wild mark counts as 0% or 200%" {
 test "in any dealt round the truth is perfect, and a mark on an image allows for nothing" {
   set_time_limit(2m)
   puzzle = deal.deal(Ticket { seed: 77, number: each(0..32) })
-  expect Shot.of(puzzle, puzzle.truth())
+  expect from_nearest(puzzle, puzzle.truth())
     == Shot { shape: puzzle.scene.vessel.shape, miss_mm: 0, correction: 100 }
   for image in puzzle.images {
-    shot = Shot.of(puzzle, image)
+    shot = from_nearest(puzzle, image)
     expect shot.correction == 0 and shot.points() <= 30
   }
 }
@@ -49,7 +53,7 @@ test "a player who marks the target where it looks is told of correcting too lit
     (samples.mirrored_marble(), Spot { x: 463, y: 377 }),
   )
   expect light_at(scene, mark).reaches_target()
-  lean = Puzzle.of(scene).map(puzzle => lean_of(Shot.of(puzzle, mark).correction))
+  lean = Puzzle.of(scene).map(puzzle => lean_of(from_nearest(puzzle, mark).correction))
   expect lean is none | some(:too_little)
 }
 
@@ -62,7 +66,7 @@ test "in any dealt round, marking what shows of the target is too little, on all
   for pixel in 0..800 * 600 by 7 {
     mark = Spot { x: F64(pixel % 800), y: F64(pixel / 800) }
     if not trace(world, puzzle.scene.camera.line_of_sight(mark)).reaches_target() { continue }
-    if lean_of(Shot.of(puzzle, mark).correction) != :too_little { misjudged_pixels += 7 }
+    if lean_of(from_nearest(puzzle, mark).correction) != :too_little { misjudged_pixels += 7 }
   }
 
   expect misjudged_pixels < 17 * 17

@@ -68,8 +68,8 @@ pub view Explainer(round: Round) {
     ></canvas>
     <Legend is_final={round.mark is :final(_)}/>
     <p class="story">
-      if round.mark is :final(mark) and game.outcome is some(shot) {
-        {words.explanation(round.puzzle, mark, shot)}
+      if round.mark is :final(aim) and game.outcome is some(shot) {
+        {words.explanation(round.puzzle, aim.image, shot)}
       } else {
         {words.hint(round.puzzle.scene)}
       }
@@ -89,7 +89,7 @@ view Legend(is_final: Bool) {
 }
 
 fn is_shift_sideways(round: Round) -> Bool {
-  mark = round.spot() else return false
-  (image, truth) = (round.puzzle.image_nearest(mark), round.puzzle.truth())
+  aim = round.aim() else return false
+  (image, truth) = (aim.image, round.puzzle.truth())
   (image.x - truth.x).abs() > (image.y - truth.y).abs()
 }

@@ -4,7 +4,7 @@ import ../diagram/projection { Projection }
 import ../light/camera { Spot }
 import ../light/space { Vec, vec }
 import ../playing {
-  drain, first_image, first_truth, is_drawn_at, mark, open_game, open_round, puzzle_for,
+  drag_mark, drain, first_image, first_truth, is_drawn_at, mark, open_game, open_round, puzzle_for,
 }
 
 // The first round's light leaves the straw's tip, and crosses the glass at (-2.74, 4.00, 4.27).
@@ -124,20 +124,22 @@ const through_front = Sighting {
   ghost: vec(-1.16, -0.51, 2.47),
 }
 
-test "of three images, the ring, the diagram and the words all explain the one nearest the mark"
+test "of three images, the ring, the diagram and the words all explain the one that was aimed from"
     with test_tabs {
-  set_time_limit(2m)
+  set_time_limit(3m)
   sightings = [through_end, through_top, through_front]
   puzzle = puzzle_for(1)
   expect puzzle.images == sightings.map(sighting => sighting.image)
 
-  // Each mark is a quarter of the way from its image to the coin, which is at (415.4, 413.9).
-  (judged, spot, tilt, bend, shift) = each(
-    (through_top, Spot { x: 417, y: 372 }, 0.0, "15°", "23 mm higher"),
-    (through_front, Spot { x: 364, y: 438 }, 1.0, "25°", "31 mm lower and further left"),
+  // The coin is at (415.4, 413.9). The last mark is nearest to an image that it didn't start from,
+  // which would be seen best from the other view.
+  (judged, spot, percent, tilt, bend, shift) = each(
+    (through_top, Spot { x: 417, y: 372 }, 25, 0.0, "15°", "23 mm higher"),
+    (through_front, Spot { x: 364, y: 438 }, 25, 1.0, "25°", "31 mm lower and further left"),
+    (through_top, Spot { x: 364, y: 438 }, 146, 0.0, "15°", "23 mm higher"),
   )
   tab = open_round(1)
-  mark(tab, spot)
+  if percent == 25 { mark(tab, spot) } else { drag_mark(tab, judged.image, spot) }
   tab.click("Lock in and drain")
   expect is_drawn_at(tab, ".ring.seemed", judged.image) and tab.count(css(".ring.truth")) == 0
   wait(6s)
@@ -145,7 +147,7 @@ test "of three images, the ring, the diagram and the words all explain the one n
   expect is_drawn_at(tab, ".ring.truth", Spot { x: 415, y: 414 })
   expect tab.texts(css(".story")) == [
     "The light bent {bend} from water into air. Your eye follows it straight back, so the coin "
-      + "seemed {shift}. You allowed for 25% of that.",
+      + "seemed {shift}. You allowed for {percent}% of that.",
   ]
 
   ghosts = sightings.map(sighting => sighting.ghost)

@@ -80,9 +80,13 @@ pub fn place_mark(spot: Spot) {
   if edit @current is some(round) { round.place(spot.kept_in_picture()) }
 }
 
+pub fn choose_image_at(press: Spot) {
+  if edit @current is some(round) { round.choose_at(press) }
+}
+
 // Moves the mark until it's final, and after that the probe, which starts from the mark.
 pub fn nudge(right: F64, down: F64) {
-  spot = (@probe else @current?.spot() else middle).moved(right, down).kept_in_picture()
+  spot = (@probe else @current?.aim()?.mark else middle).moved(right, down).kept_in_picture()
   place_mark(spot)
   set_probe(spot)
 }
@@ -114,7 +118,7 @@ fn commit_mark() {
 }
 
 fn show_outcome(take round: Round, shot: Shot) {
-  proved require round.mark is :final(mark) and shot == Shot.of(round.puzzle, mark)
+  proved require round.mark is :final(aim) and shot == Shot.of(round.puzzle, aim)
 
   @current = round
   @outcome = shot

@@ -20,6 +20,8 @@ text {
 
 .crosshair { color: white }
 .probe { color: var(--probe); pointer-events: none }
+.aiming-from,
+.tether { color: var(--seemed); pointer-events: none }
 .seemed { color: var(--seemed) }
 .seemed circle:not(.edge) { stroke-dasharray: 4 6.7 }
 .truth { color: var(--truth) }

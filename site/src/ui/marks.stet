@@ -1,6 +1,8 @@
 // What is drawn over the picture, in its own coordinates.
 import ../light/camera { Spot }
-import ../rules/puzzle { Puzzle }
+import ../rules/shot { Aim }
+
+const label_gap = 44.0
 
 pub view Crosshair(spot: Spot) {
   <g class="crosshair" transform="translate({spot.x.round()} {spot.y.round()})">
@@ -13,9 +15,17 @@ pub view Probe(spot: Spot) {
   <g class="probe" transform="translate({spot.x.round()} {spot.y.round()})"><circle r="6"/></g>
 }
 
-pub view Answer(puzzle: Puzzle, mark: Spot, shows_truth: Bool) {
-  image = puzzle.image_nearest(mark)
-  truth = puzzle.truth()
+// It's told nothing of where the target is, so it can't give that away.
+pub view AimingFrom(aim: Aim) {
+  (image, mark) = (aim.image, aim.mark)
+  label_y = if mark.y < image.y { label_gap } else { -label_gap }
+
+  <g class="tether"><line x1={image.x} y1={image.y} x2={mark.x} y2={mark.y}/></g>
+  <Ring kind="aiming-from" label="Aiming from" spot={image} label_y={label_y}/>
+}
+
+pub view Answer(aim: Aim, truth: Spot, shows_truth: Bool) {
+  (image, mark) = (aim.image, aim.mark)
 
   // The two labels go on opposite sides, above and below.
   side = if image.y <= truth.y { -1.0 } else { 1.0 }
@@ -37,8 +47,7 @@ view Ring(kind: Literal, label: Str, spot: Spot, label_y: F64) {
 
 // A label moves further from its ring if the player's mark is in the way.
 fn label_offset(ring: Spot, side: F64, mark: Spot) -> F64 {
-  gap = 44.0
   mark_out = (mark.y - ring.y) * side
-  is_in_the_way = (mark.x - ring.x).abs() < 110.0 and 0.0 < mark_out < gap * 2.0
-  side * (if is_in_the_way { mark_out + gap } else { gap })
+  is_in_the_way = (mark.x - ring.x).abs() < 110.0 and 0.0 < mark_out < label_gap * 2.0
+  side * (if is_in_the_way { mark_out + label_gap } else { label_gap })
 }

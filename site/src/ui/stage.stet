@@ -5,7 +5,7 @@ import ../light/camera { Spot, picture_height, picture_width }
 import ../rules/round { Round }
 import ../rules/shot { points_per_mm }
 import ./game
-import ./marks { Answer, Crosshair, Probe }
+import ./marks { AimingFrom, Answer, Crosshair, Probe }
 import ./picture { Picture }
 import ./words
 
@@ -56,6 +56,7 @@ view Board(round: Round) {
   fn grab(event: PointerEvent) {
     if event.button != 0 { return }
     @holder = event.id
+    game.choose_image_at(spot_under(event))
     follow(event)
   }
 
@@ -92,10 +93,14 @@ view Board(round: Round) {
       on.pointercancel={let_go(event)}
       on.pointerleave={if not event.touch { game.set_probe(none) }}
     >
-      if round.mark is :final(mark) {
-        <Answer puzzle={round.puzzle} mark={mark} shows_truth={game.stage != :draining}/>
+      if round.aim() is some(aim) {
+        if round.mark is :final(_) {
+          <Answer aim={aim} truth={round.puzzle.truth()} shows_truth={game.stage != :draining}/>
+        } else if round.puzzle.images.size > 1 {
+          <AimingFrom aim={aim}/>
+        }
+        <Crosshair spot={aim.mark}/>
       }
-      if round.spot() is some(spot) { <Crosshair spot={spot}/> }
       if game.probe is some(spot) { <Probe spot={spot}/> }
     </svg>
   </div>

@@ -2,7 +2,7 @@ import test_tabs { BrowserTab, TestColor, css, wait }
 
 import ../light/camera { middle }
 import ../playing { drain, first_truth, is_drawn_at, mark, open_game, open_round, puzzle_for }
-import ../rules/shot { Shot }
+import ../rules/shot { Aim, Shot }
 
 // The page's words, and a cut down the diagram, which any light to the eye has to cross.
 fn what_shows(tab: BrowserTab) -> (Text, List<TestColor>) {
@@ -50,7 +50,8 @@ test "in any dealt round, some mark that the keys can reach is worth full points
   puzzle = puzzle_for(each(0..32))
   (truth, step) = (puzzle.truth(), step_for(KeyEvent {}))
   (right, down) = (((truth.x - middle.x) / step).round(), ((truth.y - middle.y) / step).round())
-  expect Shot.of(puzzle, middle.moved(right * step, down * step)).points() == 100
+  aim = Aim.from_nearest(puzzle, middle.moved(right * step, down * step))
+  expect Shot.of(puzzle, aim).points() == 100
 }
 
 test "the page asks for the point that it scores" with test_tabs {

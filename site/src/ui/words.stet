@@ -66,12 +66,9 @@ table trick_of(shape: Shape, thing: Thing) -> Str {
 }
 
 // Tells the story of the light that the mark was judged against.
-pub fn explanation(puzzle: Puzzle, mark: Spot, shot: Shot) -> Text {
-  claim before bends_in(path) {
-    identical(path, light_at(puzzle.scene, puzzle.image_nearest(mark)))
-  }
+pub fn explanation(puzzle: Puzzle, image: Spot, shot: Shot) -> Text {
+  claim before bends_in(path) { identical(path, light_at(puzzle.scene, image)) }
 
-  image = puzzle.image_nearest(mark)
   bends = bends_in(light_at(puzzle.scene, image)).map(describe_bend).join(", then ")
   thing = puzzle.scene.target.thing.label
   shift = "{puzzle.mm_from_truth(image).to_fixed(0)} mm {direction(puzzle.truth(), image)}"
