@@ -29,6 +29,7 @@ If a vessel shows several images, the one that you'll be judged from is ringed a
 
 - Until you choose, it's the image nearest your mark. A tie goes to the larger.
 - Pressing within 20 of the picture's 800 by 600 pixels of an image's middle chooses it, or the nearer of two. Dragging over it and the arrow keys don't.
+- **Other image**, or N while the picture has the focus, chooses the next smaller image, and the largest after the smallest. Both wait for a mark to be placed.
 - A choice stays however the mark moves, until you make another. It becomes final with the mark, and each round starts without one.
 
 The score is saved in the browser. If another tab plays a round or starts over, this one moves on with it. If the browser's data is cleared, play starts over with new scenes.

@@ -85,3 +85,63 @@ test "whichever image a player starts from, they are told how far they went from
     wait(50ms)
   }
 }
+
+// The second round shows its target three times.
+const largest = Spot { x: 402, y: 406 }
+const middling = Spot { x: 367, y: 326 }
+const smallest = Spot { x: 298, y: 404 }
+const among_them = Spot { x: 350, y: 356 }
+
+test "the button and N go round the images, until the mark is final" {
+  set_time_limit(2m)
+  tab = open_round(1, seed: 77)
+  mark(tab, among_them)
+  expect is_drawn_at(tab, ".ring.aiming-from", middling)
+  tab.click("Other image")
+  expect is_drawn_at(tab, ".ring.aiming-from", smallest)
+  for (key, image) in [
+    ("n", largest),
+    ("n", middling),
+    ("ctrl+n", middling),
+    ("shift+n", smallest),
+  ] {
+    tab.press(key)
+    expect is_drawn_at(tab, ".ring.aiming-from", image)
+  }
+
+  tab.press("n")
+  drain(tab)
+  tab.press("n")
+  mark(tab, middling)
+  expect is_drawn_at(tab, ".ring.seemed", largest) and not tab.is_visible("Other image")
+  expect prompt(tab) == ["You corrected too much", "Off by 10 mm, for 50 points."]
+  expect tab.texts(css("#gauge-tank .reading")) == ["149%, too much"]
+}
+
+test "the arrow keys can take the mark onto another image, and the choice stays" {
+  set_time_limit(2m)
+  tab = open_round(1, seed: 77)
+  mark(tab, among_them)
+  tab.click("Other image")
+  for key in ["shift+right", "shift+up"] + ["left"].repeat(3) + ["up"].repeat(10) { tab.press(key) }
+  expect is_drawn_at(tab, ".crosshair", middling)
+  expect is_drawn_at(tab, ".ring.aiming-from", smallest)
+}
+
+test "Enter on the button chooses again and again, and never locks the mark in" {
+  set_time_limit(2m)
+  tab = open_round(1, seed: 77)
+  mark(tab, among_them)
+  tab.press_in("Other image", "enter")
+  tab.press("enter")
+  expect is_drawn_at(tab, ".ring.aiming-from", largest)
+}
+
+test "a round with one image has no ring to aim from, and no other image to choose" {
+  set_time_limit(2m)
+  tab = open_round(2, seed: 77)
+  mark(tab, Spot { x: 385, y: 385 })
+  tab.press("n")
+  expect tab.count(css("#marks > *")) == 1 and tab.count(css(".crosshair")) == 1
+  expect not tab.is_visible("Other image")
+}

@@ -79,6 +79,23 @@ pub fn Round.choose_at(edit self, press: Spot) {
   if image.distance_to(press) <= choosing_reach { @choice = @puzzle.rank_of(image) }
 }
 
+// Chooses the next smaller image, or the largest after the smallest, while the mark is placed.
+pub fn Round.choose_next(edit self) {
+  claim if old @mark is :placed(_) {
+    old @aim() is some(aim) and any rank, image in @puzzle.images {
+      image == aim.image and @choice == (rank + 1) % @puzzle.images.size
+    }
+  } else {
+    identical(self, old self)
+  }
+
+  claim identical(@puzzle, old @puzzle) and identical(@mark, old @mark)
+
+  :placed(mark) = @mark else return
+  rank = @choice else @puzzle.rank_of(@puzzle.image_nearest(mark))
+  @choice = (rank + 1) % @puzzle.images.size
+}
+
 // Makes the mark final, and judges it. It returns none if there's no mark, or it's final already.
 pub fn Round.commit(edit self) -> Shot? {
   claim (result is not none) == (old @mark is :placed(_))

@@ -64,3 +64,19 @@ test "in any dealt round, a mark is judged by how far it went from the image tha
     }
   }
 }
+
+test "the next image is the next smaller, from the nearest or the chosen one, and wraps round" {
+  var round = Round(deal.deal(Ticket { seed: 77, number: 1 }))
+  round.choose_next()
+  round.place(Spot { x: 350, y: 356 })
+  for (x, y, correction) in [(367.0, 326.0, 65), (298.0, 404.0, 88), (402.0, 406.0, 149)].repeat(
+    2
+  ) {
+    expect round.aim()?.image == Spot { x, y }
+    var locked = copy round
+    expect locked.commit() == Shot { shape: :tank, miss_mm: 10, correction }
+    locked.choose_next()
+    expect locked.aim() == round.aim()
+    round.choose_next()
+  }
+}

@@ -84,6 +84,10 @@ pub fn choose_image_at(press: Spot) {
   if edit @current is some(round) { round.choose_at(press) }
 }
 
+pub fn choose_next_image() {
+  if edit @current is some(round) { round.choose_next() }
+}
+
 // Moves the mark until it's final, and after that the probe, which starts from the mark.
 pub fn nudge(right: F64, down: F64) {
   spot = (@probe else @current?.aim()?.mark else middle).moved(right, down).kept_in_picture()

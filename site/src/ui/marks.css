@@ -26,7 +26,7 @@ text {
 .seemed circle:not(.edge) { stroke-dasharray: 4 6.7 }
 .truth { color: var(--truth) }
 .edge { stroke: #04141a; stroke-width: 7 }
-line { stroke-width: 1.5 }
+.ring line { stroke-width: 1.5 }
 
 @media (prefers-reduced-motion: no-preference) {
   .truth circle { animation: land 0.5s ease-out }

@@ -4,7 +4,7 @@ header { display: flex; align-items: center; justify-content: space-between; gap
 h2 { margin: 0; font-size: 1.6rem; font-weight: 400; line-height: 1.2 }
 p { margin: 0; color: var(--muted-foreground) }
 strong { color: var(--truth); font-weight: 600 }
-button { flex: none; min-width: 11.5rem; min-height: 44px; font-weight: 600 }
+header button { flex: none; min-width: 11.5rem; min-height: 44px; font-weight: 600 }
 
 #board {
   position: relative;
@@ -21,6 +21,8 @@ button { flex: none; min-width: 11.5rem; min-height: 44px; font-weight: 600 }
 #board.aiming { touch-action: none }
 
 footer { display: flex; flex-wrap: wrap; align-items: center; gap: 4px 28px; min-height: 32px }
+footer button { flex: none; margin-inline-end: -14px }
+footer button + p { flex: 1 }
 .level { display: flex; flex: 1 1 14rem; align-items: center; gap: 14px; white-space: nowrap }
 .level input { flex: 1 }
 
@@ -29,6 +31,8 @@ footer { display: flex; flex-wrap: wrap; align-items: center; gap: 4px 28px; min
   header { display: contents }
   h2 { font-size: 1.3rem }
   .prompt { min-height: 4.4rem; align-content: end }
-  button { order: 1 }
+  header button { order: 1 }
   footer { min-height: 48px }
+  footer button { min-height: 44px }
+  footer button + p { font-size: 0.85rem; line-height: 16px }
 }

@@ -77,6 +77,8 @@ view Board(round: Round) {
     aria-label={
       if round.mark is :final(_) {
         "The picture. The arrow keys trace its light, and Enter goes on."
+      } else if round.puzzle.images.size > 1 {
+        "The picture. The arrow keys move your mark, N chooses another image, and Enter locks it in."
       } else {
         "The picture. The arrow keys move your mark, and Enter locks it in."
       }
@@ -119,6 +121,7 @@ fn press_key(event: KeyEvent) {
     "ArrowRight" => game.nudge(step, 0)
     "ArrowUp" => game.nudge(0, -step)
     "ArrowDown" => game.nudge(0, step)
+    "n" | "N" => if not event.repeat { game.choose_next_image() }
     "Enter" => if not event.repeat { game.go_on() }
     else => return
   }
@@ -133,6 +136,12 @@ fn step_for(event: KeyEvent) -> F64 {
 
 view Controls(round: Round) {
   live percent = (round.fill * 100.0).round().to_int_clamped(0, 100)
+
+  // A click hands the keys back to the picture. Enter doesn't, or a second would lock the mark in.
+  fn choose_other_image(event: PointerEvent) {
+    game.choose_next_image()
+    if event.click_count > 0 { Window.focus("board") }
+  }
 
   <footer>
     if round.mark is :final(_) {
@@ -154,6 +163,9 @@ view Controls(round: Round) {
         " Click, tap or use the arrow keys."
       </p>
     } else {
+      if round.puzzle.images.size > 1 {
+        <button on.click={choose_other_image(event)}>"Other image"</button>
+      }
       <p>
         "Drag to adjust, then lock it in. Each millimeter off costs {points_per_mm} of 100 points."
       </p>
