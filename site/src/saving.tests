@@ -1,8 +1,8 @@
 // What happens when the score can't be saved.
-import test_tabs { BrowserTab, css, wait }
+import test_tabs { BrowserTab, css, open_tab, wait }
 
 import ./light/camera { Spot }
-import ./playing { drain, is_drawn_at, mark, open_game, prompt }
+import ./playing { drain, is_drawn_at, mark, open_round, open_game, prompt }
 
 with test_tabs
 
@@ -37,4 +37,49 @@ test "a mark that can't be saved isn't final, until there's room for it" {
   tab.reload()
   wait(50ms)
   expect progress(tab) == ["Round 2 of 8", "20 points"]
+}
+
+type Step = lock_in | fill_up | make_room | reload | new_tab | start_over | clear_data
+
+// Tries to lock in a mark. If that reveals the round, it returns what tells its scene from others.
+fn reveal_scene(tab: BrowserTab) -> Text? {
+  mark(tab, tip)
+  tab.click("Lock in and drain")
+  if tab.count(css(".ring.seemed")) == 0 { return none }
+  tab.attribute(css(".ring.seemed"), "transform")
+}
+
+test "whichever save fails, and whatever the player does next, no scene is revealed twice" {
+  set_time_limit(5m)
+  opening: List<Step> = each(
+    [:fill_up],
+    [:fill_up, :start_over],
+    [:start_over, :fill_up],
+    [:clear_data, :fill_up],
+    [:clear_data, :lock_in, :reload, :fill_up],
+  )
+  ending: List<Step> = each(
+    [:lock_in, :reload, :lock_in, :make_room, :reload, :lock_in],
+    [:lock_in, :make_room, :new_tab, :lock_in],
+  )
+  var tab = open_round(1, seed: 77)
+  var revealed = List<Text>()
+  for step in opening + ending {
+    match step {
+      :lock_in => if reveal_scene(tab) is some(scene) { revealed.push(scene) }
+      :fill_up => tab.set_storage_full(true)
+      :make_room => tab.set_storage_full(false)
+      :reload => tab.reload()
+      :new_tab => tab = open_tab("/")
+      :clear_data => tab.store(:local, "scorebook", none)
+      :start_over => {
+        tab.click("Start over")
+        tab.click("Clear my score")
+      }
+    }
+
+    wait(50ms)
+  }
+
+  expect not revealed.is_empty() and Set.of(revealed).size == revealed.size
 }
