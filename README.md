@@ -10,10 +10,9 @@ It's written in Stet, whose pages are experimental. It has only been tried in Ch
 
 ## Questions for the owner
 
-1. **Should a browser that can't save be allowed to play?** Today it is, with a notice that the save failed. A reload then loses the unsaved marks, and those rounds take a second one. The page could refuse to play, or deal new scenes at each load, which would let a player skip a hard round.
-2. **Should reflections and slivers count as images?** Today they don't, so a mark on one is explained by another image's light. Up to a speck of them, about 15 pixels square in all, may be judged as about right or too much.
-3. **Should a straw be scored from its very end?** Today it's scored from the middle of its red tip, as the instruction says. A mark on the very end loses about 20 points.
-4. **Should a flight's results outlast a reload?** Today the marks are kept, but a reload after the eighth goes on to the next flight. It also drops a mark that isn't locked in.
+1. **Should reflections and slivers count as images?** Today they don't, so a mark on one is explained by another image's light. Up to a speck of them, about 15 pixels square in all, may be judged as about right or too much.
+2. **Should a straw be scored from its very end?** Today it's scored from the middle of its red tip, as the instruction says. A mark on the very end loses about 20 points.
+3. **Should a flight's results outlast a reload?** Today the marks are kept, but a reload after the eighth goes on to the next flight. It also drops a mark that isn't locked in.
 
 ## How to play
 
@@ -33,6 +32,8 @@ If a vessel shows several images, the one that you'll be judged from is ringed a
 - A choice stays however the mark moves, until you make another. It becomes final with the mark, and each round starts without one.
 
 The score is saved in the browser. If another tab plays a round or starts over, this one moves on with it. If the browser's data is cleared, play starts over with new scenes.
+
+A mark that can't be added to a saved score isn't final. The page says why and reveals nothing, the mark stays placed, and locking in tries again. A browser with no saved score plays on, since a reload there deals new scenes.
 
 ## The rules that it keeps
 
@@ -59,7 +60,7 @@ Both get their paths from `trace` in light/optics.stet. The compiler checks that
 - **Proved:** a placed mark can be locked in, it then can't be moved or locked in again, and the verdict is for that mark. Before that, no liquid drains, and the diagram traces no light, draws no target and is framed the same wherever the target is.
 - **Proved:** the scorebook takes a result only for the next unplayed round, and never two for one round. The compiler checks that only dealing opens a round, and that only locking in and starting over write the saved score.
 - **Only tested:** that the page uses these properly through double clicks, reloads, two tabs and cleared data, that it shows no verdict on a mark that the scorebook refused, and that it asks before clearing the score.
-- **Not kept:** browsers don't lock their storage, so if two tabs lock in within a few milliseconds, both may start to drain. Only one mark is saved, and the other tab moves on when it hears of that. If storage is full, a reload lets rounds be played again (question 1).
+- **Not kept:** browsers don't lock their storage, so if two tabs lock in within a few milliseconds, both may start to drain. Only one mark is saved, and the other tab moves on when it hears of that.
 
 ### Draining never moves the target
 

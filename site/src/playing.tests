@@ -24,6 +24,14 @@ pub fn open_game(shots: List<Shot> = [], seed: Int = 1) -> BrowserTab {
   tab
 }
 
+pub fn open_first_visit() -> BrowserTab {
+  tab = open_blank_tab()
+  tab.visit("/")
+  tab.set_frame_rate(2)
+  wait(50ms)
+  tab
+}
+
 // Opens the page on a later round, for a player who has scored nothing so far.
 pub fn open_round(number: Size, seed: Int = 1) -> BrowserTab {
   shots = List.filled(number, Shot { shape: :tumbler, miss_mm: 20, correction: 0 })

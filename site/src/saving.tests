@@ -2,7 +2,7 @@
 import test_tabs { BrowserTab, css, open_tab, wait }
 
 import ./light/camera { Spot }
-import ./playing { drain, is_drawn_at, mark, open_round, open_game, prompt }
+import ./playing { drain, is_drawn_at, mark, open_first_visit, open_round, open_game, prompt }
 
 with test_tabs
 
@@ -39,12 +39,74 @@ test "a mark that can't be saved isn't final, until there's room for it" {
   expect progress(tab) == ["Round 2 of 8", "20 points"]
 }
 
+fn is_refused(tab: BrowserTab) -> Bool {
+  tab.count(css(".stage [role=alert]")) == 1 and tab.count(css(".ring.seemed")) == 0
+}
+
+fn lock_in(tab: BrowserTab) {
+  mark(tab, tip)
+  tab.click("Lock in and drain")
+}
+
+fn start_over(tab: BrowserTab) {
+  tab.click("Start over")
+  tab.click("Clear my score")
+  wait(50ms)
+}
+
+test "a refused mark keeps its image, and can still be moved" {
+  set_time_limit(2m)
+  tab = open_game(seed: 77)
+  tab.set_storage_full(true)
+  lock_in(tab)
+  expect is_refused(tab)
+  mark(tab, Spot { x: 362, y: 352 })
+  tab.set_storage_full(false)
+  tab.press("enter")
+  expect tab.stored(:local, "scorebook")
+    == `{"seed":77,"shots":[{"shape":"tumbler","miss_mm":8,"correction":150}]}`
+}
+
+test "a mark is refused after a start over that couldn't be saved, until both can be" {
+  set_time_limit(2m)
+  tab = open_round(1, seed: 77)
+  tab.set_storage_full(true)
+  start_over(tab)
+  lock_in(tab)
+  expect is_refused(tab)
+  tab.set_storage_full(false)
+  lock_in(tab)
+  tab.reload()
+  wait(50ms)
+  expect tab.is_visible("Round 2 of 8") and tab.count(css(".dot")) == 1
+  expect tab.stored(:local, "scorebook")?.contains(`"seed":77,`) == false
+}
+
+type Failure = a_mark | a_start_over | a_first_mark
+
+test "after any failed save, a tab still moves on with another, and then saves again" {
+  set_time_limit(3m)
+  failure = each(Failure.a_mark, :a_start_over, :a_first_mark)
+  tab = if failure == :a_first_mark { open_first_visit() } else { open_round(1, seed: 77) }
+  tab.set_storage_full(true)
+  if failure == :a_start_over { start_over(tab) } else { lock_in(tab) }
+  tab.set_storage_full(false)
+  other = open_tab("/")
+  wait(50ms)
+  lock_in(other)
+  wait(50ms)
+  played = other.count(css(".dot")) + 1
+  expect tab.is_visible("Round {played + 1} of 8") and not is_refused(tab)
+  lock_in(tab)
+  wait(50ms)
+  expect other.is_visible("Round {played + 2} of 8")
+}
+
 type Step = lock_in | fill_up | make_room | reload | new_tab | start_over | clear_data
 
 // Tries to lock in a mark. If that reveals the round, it returns what tells its scene from others.
 fn reveal_scene(tab: BrowserTab) -> Text? {
-  mark(tab, tip)
-  tab.click("Lock in and drain")
+  lock_in(tab)
   if tab.count(css(".ring.seemed")) == 0 { return none }
   tab.attribute(css(".ring.seemed"), "transform")
 }
@@ -72,10 +134,7 @@ test "whichever save fails, and whatever the player does next, no scene is revea
       :reload => tab.reload()
       :new_tab => tab = open_tab("/")
       :clear_data => tab.store(:local, "scorebook", none)
-      :start_over => {
-        tab.click("Start over")
-        tab.click("Clear my score")
-      }
+      :start_over => start_over(tab)
     }
 
     wait(50ms)

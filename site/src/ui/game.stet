@@ -1,4 +1,5 @@
 // The game's state, and everything that the player can do to it.
+import json
 import storage
 import worker
 import widgets/dialog
@@ -15,12 +16,16 @@ const drain_ms = 3000.0
 // This stands in while nothing is saved. None of its rounds has ever been played.
 var blank_book = new_book()
 live book = storage.slot("scorebook", @blank_book, on.outside_change: next_round())
+live other_tabs = storage.watch("scorebook", on.outside_change: rejoin_other_tabs())
 
 pub var ticket = Ticket { seed: 0, number: 0 }
 pub var current: Round? = none
 
 // How the current round's final mark was judged.
 pub var outcome: Shot? = none
+
+// Whether this round's mark was turned down, since it couldn't be added to the saved score.
+pub var is_refused = false
 
 // Once the mark is final, the diagram traces the light from whichever spot the player points at.
 pub var probe: Spot? = none
@@ -50,6 +55,16 @@ task begin { next_round() }
 
 fn new_book() -> Scorebook { Scorebook(Random.below(1_000_000_000)) }
 
+// What a reload would find. The slot's value isn't that, since it keeps what it couldn't save.
+fn saved_book() -> Scorebook? { json.try_decode<Scorebook>(try Storage.get(:local, "scorebook")) }
+
+// A slot with unsaved changes ignores other tabs, and would refuse every mark once one has saved.
+fn rejoin_other_tabs() {
+  if not @book.has_failed { return }
+  @book.set(saved_book() else return)
+  next_round()
+}
+
 pub fn ask_to_start_over() {
   is_sure = await dialog.confirm(
     "Start over?",
@@ -73,6 +88,7 @@ pub action next_round() {
   @ticket = next
   @current = Round(puzzle)
   @outcome = none
+  @is_refused = false
   @probe = none
 }
 
@@ -110,15 +126,34 @@ pub fn go_on() {
 
 pub fn close_results() { @shows_results = false }
 
-// Another tab may have played this round unheard, so nothing shows until the book has taken the
-// mark.
+// A round is stale if another tab has played it unheard.
+type Entry = taken | stale | refused
+
+// This works on a copy of the round, so nothing shows until the book has taken the mark.
 fn commit_mark() {
+  claim before show_outcome(_, shown) { last enter(shot: shown) returned :taken }
+
   var round = @current else return
   shot = round.commit() else return
-  played = @ticket
-  is_taken = @book.change(it => it.record(played, shot))
+  entry = enter(@ticket, shot)
+  @is_refused = entry == :refused
+  match entry {
+    :taken => show_outcome(round, shot)
+    :stale => next_round()
+    :refused => {}
+  }
+}
+
+fn enter(played: Ticket, shot: Shot) -> Entry {
+  unplayed = copy @book.value
+  is_recorded = @book.change(it => it.record(played, shot))
   @blank_book = new_book()
-  if is_taken { show_outcome(round, shot) } else { next_round() }
+  if not is_recorded { return :stale }
+
+  // With no saved score, a reload deals new scenes, so this round can't come back.
+  if not @book.has_failed or saved_book() is none { return :taken }
+  @book.change(it => it = copy unplayed)
+  :refused
 }
 
 fn show_outcome(take round: Round, shot: Shot) {

@@ -1,6 +1,6 @@
-import test_tabs { BrowserTab, css, open_blank_tab, open_tab, wait }
+import test_tabs { BrowserTab, css, open_tab, wait }
 
-import ../playing { drain, first_image, first_truth, mark, open_game, puzzle_for }
+import ../playing { drain, first_image, first_truth, mark, open_first_visit, open_game }
 import ../rules/shot { Shot }
 
 with test_tabs
@@ -79,21 +79,6 @@ test "starting over in the middle of draining gives a clean first round" {
   expect tab.count(css(".dot")) == 0 and tab.count(css("#marks > *")) == 0
 }
 
-test "the game goes on when the score can't be saved" {
-  set_time_limit(2m)
-  tab = open_game()
-  tab.set_storage_full(true)
-  mark(tab, first_truth)
-  drain(tab)
-  expect readings(tab)[0] == "100%, about right"
-  tab.click("Next round")
-  wait(50ms)
-  expect tab.has_text(css(".prompt"), "a tank of water")
-  mark(tab, puzzle_for(1).truth())
-  drain(tab)
-  expect readings(tab)[..2] == ["100%, about right", "100%, about right"]
-}
-
 test "a tab that is left alone moves on when another plays its round" {
   set_time_limit(2m)
   first = open_game()
@@ -122,14 +107,6 @@ test "a tab that missed another's final mark neither saves nor judges a second o
 
   expect tab.stored(:local, "scorebook") == played
   expect readings(tab)[0] == "0%, too little" and tab.is_visible("Round 2 of 8")
-}
-
-fn open_first_visit() -> BrowserTab {
-  tab = open_blank_tab()
-  tab.visit("/")
-  tab.set_frame_rate(2)
-  wait(50ms)
-  tab
 }
 
 // Makes a final mark, and returns where the target seemed to be, which tells scenes apart.

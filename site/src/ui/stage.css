@@ -6,6 +6,9 @@ p { margin: 0; color: var(--muted-foreground) }
 strong { color: var(--truth); font-weight: 600 }
 header button { flex: none; min-width: 11.5rem; min-height: 44px; font-weight: 600 }
 
+.alert { display: flex; flex-wrap: wrap; align-items: center; gap: 8px 16px }
+.alert p { flex: 1 1 16rem; color: inherit }
+
 #board {
   position: relative;
   aspect-ratio: 4 / 3;
@@ -31,7 +34,8 @@ footer button + p { flex: 1 }
   header { display: contents }
   h2 { font-size: 1.3rem }
   .prompt { min-height: 4.4rem; align-content: end }
-  header button { order: 1 }
+  header button,
+  .alert { order: 1 }
   footer { min-height: 48px }
   footer button { min-height: 44px }
   footer button + p { font-size: 0.85rem; line-height: 16px }

@@ -12,6 +12,7 @@ import ./words
 pub view Stage(round: Round) {
   <section class="stage">
     <Prompt round={round}/>
+    if game.is_refused { <Refusal/> }
     <Board round={round}/>
     <Controls round={round}/>
   </section>
@@ -47,6 +48,15 @@ view Prompt(round: Round) {
       </button>
     }
   </header>
+}
+
+view Refusal() {
+  <div class="alert warning" role="alert">
+    <p>
+      "Your mark couldn't be saved, so it isn't final. This browser's storage may be full. "
+      "Make room, and lock it in again."
+    </p>
+  </div>
 }
 
 view Board(round: Round) {
