@@ -35,6 +35,8 @@ The score is saved in the browser. If another tab plays a round or starts over, 
 
 A mark that can't be added to a saved score isn't final. The page says why and reveals nothing, the mark stays placed, and locking in tries again. A browser with no saved score plays on, since a reload there deals new scenes.
 
+After a refusal, **Play without saving** starts an empty score with new scenes, labeled "Not saved". It lasts until a reload. It never changes the saved score, even by **Start over** or once there's room, and other tabs don't disturb it.
+
 ## The rules that it keeps
 
 `stet prove` checks the proofs. Most say nothing about a call that panics or never ends, and none says what a view draws.

@@ -2,7 +2,10 @@
 import test_tabs { BrowserTab, css, open_tab, wait }
 
 import ./light/camera { Spot }
-import ./playing { drain, is_drawn_at, mark, open_first_visit, open_round, open_game, prompt }
+import ./playing {
+  drain, first_truth, is_drawn_at, mark, open_first_visit, open_round, open_game, prompt,
+  puzzle_for,
+}
 
 with test_tabs
 
@@ -100,6 +103,69 @@ test "after any failed save, a tab still moves on with another, and then saves a
   lock_in(tab)
   wait(50ms)
   expect other.is_visible("Round {played + 2} of 8")
+}
+
+fn open_without_saving() -> BrowserTab {
+  tab = open_game(seed: 77)
+  tab.set_storage_full(true)
+  lock_in(tab)
+  expect not tab.is_visible("Not saved")
+  tab.click("Play without saving")
+  wait(50ms)
+  tab
+}
+
+// Plays a round whose seed the test can't know, and returns the points that its verdict gives.
+fn play(tab: BrowserTab) -> Int {
+  mark(tab, first_truth)
+  drain(tab)
+  prompt(tab)[1].words().list()[5].to_int() else panic("the verdict gives the points")
+}
+
+test "playing without saving keeps a score of its own, even once there's room, until a reload" {
+  set_time_limit(3m)
+  tab = open_without_saving()
+  expect progress(tab) == ["Round 1 of 8", "0 points"] and tab.is_visible("Not saved")
+  expect tab.count(css("#marks > *, .stage [role=alert]")) == 0
+
+  first = play(tab)
+  expect not is_drawn_at(tab, ".ring.truth", puzzle_for(0, seed: 77).truth())
+  tab.set_storage_full(false)
+  tab.click("Next round")
+  wait(50ms)
+  second = play(tab)
+  expect progress(tab) == ["Round 2 of 8", "{first + second} points"]
+  expect tab.count(css(".dot")) == 2 and tab.count(css(".pips span")) == 2
+  expect tab.is_visible("Not saved")
+  expect tab.stored(:local, "scorebook") == no_marks
+
+  start_over(tab)
+  expect progress(tab) == ["Round 1 of 8", "0 points"] and tab.is_visible("Not saved")
+  expect tab.stored(:local, "scorebook") == no_marks
+
+  tab.reload()
+  wait(50ms)
+  mark(tab, tip.moved(5, 5))
+  expect is_drawn_at(tab, ".ring.aiming-from", tip) and not tab.is_visible("Not saved")
+}
+
+test "other tabs don't disturb a game that isn't being saved, and it doesn't disturb them" {
+  set_time_limit(3m)
+  tab = open_without_saving()
+  tab.set_storage_full(false)
+  mark(tab, tip)
+  other = open_tab("/")
+  wait(50ms)
+  lock_in(other)
+  wait(50ms)
+  expect progress(tab) == ["Round 1 of 8", "0 points"] and is_drawn_at(tab, ".crosshair", tip)
+
+  saved = tab.stored(:local, "scorebook")
+  tab.click("Lock in and drain")
+  expect tab.is_visible("Draining…") and tab.stored(:local, "scorebook") == saved
+  other.store(:local, "scorebook", none)
+  wait(50ms)
+  expect tab.is_visible("Draining…") and tab.stored(:local, "scorebook") is none
 }
 
 type Step = lock_in | fill_up | make_room | reload | new_tab | start_over | clear_data

@@ -15,8 +15,13 @@ const drain_ms = 3000.0
 
 // This stands in while nothing is saved. None of its rounds has ever been played.
 var blank_book = new_book()
-live book = storage.slot("scorebook", @blank_book, on.outside_change: next_round())
+live book = storage.slot("scorebook", @blank_book, on.outside_change: follow_other_tabs())
 live other_tabs = storage.watch("scorebook", on.outside_change: rejoin_other_tabs())
+
+// Once the player has chosen to play without saving, this takes the saved book's place.
+var unsaved_book: Scorebook? = none
+pub live is_saving = @unsaved_book is none
+live score = @unsaved_book else @book.value
 
 pub var ticket = Ticket { seed: 0, number: 0 }
 pub var current: Round? = none
@@ -44,8 +49,8 @@ pub live stage: Stage = if next_round.running or @current is none {
 
 // A mark is saved as soon as it's final, but its score isn't shown until the draining is over.
 pub live shots: List<Shot> = {
-  saved = @book.value.shots
-  if @stage == :draining { saved[..min(saved.size, @ticket.number)] } else { saved }
+  made = @score.shots
+  if @stage == :draining { made[..min(made.size, @ticket.number)] } else { made }
 }
 
 pub live flight = Flight.around(@ticket.number, @shots)
@@ -58,23 +63,37 @@ fn new_book() -> Scorebook { Scorebook(Random.below(1_000_000_000)) }
 // What a reload would find. The slot's value isn't that, since it keeps what it couldn't save.
 fn saved_book() -> Scorebook? { json.try_decode<Scorebook>(try Storage.get(:local, "scorebook")) }
 
+fn follow_other_tabs() {
+  if @is_saving { next_round() }
+}
+
 // A slot with unsaved changes ignores other tabs, and would refuse every mark once one has saved.
 fn rejoin_other_tabs() {
-  if not @book.has_failed { return }
+  if not @is_saving or not @book.has_failed { return }
   @book.set(saved_book() else return)
+  next_round()
+}
+
+// The scenes are new, or this would be a rehearsal for the saved score's rounds.
+pub fn play_without_saving() {
+  @unsaved_book = new_book()
   next_round()
 }
 
 pub fn ask_to_start_over() {
   is_sure = await dialog.confirm(
     "Start over?",
-    detail: "This clears all of your marks and points.",
+    detail: if @is_saving {
+      "This clears all of your marks and points."
+    } else {
+      "This clears the marks and points that aren't saved. Your saved score stays as it is."
+    },
     accept: "Clear my score",
     is_destructive: true,
   )
 
   if not is_sure { return }
-  @book.set(new_book())
+  if @is_saving { @book.set(new_book()) } else { @unsaved_book = new_book() }
   next_round()
 }
 
@@ -83,12 +102,12 @@ pub action next_round() {
 
   drain.stop()
   close_results()
-  next = @book.value.next_ticket()
+  @is_refused = false
+  next = @score.next_ticket()
   puzzle = await worker.run(() => deal.deal(next)) else deal.deal(next)
   @ticket = next
   @current = Round(puzzle)
   @outcome = none
-  @is_refused = false
   @probe = none
 }
 
@@ -145,6 +164,10 @@ fn commit_mark() {
 }
 
 fn enter(played: Ticket, shot: Shot) -> Entry {
+  if edit @unsaved_book is some(unsaved) {
+    return if unsaved.record(played, shot) { :taken } else { :stale }
+  }
+
   unplayed = copy @book.value
   is_recorded = @book.change(it => it.record(played, shot))
   @blank_book = new_book()

@@ -1,6 +1,6 @@
 ol { margin: 0; padding: 0; list-style: none }
 
-.progress { display: flex; align-items: center; gap: 12px; color: var(--muted-foreground); white-space: nowrap }
+.progress { display: flex; flex-wrap: wrap; align-items: center; gap: 4px 12px; color: var(--muted-foreground); white-space: nowrap }
 .progress strong { min-width: 4.7rem; color: var(--truth); text-align: end }
 .pips { display: flex; gap: 4px }
 

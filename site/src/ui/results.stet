@@ -20,6 +20,7 @@ pub view Progress(flight: Flight) {
       }
     </ol>
     <strong id="total">"{flight.total()} points"</strong>
+    if not game.is_saving { <span class="badge warning">"Not saved"</span> }
   </div>
 }
 

@@ -51,11 +51,17 @@ view Prompt(round: Round) {
 }
 
 view Refusal() {
+  fn press() {
+    game.play_without_saving()
+    Window.focus("board")
+  }
+
   <div class="alert warning" role="alert">
     <p>
       "Your mark couldn't be saved, so it isn't final. This browser's storage may be full. "
-      "Make room, and lock it in again."
+      "Make room and lock it in again, or play new scenes for a score that isn't kept."
     </p>
+    <button on.click={press()}>"Play without saving"</button>
   </div>
 }
 
