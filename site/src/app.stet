@@ -16,11 +16,18 @@ const config = site.Config { base: "./", wasm: ["site/src/paint/render", "site/s
 claim never uses hit.first_hit except [optics.trace]
 claim never uses optics.refract except [optics.trace]
 
-// Nothing else opens a round, makes a mark final, shows its outcome, writes the saved score or clears it.
+// Nothing else opens a round, makes a mark final, shows its outcome, writes the saved score or
+// clears it.
 claim never uses Round.new except [game.next_round]
 claim never uses Round.commit except [game.commit_mark]
 claim never uses game.show_outcome except [game.commit_mark]
-claim never uses Storage.set except [game.commit_mark, game.ask_to_start_over, game.rejoin_other_tabs]
+
+claim never uses Storage.set except [
+  game.commit_mark,
+  game.ask_to_start_over,
+  game.rejoin_other_tabs,
+]
+
 claim never uses game.ask_to_start_over except [Scoreboard]
 
 view Page() {

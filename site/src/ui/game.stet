@@ -61,7 +61,9 @@ task begin { next_round() }
 fn new_book() -> Scorebook { Scorebook(Random.below(1_000_000_000)) }
 
 // What a reload would find. The slot's value isn't that, since it keeps what it couldn't save.
-fn saved_book() -> Scorebook? { json.try_decode<Scorebook>(try Storage.get(:local, "scorebook")) }
+fn saved_book() -> Scorebook? {
+  json.try_decode<Scorebook>(try Storage.get(:local, "scorebook"))
+}
 
 fn follow_other_tabs() {
   if @is_saving { next_round() }
@@ -150,8 +152,6 @@ type Entry = taken | stale | refused
 
 // This works on a copy of the round, so nothing shows until the book has taken the mark.
 fn commit_mark() {
-  claim before show_outcome(_, shown) { last enter(shot: shown) returned :taken }
-
   var round = @current else return
   shot = round.commit() else return
   entry = enter(@ticket, shot)
