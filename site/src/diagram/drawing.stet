@@ -32,11 +32,11 @@ table tint_of(liquid: Liquid) -> Int {
   :honey   => 0xf59b14
 }
 
-data Sheet { pen: Pen, projection: Projection }
+data Sheet { projection: Projection }
 
 // `progress` is how far the light has got on its way to the eye. `probe` is any other spot in the
 // picture whose light the player has asked to see.
-pub fn draw(pen: Pen, round: Round, vantage: Vantage, progress: F64, probe: Spot?) {
+pub fn draw(round: Round, vantage: Vantage, progress: F64, probe: Spot?) {
   claim if round.mark is not :final(_) { trace never called and Sheet.draw_target never called }
   claim before Projection.of(_, _, also) { round.mark is :final(_) or also.is_empty() }
   claim before Sheet.draw_target(_, target) { identical(target, round.puzzle.scene.target) }
@@ -58,8 +58,8 @@ pub fn draw(pen: Pen, round: Round, vantage: Vantage, progress: F64, probe: Spot
   scene = round.puzzle.scene
   images: List<Spot> = if round.mark is :final(_) { round.puzzle.images } else { [] }
   ghosts = images.map(image => straight_back(scene, image))
-  sheet = Sheet { pen, projection: Projection.of(scene, vantage, also: ghosts) }
-  pen.clear()
+  sheet = Sheet { projection: Projection.of(scene, vantage, also: ghosts) }
+  Pen.clear()
   sheet.draw_table()
   sheet.draw_vessel(scene.vessel, round.fill)
   match round.mark {
@@ -88,19 +88,24 @@ fn Sheet.draw_table(self) {
     vec2(diagram_width, diagram_height),
     vec2(0.0, diagram_height),
   ]
-  @pen.fill(below, ink(gray, opacity: 0.13 * (1.0 - @projection.tilt)))
+  Pen.fill(below, ink(gray, opacity: 0.13 * (1.0 - @projection.tilt)))
 
   start = vec2(56.0, diagram_height - 13.0)
-  @pen.write("5 cm", start + vec2(-42.0, 5.0), ink(gray))
-  @pen.line([start, start + vec2(5.0 * @projection.scale, 0.0)], ink(gray), 2)
+  Pen.write("5 cm", start + vec2(-42.0, 5.0), ink(gray))
+  Pen.line([start, start + vec2(5.0 * @projection.scale, 0.0)], ink(gray), 2, dash: 0)
 }
 
 // The liquid that has drained leaves a tint, since the rays are those of the full vessel.
 fn Sheet.draw_vessel(self, vessel: Vessel, fill: F64) {
   @draw_layers(vessel, vessel.layers, 0.2)
   @draw_layers(vessel, vessel.layers_at(fill), 0.16)
-  @pen.line(@projection.outline(vessel, 0, vessel.height), ink(gray), 2)
-  @pen.line(@projection.outline(vessel, vessel.height, vessel.height), ink(gray, opacity: 0.5), 1)
+  Pen.line(@projection.outline(vessel, 0, vessel.height), ink(gray), 2, dash: 0)
+  Pen.line(
+    @projection.outline(vessel, vessel.height, vessel.height),
+    ink(gray, opacity: 0.5),
+    1,
+    dash: 0,
+  )
   if vessel.shape is :tank | :prism {
     for corner in vessel.ring(0) {
       @line([corner, corner + up * vessel.height], ink(gray, opacity: 0.35), 1)
@@ -111,7 +116,7 @@ fn Sheet.draw_vessel(self, vessel: Vessel, fill: F64) {
 fn Sheet.draw_layers(self, vessel: Vessel, layers: [Layer], opacity: F64) {
   var bottom = floor_height
   for layer in layers {
-    @pen.fill(
+    Pen.fill(
       @projection.outline(vessel, bottom, layer.top),
       ink(tint_of(layer.liquid), opacity: opacity),
     )
@@ -148,7 +153,7 @@ fn Sheet.draw_bold_light(self, path: LightPath, progress: F64) {
 // `ghost` is where the path's light seems to come from.
 fn Sheet.draw_illusion(self, path: LightPath, ghost: Vec, eye: Vec) {
   @line([path.legs[0].end(), ghost], ink(blue), 2, dash: 4)
-  @pen.ring(@at(ghost), 9, ink(blue), dash: 2.3)
+  Pen.ring(@at(ghost), 9, ink(blue), dash: 2.3)
   for bend in bends_in(path) { @draw_bend(bend) }
   @draw_way_to_eye(@at(path.legs[0].end()), @at(eye))
 }
@@ -160,9 +165,9 @@ fn Sheet.draw_way_to_eye(self, from: Point, eye: Point) {
   var tip = from
   while is_on_sheet(tip + step * 8.0) { tip += step }
   (tail, wing) = (tip - step * 14.0, step.perpendicular() * 7.0)
-  @pen.fill([tip, tail + wing, tail - wing], ink(gold))
+  Pen.fill([tip, tail + wing, tail - wing], ink(gold))
   is_at_top = tip.y < 40.0
-  @pen.write(
+  Pen.write(
     "to your eye",
     tip + (if is_at_top { vec2(30.0, 9.0) } else { vec2(6.0, -14.0) }),
     ink(gold),
@@ -182,17 +187,17 @@ fn Sheet.draw_target(self, target: Target) {
 
   if target.thing == :coin {
     rim = List.filled_by(25, i => @at(center + heading(F64(i) * 15.0) * radius))
-    @pen.fill(rim, color)
-    @pen.line(rim, color, 4)
+    Pen.fill(rim, color)
+    Pen.line(rim, color, 4, dash: 0)
   } else {
-    @pen.dot(@at(center), radius * @projection.scale, color)
+    Pen.dot(@at(center), radius * @projection.scale, color)
   }
 }
 
 fn Sheet.draw_mark(self, eye: Vec, place: Vec) {
   @line([eye, place], ink(white, opacity: 0.6), 1)
   for arm in [vec2(6.0, 0.0), vec2(0.0, 6.0)] {
-    @pen.line([@at(place) - arm, @at(place) + arm], ink(white), 2.5)
+    Pen.line([@at(place) - arm, @at(place) + arm], ink(white), 2.5, dash: 0)
   }
 }
 
@@ -206,27 +211,27 @@ fn Sheet.draw_bend(self, bend: Bend) {
   })
 
   @line(patch, ink(white, opacity: 0.55), 1.2)
-  @pen.dot(@at(bend.place), 4, ink(gold))
-  @pen.write("{bend.degrees.to_fixed(0)}°", @at(bend.place) + vec2(12.0, -14.0), ink(gold))
+  Pen.dot(@at(bend.place), 4, ink(gold))
+  Pen.write("{bend.degrees.to_fixed(0)}°", @at(bend.place) + vec2(12.0, -14.0), ink(gold))
 }
 
 fn Sheet.draw_probe(self, corners: [Vec]) {
   @line(corners, ink(green), 2)
-  @pen.dot(@at(corners[0]), 4, ink(green))
+  Pen.dot(@at(corners[0]), 4, ink(green))
 }
 
 fn Sheet.draw_eye(self, eye: Vec) {
   center = @at(eye)
   if not is_on_sheet(center) { return }
   gaze = (@at(vec(0, 4, 0)) - center).normalize_or_zero()
-  @pen.dot(center, 11, ink(white))
-  @pen.dot(center + gaze * 5.0, 5.8, ink(0x2f8f9d))
-  @pen.dot(center + gaze * 6.5, 3, ink(0x04141a))
-  @pen.write("you", center + vec2(-12.0, 28.0), ink(gray))
+  Pen.dot(center, 11, ink(white))
+  Pen.dot(center + gaze * 5.0, 5.8, ink(0x2f8f9d))
+  Pen.dot(center + gaze * 6.5, 3, ink(0x04141a))
+  Pen.write("you", center + vec2(-12.0, 28.0), ink(gray))
 }
 
 fn Sheet.at(self, place: Vec) -> Point { @projection.point(place) }
 
 fn Sheet.line(self, places: [Vec], color: Str, width: F64, dash: F64 = 0.0) {
-  @pen.line(places.map(place => @at(place)), color, width, dash: dash)
+  Pen.line(places.map(place => @at(place)), color, width, dash: dash)
 }

@@ -2,7 +2,7 @@
 import browser
 
 import ../diagram/drawing
-import ../diagram/pen { Pen }
+import ../diagram/pen { CanvasPen, Pen }
 import ../diagram/projection { Vantage, diagram_height, diagram_width }
 import ../rules/round { Round }
 import ./game
@@ -43,7 +43,7 @@ pub view Explainer(round: Round) {
     await next_draw()
     context = document.element("canvas#diagram").get_context("2d") else return
     progress = if game.stage == :draining { 1.0 - round.fill } else { 1.0 }
-    drawing.draw(Pen { context }, round, @vantage, progress, game.probe)
+    with Pen = CanvasPen { context } { drawing.draw(round, @vantage, progress, game.probe) }
   }
 
   <section class="panel">
