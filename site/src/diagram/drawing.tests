@@ -1,4 +1,9 @@
 import ../playing { puzzle_for }
+import ../rules/shot { Shot }
+import ../ui/words { explanation }
+
+const close_from_above = Vantage { tilt: 1, zoom: 1 }
+const views_at_rest = [Vantage {}, Vantage { tilt: 1 }, Vantage { zoom: 1 }, close_from_above]
 
 data Writing { text: Text, at: Point }
 
@@ -20,4 +25,32 @@ test "the diagram labels its scale and the eye, and no bend until the mark is fi
   puzzle = puzzle_for(2, seed: 77)
   expect writing_on(Round(puzzle), Vantage {}).map(label => label.text) == ["5 cm", "you"]
   expect writing_on(locked_in(puzzle, Spot { x: 385, y: 385 }), Vantage {}).size == 4
+}
+
+fn angles_on(round: Round, vantage: Vantage) -> List<Writing> {
+  writing_on(round, vantage).filter(label => label.text.ends_with("°"))
+}
+
+test "a cherry's light is bent by 14° on its way into a tumbler, and again on its way out" {
+  round = locked_in(puzzle_for(2, seed: 77), Spot { x: 385, y: 385 })
+  expect angles_on(round, close_from_above).map(label => label.text) == ["14°", "14°"]
+}
+
+test "in any dealt round, each angle is the one that the words give, and stands by its own bend" {
+  set_time_limit(2m)
+  puzzle = puzzle_for(each(0..64), seed: 77)
+  ghosts = puzzle.images.map(image => straight_back(puzzle.scene, image))
+  for image in puzzle.images {
+    story = explanation(puzzle, image, Shot.of(puzzle, Aim { image, mark: image }))
+    told = story.words().list().filter(word => word.ends_with("°"))
+    bends = bends_in(light_at(puzzle.scene, image))
+    for vantage in views_at_rest {
+      angles = angles_on(locked_in(puzzle, image), vantage)
+      expect not angles.is_empty() and angles.map(label => label.text).join(" ") == told.join(" ")
+      projection = Projection.of(puzzle.scene, vantage, also: ghosts)
+      for i, label in angles {
+        expect (label.at - projection.point(bends[i].place)).length() < 45.0
+      }
+    }
+  }
 }
