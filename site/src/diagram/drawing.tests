@@ -54,3 +54,35 @@ test "in any dealt round, each angle is the one that the words give, and stands 
     }
   }
 }
+
+// The corners of a label's ink. At 14 pixels, a wide font's letters are up to 9 pixels across, and
+// reach 11 above the line and 3 below it. Their dark edge adds 2 all round.
+fn Writing.corners(self) -> (Point, Point) {
+  (@at + vec2(-2.0, -13.0), @at + vec2(F64(@text.char_count()) * 9.0 + 2.0, 5.0))
+}
+
+// The labels that are cut off, or that overlap another.
+fn illegible(labels: [Writing]) -> List<Text> {
+  var texts = List<Text>()
+  for label in labels {
+    (low, high) = label.corners()
+    touching = labels.count(other => {
+      (other_low, other_high) = other.corners()
+      low.x < other_high.x
+        and other_low.x < high.x
+        and low.y < other_high.y
+        and other_low.y < high.y
+    })
+
+    is_cut_off = low.x < 0.0 or low.y < 0.0 or high.x > 520.0 or high.y > 290.0
+    if touching > 1 or is_cut_off { texts.push(label.text) }
+  }
+
+  texts
+}
+
+test "the way to the eye doesn't hide the angle of a bend that is beside it" {
+  labels = writing_on(locked_in(puzzle_for(2, seed: 77), Spot { x: 385, y: 385 }), close_from_above)
+  expect labels.map(label => label.text) == ["5 cm", "14°", "14°", "to your eye"]
+  expect illegible(labels) == []
+}
