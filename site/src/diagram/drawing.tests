@@ -86,3 +86,14 @@ test "the way to the eye doesn't hide the angle of a bend that is beside it" {
   expect labels.map(label => label.text) == ["5 cm", "14°", "14°", "to your eye"]
   expect illegible(labels) == []
 }
+
+test "in any dealt round and any view at rest, every label can be read in full" {
+  set_time_limit(2m)
+  puzzle = puzzle_for(each(0..64), seed: 77)
+  for round in [Round(puzzle)] + puzzle.images.map(image => locked_in(puzzle, image)) {
+    for vantage in views_at_rest {
+      labels = writing_on(round, vantage)
+      expect labels.any(label => label.text == "5 cm") and illegible(labels) == []
+    }
+  }
+}
