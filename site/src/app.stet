@@ -1,6 +1,8 @@
 import site
 import widgets/dialog
 
+import ./diagram/labels { Labels }
+import ./diagram/pen { Pen }
 import ./light/hit
 import ./light/optics
 import ./rules/round { Round }
@@ -29,6 +31,9 @@ claim never uses Storage.set except [
 ]
 
 claim never uses game.ask_to_start_over except [Scoreboard]
+
+// All of the diagram's text is laid out, so that none is cut off or covered.
+claim never uses Pen.write except [Labels.write]
 
 view Page() {
   <div class="page dark">

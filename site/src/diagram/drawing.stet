@@ -12,6 +12,7 @@ import ../rules/images { light_at }
 import ../rules/puzzle { Puzzle }
 import ../rules/round { Round }
 import ../rules/shot { Aim }
+import ./labels { Label, Labels }
 import ./pen { Pen, ink }
 import ./projection { Point, Projection, Vantage, diagram_height, diagram_width }
 import ./rays { Bend, bends_in, corners_of, first_part, straight_back }
@@ -32,7 +33,7 @@ table tint_of(liquid: Liquid) -> Int {
   :honey   => 0xf59b14
 }
 
-data Sheet { projection: Projection }
+data Sheet { projection: Projection, labels: Labels = Labels() }
 
 // `progress` is how far the light has got on its way to the eye. `probe` is any other spot in the
 // picture whose light the player has asked to see.
@@ -58,7 +59,7 @@ pub fn draw(round: Round, vantage: Vantage, progress: F64, probe: Spot?) {
   scene = round.puzzle.scene
   images: List<Spot> = if round.mark is :final(_) { round.puzzle.images } else { [] }
   ghosts = images.map(image => straight_back(scene, image))
-  sheet = Sheet { projection: Projection.of(scene, vantage, also: ghosts) }
+  var sheet = Sheet { projection: Projection.of(scene, vantage, also: ghosts) }
   Pen.clear()
   sheet.draw_table()
   sheet.draw_vessel(scene.vessel, round.fill)
@@ -74,13 +75,16 @@ pub fn draw(round: Round, vantage: Vantage, progress: F64, probe: Spot?) {
   }
 
   sheet.draw_eye(scene.camera.eye)
+
+  // The labels go on last, so that no line crosses one out.
+  sheet.labels.write()
 }
 
 spec fn is_judged_light(round: Round, path: LightPath) -> Bool {
   round.mark is :final(aim) and identical(path, light_at(round.puzzle.scene, aim.image))
 }
 
-fn Sheet.draw_table(self) {
+fn Sheet.draw_table(edit self) {
   level = @at(vec(0, 0, 0)).y
   below = [
     vec2(0.0, level),
@@ -91,7 +95,7 @@ fn Sheet.draw_table(self) {
   Pen.fill(below, ink(gray, opacity: 0.13 * (1.0 - @projection.tilt)))
 
   start = vec2(56.0, diagram_height - 13.0)
-  Pen.write("5 cm", start + vec2(-42.0, 5.0), ink(gray))
+  @label("5 cm", start + vec2(-42.0, 5.0), ink(gray))
   Pen.line([start, start + vec2(5.0 * @projection.scale, 0.0)], ink(gray), 2, dash: 0)
 }
 
@@ -129,7 +133,7 @@ fn Sheet.draw_aim(self, scene: Scene, mark: Spot) {
   @line([sight.origin, sight.at(120)], ink(white), 1.5)
 }
 
-fn Sheet.draw_answer(self, puzzle: Puzzle, aim: Aim, progress: F64) {
+fn Sheet.draw_answer(edit self, puzzle: Puzzle, aim: Aim, progress: F64) {
   scene = puzzle.scene
   @draw_target(scene.target)
   @draw_mark(scene.camera.eye, straight_back(scene, aim.mark))
@@ -151,7 +155,7 @@ fn Sheet.draw_bold_light(self, path: LightPath, progress: F64) {
 }
 
 // `ghost` is where the path's light seems to come from.
-fn Sheet.draw_illusion(self, path: LightPath, ghost: Vec, eye: Vec) {
+fn Sheet.draw_illusion(edit self, path: LightPath, ghost: Vec, eye: Vec) {
   @line([path.legs[0].end(), ghost], ink(blue), 2, dash: 4)
   Pen.ring(@at(ghost), 9, ink(blue), dash: 2.3)
   for bend in bends_in(path) { @draw_bend(bend) }
@@ -159,7 +163,7 @@ fn Sheet.draw_illusion(self, path: LightPath, ghost: Vec, eye: Vec) {
 }
 
 // In a close-up, an arrow shows where the light leaves for the eye.
-fn Sheet.draw_way_to_eye(self, from: Point, eye: Point) {
+fn Sheet.draw_way_to_eye(edit self, from: Point, eye: Point) {
   if is_on_sheet(eye) { return }
   step = (eye - from).normalize_or_zero()
   var tip = from
@@ -167,7 +171,7 @@ fn Sheet.draw_way_to_eye(self, from: Point, eye: Point) {
   (tail, wing) = (tip - step * 14.0, step.perpendicular() * 7.0)
   Pen.fill([tip, tail + wing, tail - wing], ink(gold))
   is_at_top = tip.y < 40.0
-  Pen.write(
+  @label(
     "to your eye",
     tip + (if is_at_top { vec2(30.0, 9.0) } else { vec2(6.0, -14.0) }),
     ink(gold),
@@ -202,7 +206,7 @@ fn Sheet.draw_mark(self, eye: Vec, place: Vec) {
 }
 
 // A wall that faces out of the diagram has no outline there, so a patch of it is drawn at the bend.
-fn Sheet.draw_bend(self, bend: Bend) {
+fn Sheet.draw_bend(edit self, bend: Bend) {
   across = bend.normal.unit_perpendicular() else panic("a normal has a length of one")
   along = bend.normal.cross(across)
   patch = List.filled_by(25, i => {
@@ -212,7 +216,7 @@ fn Sheet.draw_bend(self, bend: Bend) {
 
   @line(patch, ink(white, opacity: 0.55), 1.2)
   Pen.dot(@at(bend.place), 4, ink(gold))
-  Pen.write("{bend.degrees.to_fixed(0)}°", @at(bend.place) + vec2(12.0, -14.0), ink(gold))
+  @label("{bend.degrees.to_fixed(0)}°", @at(bend.place) + vec2(12.0, -14.0), ink(gold))
 }
 
 fn Sheet.draw_probe(self, corners: [Vec]) {
@@ -220,14 +224,18 @@ fn Sheet.draw_probe(self, corners: [Vec]) {
   Pen.dot(@at(corners[0]), 4, ink(green))
 }
 
-fn Sheet.draw_eye(self, eye: Vec) {
+fn Sheet.draw_eye(edit self, eye: Vec) {
   center = @at(eye)
   if not is_on_sheet(center) { return }
   gaze = (@at(vec(0, 4, 0)) - center).normalize_or_zero()
   Pen.dot(center, 11, ink(white))
   Pen.dot(center + gaze * 5.0, 5.8, ink(0x2f8f9d))
   Pen.dot(center + gaze * 6.5, 3, ink(0x04141a))
-  Pen.write("you", center + vec2(-12.0, 28.0), ink(gray))
+  @label("you", center + vec2(-12.0, 28.0), ink(gray))
+}
+
+fn Sheet.label(edit self, text: Str, near: Point, color: Str) {
+  @labels.add(Label { text, at: near, color })
 }
 
 fn Sheet.at(self, place: Vec) -> Point { @projection.point(place) }

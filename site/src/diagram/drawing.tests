@@ -1,4 +1,6 @@
-import ../playing { puzzle_for }
+import test_tabs { css, wait }
+
+import ../playing { drain, mark, open_round, puzzle_for }
 import ../rules/shot { Shot }
 import ../ui/words { explanation }
 
@@ -81,10 +83,29 @@ fn illegible(labels: [Writing]) -> List<Text> {
   texts
 }
 
+// Where that cherry's two angles and the way to the eye are written, from above in close-up.
+const cherry_labels = [vec2(278.0, 158.0), vec2(60.0, 192.0), vec2(14.0, 172.0)]
+
 test "the way to the eye doesn't hide the angle of a bend that is beside it" {
   labels = writing_on(locked_in(puzzle_for(2, seed: 77), Spot { x: 385, y: 385 }), close_from_above)
   expect labels.map(label => label.text) == ["5 cm", "14°", "14°", "to your eye"]
   expect illegible(labels) == []
+  for i, place in cherry_labels { expect (labels[i + 1].at - place).length() < 1.0 }
+}
+
+test "the canvas has both angles and the way to the eye where they were laid out" with test_tabs {
+  set_time_limit(2m)
+  tab = open_round(2, seed: 77)
+  mark(tab, Spot { x: 385, y: 385 })
+  drain(tab)
+  wait(2s)
+  scale = tab.bounding_box(css("#diagram")).width / diagram_width
+  for place in cherry_labels {
+    // This cuts through the first two letters, where nothing else is gold.
+    cut = List.filled_by(16, i => (place + vec2(F64(i), -4.0)) * scale)
+    colors = cut.map(point => tab.color_at(css("#diagram"), point.x, point.y))
+    expect colors.any(color => color.g > color.b + 40)
+  }
 }
 
 test "in any dealt round and any view at rest, every label can be read in full" {

@@ -12,7 +12,7 @@ pub port Pen {
   fill(points: [Point], color: Str)
   ring(center: Point, radius: F64, color: Str, dash: F64)
   dot(center: Point, radius: F64, color: Str)
-  write(text: Str, at: Point, color: Str)
+  write(text: Str, at: Point, color: Str, max_width: F64)
 }
 
 pub data CanvasPen { context: CanvasRenderingContext2D }
@@ -56,16 +56,16 @@ pub CanvasPen is Pen {
     @context.fill()
   }
 
-  fn write(self, text: Str, at: Point, color: Str) {
+  fn write(self, text: Str, at: Point, color: Str, max_width: F64) {
     @context.font = "14px system-ui, sans-serif"
 
     // A dark edge keeps the text readable where it crosses a line.
     @context.stroke_style = "#09191f"
     @context.line_width = 4
     @context.set_line_dash([0, 0])
-    @context.stroke_text(text, at.x, at.y)
+    @context.stroke_text(text, at.x, at.y, max_width: max_width)
     @context.fill_style = color
-    @context.fill_text(text, at.x, at.y)
+    @context.fill_text(text, at.x, at.y, max_width: max_width)
   }
 }
 
