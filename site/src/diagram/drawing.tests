@@ -43,7 +43,8 @@ test "in any dealt round, each angle is the one that the words give, and stands 
   puzzle = puzzle_for(each(0..64), seed: 77)
   ghosts = puzzle.images.map(image => straight_back(puzzle.scene, image))
   for image in puzzle.images {
-    story = explanation(puzzle, image, Shot.of(puzzle, Aim { image, mark: image }))
+    aim = Aim { image, mark: image }
+    story = explanation(puzzle, aim, Shot.of(puzzle, aim))
     told = story.words().list().filter(word => word.ends_with("°"))
     bends = bends_in(light_at(puzzle.scene, image))
     for vantage in views_at_rest {

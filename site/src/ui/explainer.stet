@@ -69,7 +69,7 @@ pub view Explainer(round: Round) {
     <Legend is_final={round.mark is :final(_)}/>
     <p class="story">
       if round.mark is :final(aim) and game.outcome is some(shot) {
-        {words.explanation(round.puzzle, aim.image, shot)}
+        {words.explanation(round.puzzle, aim, shot)}
       } else {
         {words.hint(round.puzzle.scene)}
       }

@@ -6,7 +6,7 @@ import ../light/vessel { Shape, Vessel }
 import ../light/world { Medium, Scene }
 import ../rules/images { light_at }
 import ../rules/puzzle { Puzzle }
-import ../rules/shot { Lean, Shot, lean_of }
+import ../rules/shot { Aim, Lean, Shot, lean_of }
 
 pub fn question(thing: Thing) -> Text {
   if thing == :straw {
@@ -66,9 +66,10 @@ table trick_of(shape: Shape, thing: Thing) -> Str {
 }
 
 // Tells the story of the light that the mark was judged against.
-pub fn explanation(puzzle: Puzzle, image: Spot, shot: Shot) -> Text {
-  claim before bends_in(path) { identical(path, light_at(puzzle.scene, image)) }
+pub fn explanation(puzzle: Puzzle, aim: Aim, shot: Shot) -> Text {
+  claim before bends_in(path) { identical(path, light_at(puzzle.scene, aim.image)) }
 
+  image = aim.image
   bends = bends_in(light_at(puzzle.scene, image)).map(describe_bend).join(", then ")
   thing = puzzle.scene.target.thing.label
   shift = "{puzzle.mm_from_truth(image).to_fixed(0)} mm {direction(puzzle.truth(), image)}"

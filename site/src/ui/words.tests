@@ -2,11 +2,12 @@ import ../light/camera { middle }
 import ../light/samples { coin_in_tank }
 import ../light/space { vec }
 import ../light/vessel { Layer }
-import ../rules/shot { Aim }
+
+const on_image = Aim { image: middle, mark: middle }
 
 test "the explanation gives the bend, the shift and the correction" {
   puzzle = Puzzle.of(coin_in_tank()) else panic("the coin is in view")
-  expect explanation(puzzle, middle, Shot.of(puzzle, Aim { image: middle, mark: middle }))
+  expect explanation(puzzle, on_image, Shot.of(puzzle, on_image))
     == "The light bent 13° from water into air. Your eye follows it straight back, so the coin "
       + "seemed 21 mm higher. You allowed for none of that."
 }
@@ -20,7 +21,7 @@ test "with two layers, the words give each liquid's own index, and the bends in 
     .ends_with("1.33 times slower in water and 1.49 times slower in honey than in air.")
 
   puzzle = Puzzle.of(scene) else panic("the coin is in view")
-  expect explanation(puzzle, middle, Shot.of(puzzle, Aim { image: middle, mark: middle }))
+  expect explanation(puzzle, on_image, Shot.of(puzzle, on_image))
     == "The light bent 4° from honey into water, then 13° from water into air. Your eye follows it "
       + "straight back, so the coin seemed 23 mm higher. You allowed for none of that."
 }
@@ -28,7 +29,7 @@ test "with two layers, the words give each liquid's own index, and the bends in 
 test "the words don't leave out a bend at the rim, which has air on both sides" {
   puzzle = Puzzle.of(samples.coin_under_rim()) else panic("the coin is in view")
   aim = Aim.from_nearest(puzzle, Spot { x: 385, y: 276 })
-  expect explanation(puzzle, aim.image, Shot.of(puzzle, aim))
+  expect explanation(puzzle, aim, Shot.of(puzzle, aim))
     == "The light bent 2° from honey into water, then 5° from water into air, then 29° through the "
       + "glass. Your eye follows it straight back, so the coin seemed 54 mm higher. You allowed "
       + "for none of that."
