@@ -8,32 +8,27 @@ A game about refraction. A straw, a cherry, a coin or a marble is in or behind a
 
 It's written in Stet, whose pages are experimental. It has only been tried in Chromium.
 
-## Questions for the owner
-
-1. **Should reflections and slivers count as images?** Today they don't, so a mark on one is explained by another image's light. Up to a speck of them, about 15 pixels square in all, may be judged as about right or too much.
-2. **Should a straw be scored from its very end?** Today it's scored from the middle of its red tip, as the instruction says. A mark on the very end loses about 20 points.
-3. **Should a flight's results outlast a reload?** Today the marks are kept, but a reload after the eighth goes on to the next flight. It also drops a mark that isn't locked in.
-
 ## How to play
 
 1. Click, tap or drag in the picture to place your mark. The arrow keys move it a pixel at a time, and go further when held or with Shift.
 2. Choose **Lock in and drain**, or press Enter.
 3. See the light from the side or from above, pour the liquid back, or point anywhere in the picture to trace that spot's light. The arrow keys move that spot too.
 
-A round is worth 100 points, less 5 for each millimeter between your mark and the target's middle. That's measured across the picture at the target's distance, so you never have to guess depth. Eight rounds make a flight.
+A round is worth 100 points, less 5 for each millimeter between your mark and the target's middle, which for a straw is the middle of its red tip. That's measured across the picture at the target's distance, so you never have to guess depth. Eight rounds make a flight.
 
 Your *correction* is how far you went from the image toward the truth, counted from 0% to 200%. Under 85% is too little, and over 115% is too much. Each vessel's gauge averages your last eight marks on it.
 
 If a vessel shows several images, the one that you'll be judged from is ringed as **Aiming from**, and joined to your mark. It decides your correction and how the light is explained, but not your points.
 
+- Reflections and slivers aren't images to aim from.
 - Until you choose, it's the image nearest your mark. A tie goes to the larger.
 - Pressing within 20 of the picture's 800 by 600 pixels of an image's middle chooses it, or the nearer of two. Dragging over it and the arrow keys don't.
 - **Other image**, or N while the picture has the focus, chooses the next smaller image, and the largest after the smallest. Both wait for a mark to be placed.
 - A choice stays however the mark moves, until you make another. It becomes final with the mark, and each round starts without one.
 
-The score is saved in the browser. If another tab plays a round or starts over, this one moves on with it. If the browser's data is cleared, play starts over with new scenes.
+The score is saved in the browser. If another tab plays a round or starts over, this one moves on with it. If the browser's data is cleared, play starts over with new scenes. A reload drops a mark that isn't locked in, with its choice of image. After a flight's eighth round, it goes on to the next flight.
 
-A mark that can't be added to a saved score isn't final. The page says why and reveals nothing, the mark stays placed, and locking in tries again. A browser with no saved score plays on, since a reload there deals new scenes.
+A mark that can't be added to a saved score isn't final. The page says why and reveals nothing, the mark stays placed, and locking in tries again. A browser with no saved score plays on, since a reload there deals new scenes. If **Start over** can't be saved, the old score is still the saved one, so marks are refused until the new score can replace it.
 
 After a refusal, **Play without saving** starts an empty score with new scenes, labeled "Not saved". It lasts until a reload. It never changes the saved score, even by **Start over** or once there's room, and other tabs don't disturb it.
 
@@ -51,6 +46,11 @@ Both get their paths from `trace` in light/optics.stet. The compiler checks that
 - **Only tested:** that the tracing is right, since the picture and the diagram would share a mistake in it. Each liquid's bend is compared with an angle worked out by hand, and a flight's light with a plain model of the glassware.
 - **Only tested:** turning a path into a color, lines or words, putting those on the page, and placing the two rings. The bends that are named have to account for the light's whole turn. Tests in Chromium read back the sharp picture in rounds with two layers, and the diagram, the words and the rings in a round with three images.
 
+### The diagram's labels can be read, and give the right angles
+
+- **Checked as each label is placed, and proved never to be skipped:** its box is wholly inside the diagram, and overlaps no other's. The compiler checks that the diagram writes text in no other way.
+- **Only tested:** that there's always a free place, that the text stays in its box, and that each angle stands by its own bend and is the one that the words give. The tests read what's written for every image of 64 rounds, in all four views.
+
 ### A target is used only if some of it is visible from the player's viewpoint
 
 - **Checked as each scene is dealt:** one that fails is thrown away.
@@ -60,9 +60,20 @@ Both get their paths from `trace` in light/optics.stet. The compiler checks that
 ### Each round accepts one final mark
 
 - **Proved:** a placed mark can be locked in, it then can't be moved or locked in again, and the verdict is for that mark. Before that, no liquid drains, and the diagram traces no light, draws no target and is framed the same wherever the target is.
-- **Proved:** the scorebook takes a result only for the next unplayed round, and never two for one round. The compiler checks that only dealing opens a round, and that only locking in and starting over write the saved score.
-- **Only tested:** that the page uses these properly through double clicks, reloads, two tabs and cleared data, that it shows no verdict on a mark that the scorebook refused, and that it asks before clearing the score.
+- **Proved:** the scorebook takes a result only for the next unplayed round, and never two for one round. The compiler checks that only dealing opens a round, and that only locking in shows an outcome. Only locking in, starting over and catching up with another tab after a failed save can write the saved score.
+- **Only tested:** that the page uses these properly through double clicks, reloads, two tabs and cleared data, that it shows no verdict on a mark that the scorebook refused or that couldn't be added to a saved score, that playing without saving leaves the saved score alone, and that it asks before clearing the score.
 - **Not kept:** browsers don't lock their storage, so if two tabs lock in within a few milliseconds, both may start to drain. Only one mark is saved, and the other tab moves on when it hears of that.
+
+### A mark is judged from the image that was ringed when it was locked in
+
+- **Proved:** a round aims from the chosen image, or from a nearest one while there's no choice. Locking in judges the mark from that image, and no later move, choice or draining changes it.
+- **Proved:** a press chooses a nearest image if that's within 20 pixels, and otherwise changes no choice. Choosing the next image goes one down the round's list, and wraps round. Moving the mark keeps the choice, and a round starts without one.
+- **Proved:** the image never changes the points.
+- **Only tested:** that the list has the largest image first, that the ring and its line are drawn at the round's image, and that the pointer, the button and N do these things. The ring's view is given only the image and the mark, and nothing of the truth.
+
+### No failed save lets a revealed round take a second mark
+
+- **Only tested:** in Chromium, with storage that fills up before a mark, a first mark or a start over, and then a reload or a second tab.
 
 ### Draining never moves the target
 
@@ -89,7 +100,7 @@ All colors bend alike. Total internal reflection is traced, but the faint reflec
 | light/ | Vessels, targets, the viewpoint and the ray tracer |
 | rules/ | Dealing, the visibility check, a round, and scoring |
 | paint/ | Turns light paths into pixels. It runs as Wasm, in four workers |
-| diagram/ | The side diagram's geometry and drawing |
+| diagram/ | The side diagram's geometry, drawing and labels |
 | ui/ | The state and the views |
 
-The page uses Stet's look, icons and dialogs. It leaves out extra/data_table, since the score is four fixed gauges with nothing to sort, filter or select. It also leaves out widgets/shortcuts, since its few keys belong to the picture while that has the focus, and would otherwise stop the arrow keys from scrolling the page or moving the slider.
+The page uses Stet's look, icons and dialogs. It leaves out extra/data_table, since the score is four fixed gauges with nothing to sort, filter or select. It also leaves out widgets/shortcuts, since its few keys belong to the picture while that has the focus, and would otherwise stop the arrow keys from scrolling the page or moving the slider. A refused mark's notice is a plain alert and not one of widgets/toasts, since it has to stay for just as long as the mark is refused, and a toast goes by its timer or by hand.
