@@ -20,7 +20,7 @@ Your *correction* is how far you went from the image toward the truth, counted f
 
 If a vessel shows several images, the one that you'll be judged from is ringed as **Aiming from**, and joined to your mark. It decides your correction and how the light is explained, but not your points.
 
-- Reflections and slivers aren't images to aim from.
+- Reflections and slivers aren't images to aim from. While you aim, the page says so if a reflection that's bigger than a sliver shows, even one that runs into an image.
 - Until you choose, it's the image nearest your mark. A tie goes to the larger.
 - Pressing within 20 of the picture's 800 by 600 pixels of an image's middle chooses it, or the nearer of two. Dragging over it and the arrow keys don't.
 - **Other image**, or N while the picture has the focus, chooses the next smaller image, and the largest after the smallest. Both wait for a mark to be placed.
@@ -31,6 +31,18 @@ The score is saved in the browser. If another tab plays a round or starts over, 
 A mark that can't be added to a saved score isn't final. The page says why and reveals nothing, the mark stays placed, and locking in tries again. A browser with no saved score plays on, since a reload there deals new scenes. If **Start over** can't be saved, the old score is still the saved one, so marks are refused until the new score can replace it.
 
 After a refusal, **Play without saving** starts an empty score with new scenes, labeled "Not saved". It lasts until a reload. It never changes the saved score, even by **Start over** or once there's room, and other tabs don't disturb it.
+
+## Practice
+
+Each gauge's **Practice** button asks for a thing and a liquid, and starts a *drill* of six new scenes of that choice. Canceling changes nothing.
+
+- Tumblers offer the straw or cherry, bowls and prisms the straw, coin or marble, and tanks all four. The liquid is water, one of the four syrups, or water over one of them.
+- A flight's results offer the vessel whose gauge is furthest from 100%, unless all are about right. A tie goes to the one listed first, and a vessel that's not yet tried isn't offered.
+- A drill is played as a flight is, but gives no points and leaves the gauges alone. **Start over** isn't available. Practicing again during a drill begins a new one.
+- While a mark is placed, **Show the way**, or H while the picture has the focus, draws a dashed line from the image that you're aiming from, through the truth, to the picture's edge. It follows your choice of image, and stays until the mark is final. That scene counts as hinted. Flights have no hints.
+- The summary lists the six marks, and averages the corrections that had no hint, beside the vessel's gauge. **Again** gives six new scenes of the same choice.
+- **Back to my flight** ends the drill, and returns the round as you left it, unless another tab has moved the saved score on or cleared it. Neither it nor **Practice** is available while a vessel drains.
+- Drills aren't saved, and a reload ends one. Full storage and other tabs don't disturb them.
 
 ## The rules that it keeps
 
