@@ -145,3 +145,15 @@ test "a round with one image has no ring to aim from, and no other image to choo
   expect tab.count(css("#marks > *")) == 1 and tab.count(css(".crosshair")) == 1
   expect not tab.is_visible("Other image")
 }
+
+test "a round that shows a reflection says so, until the mark is final" {
+  set_time_limit(2m)
+  note = "The glass also mirrors it. You can't aim from a reflection."
+  (number, is_mirrored) = each((0, true), (1, true), (2, false), (3, false))
+  tab = open_round(number, seed: 77)
+  expect tab.is_visible(note) == is_mirrored
+  mark(tab, among_them)
+  expect tab.is_visible(note) == is_mirrored
+  tab.click("Lock in and drain")
+  expect not tab.is_visible(note)
+}

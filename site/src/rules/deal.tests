@@ -111,3 +111,11 @@ test "at least one proposal in 50 is fit to play, for every course, thing and ex
     }
   }
 }
+
+// The eighth round has a mirrored sliver, of 13 cells.
+test "a round is said to show a reflection only if that's more than a sliver" {
+  set_time_limit(2m)
+  rounds = List.filled_by(8, number => deal(Ticket { seed: 77, number }))
+  expect rounds.map(puzzle => puzzle.shows_reflection)
+    == [true, true, false, false, true, true, true, false]
+}

@@ -12,8 +12,9 @@ const least_cells = 24
 type Cell = (Int, Int)
 
 // `spot` is where it comes closest to showing the target's middle. `extent` is its width or its
-// height in pixels, whichever is more.
-pub data Image { spot: Spot, extent: Int, is_reflection: Bool }
+// height in pixels, whichever is more. It `shows_reflection` if it is one, or runs into one that is
+// more than a sliver.
+pub data Image { spot: Spot, extent: Int, is_reflection: Bool, shows_reflection: Bool }
 
 // The light that reaches the player from one spot in the picture.
 pub fn light_at(scene: Scene, spot: Spot, fill: F64 = 1.0) -> LightPath {
@@ -88,7 +89,12 @@ fn image_of(scene: Scene, patch: [Cell]) -> Image {
     for right in -cell_size..=cell_size { nearby.push(rough.moved(F64(right), F64(down))) }
   }
 
-  Image { spot: best_aimed(scene, nearby, is_reflection), extent: extent_of(patch), is_reflection }
+  Image {
+    spot: best_aimed(scene, nearby, is_reflection),
+    extent: extent_of(patch),
+    is_reflection,
+    shows_reflection: is_reflection or patch.size - bent >= least_cells,
+  }
 }
 
 fn extent_of(patch: [Cell]) -> Int {

@@ -5,7 +5,11 @@ import ./images { find_images, find_sightings, light_at }
 import ./shot { Aim, Shot, correction_of, lean_of }
 
 // A scene that is fit to be played. `images` are the spots where its target seems to be.
-pub type Puzzle { pub readonly scene: Scene, pub readonly images: List<Spot> }
+pub type Puzzle {
+  pub readonly scene: Scene,
+  pub readonly images: List<Spot>,
+  pub readonly shows_reflection: Bool,
+}
   // Some of the target is visible from the player's viewpoint.
   claim @images.size >= 1
   claim every image in @images { is_seen_at(@scene, image) }
@@ -39,7 +43,7 @@ pub fn Puzzle.of(scene: Scene) -> Puzzle? {
   }
 
   if misjudged_sightings(scene, images) >= speck_size { return none }
-  Puzzle { scene, images }
+  Puzzle { scene, images, shows_reflection: found.any(image => image.shows_reflection) }
 }
 
 // The right answer, which is where the target would be seen if light went straight.

@@ -22,6 +22,7 @@ test "the coin also shows through the tank's front, and its reflection in the ba
 test "an image that runs into a reflection still counts" {
   largest = find_images(samples.marble_by_its_reflection())[0]
   expect not largest.is_reflection and largest.spot.distance_to(Spot { x: 295, y: 400 }) < 40.0
+  expect largest.shows_reflection
 }
 
 test "a cherry that a full prism hides altogether isn't used" {

@@ -15,6 +15,9 @@ pub view Stage(round: Round) {
     if game.is_refused { <Refusal/> }
     <Board round={round}/>
     <Controls round={round}/>
+    if round.puzzle.shows_reflection and round.mark is not :final(_) {
+      <p class="reflection">"The glass also mirrors it. You can't aim from a reflection."</p>
+    }
   </section>
 }
 
