@@ -6,6 +6,7 @@ import ../light/space { Vec, heading, up, vec }
 import ../light/target { Target, Thing }
 import ../light/vessel { Layer, Liquid, Shape, Vessel, floor_height }
 import ../light/world { Scene }
+import ./choice { Choice, is_scene_of }
 import ./puzzle { Puzzle }
 
 // The same ticket always gives the same puzzle. Rounds are numbered from zero.
@@ -35,8 +36,21 @@ pub fn deal(ticket: Ticket) -> Puzzle {
   course = courses[ticket.number % flight_size]
   thing = course.things[rng.below(course.things.size)]
   liquids = choose_liquids(edit rng, course, ticket.number % flight_size)
+  first_fit(edit rng, course.shape, thing, liquids)
+}
+
+// Rounds draw on a seed's streams from zero up, and drills on those below zero. So a drill doesn't
+// rehearse a round, even if the two have the same seed.
+pub fn deal_practice(choice: Choice, seed: Int, place: Size) -> Puzzle {
+  claim is_scene_of(choice, result.scene)
+
+  var rng = random.stream(seed, -1 - place)
+  first_fit(edit rng, choice.shape, choice.thing, choice.drink.liquids)
+}
+
+fn first_fit(edit rng: Rng, shape: Shape, thing: Thing, liquids: [Liquid]) -> Puzzle {
   for _ in 0..max_attempts {
-    scene = propose(edit rng, course.shape, thing, liquids)
+    scene = propose(edit rng, shape, thing, liquids)
     if Puzzle.of(scene) is some(puzzle) { return puzzle }
   }
 

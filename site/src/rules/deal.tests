@@ -1,5 +1,6 @@
 import ../light/space { Ray }
 import ../light/world { World }
+import ./choice { Drink, is_offered }
 import ./images { find_images, find_sightings, light_at }
 
 test "a ticket always gives the same puzzle, and another ticket gives another" {
@@ -118,4 +119,67 @@ test "a round is said to show a reflection only if that's more than a sliver" {
   rounds = List.filled_by(8, number => deal(Ticket { seed: 77, number }))
   expect rounds.map(puzzle => puzzle.shows_reflection)
     == [true, true, false, false, true, true, true, false]
+}
+
+// These were read from the program as it was before it had drills.
+test "a seed deals the flights that it always has" {
+  set_time_limit(2m)
+  rounds = List.filled_by(8, place => deal(Ticket { seed: 77, number: 8 + place }))
+  expect rounds.map(puzzle => {
+    (scene, truth) = (puzzle.scene, puzzle.truth())
+    liquids = scene.vessel.layers.map(layer => layer.liquid.name).join("+")
+    "{liquids} {scene.target.thing.name} {truth.x.to_fixed(2)} {truth.y.to_fixed(2)}"
+  })
+    == [
+      "water straw 465.88 383.37",
+      "water marble 330.63 358.31",
+      "rose cherry 458.19 321.21",
+      "mint straw 388.05 406.19",
+      "water marble 393.64 391.97",
+      "curacao cherry 352.29 289.21",
+      "honey+water coin 368.29 410.84",
+      "curacao+water straw 389.98 396.14",
+    ]
+}
+
+test "each of the 108 choices deals scenes of that choice" {
+  set_time_limit(2m)
+  (shape, thing) = (Shape.all[each(0..4)], Thing.all[each(0..4)])
+  if not is_offered(shape, thing) { return }
+  syrup = each(Liquid.water, :mint, :curacao, :rose, :honey)
+  is_layered = syrup != :water and each(false, true)
+  liquids: List<Liquid> = if is_layered { [syrup, :water] } else { [syrup] }
+  drink = Drink.all.first_where(it => it.liquids == liquids) else panic("it's on offer")
+  puzzle = deal_practice(Choice { shape, thing, drink }, 77, 0)
+  scene = puzzle.scene
+  expect scene.vessel.shape == shape and scene.target.thing == thing
+  expect scene.vessel.layers.map(layer => layer.liquid) == liquids
+  expect light_at(scene, puzzle.images[0]).reaches_target() and is_clear_of_glass(scene)
+}
+
+// Of all the choices, these were measured to be the hardest. At this rate, the chance that `deal`
+// runs out of attempts is under one in 10^14.
+test "at least one proposal in 150 is fit to play, for a cherry behind a tumbler of two layers" {
+  set_time_limit(2m)
+  var rng = random.new(1)
+  liquids: List<Liquid> = [syrups[each(0..4)], :water]
+  var attempts = 0, fit = 0
+  while fit < 4 {
+    attempts += 1
+    expect attempts <= 600
+    if Puzzle.of(propose(edit rng, :tumbler, :cherry, liquids)) is not none { fit += 1 }
+  }
+}
+
+test "a drill's scenes are all different, and none is a round of a flight with the same seed" {
+  set_time_limit(2m)
+  choice = Choice { shape: :tank, thing: :marble, drink: :water }
+  var scenes = List.filled_by(16, number => deal(Ticket { seed: 77, number }).scene)
+  for seed in [77, 78] {
+    for place in 0..6 {
+      scene = deal_practice(choice, seed, place).scene
+      expect scenes.all(other => other.vessel.radius != scene.vessel.radius)
+      scenes.push(scene)
+    }
+  }
 }
