@@ -122,3 +122,18 @@ pub fn Round.set_fill(edit self, fill: F64) {
 
   if @mark is :final(_) { @fill = fill.clamp(0, 1) }
 }
+
+// All that can be done to a round, short of making its mark final.
+pub type Move = place(Spot) | choose_at(Spot) | choose_next | set_fill(F64)
+
+pub fn Round.make(edit self, move: Move) {
+  claim identical(@puzzle, old @puzzle)
+  claim if old @mark is :final(_) { identical(@mark, old @mark) } else { @mark is not :final(_) }
+
+  match move {
+    :place(spot) => @place(spot)
+    :choose_at(press) => @choose_at(press)
+    :choose_next => @choose_next()
+    :set_fill(fill) => @set_fill(fill)
+  }
+}
