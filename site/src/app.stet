@@ -5,14 +5,20 @@ import ./diagram/labels { Labels }
 import ./diagram/pen { Pen }
 import ./light/hit
 import ./light/optics
+import ./rules/drill { Drill }
 import ./rules/round { Round }
+import ./ui/drills { Chooser, DrillProgress }
 import ./ui/explainer { Explainer }
 import ./ui/game
+import ./ui/practice
 import ./ui/results { Progress, Results }
 import ./ui/scoreboard { Scoreboard }
+import ./ui/seeds { RandomSeeds, Seeds }
 import ./ui/stage { Stage }
 
 const config = site.Config { base: "./", wasm: ["site/src/paint/render", "site/src/rules/images"] }
+
+with Seeds = RandomSeeds {}
 
 // Nothing on the page follows or bends light, except by way of the one tracer.
 claim never uses hit.first_hit except [optics.trace]
@@ -20,8 +26,8 @@ claim never uses optics.refract except [optics.trace]
 
 // Nothing else opens a round, makes a mark final, shows its outcome, writes the saved score or
 // clears it.
-claim never uses Round.new except [game.next_round]
-claim never uses Round.commit except [game.commit_mark]
+claim never uses Round.new except [game.next_round, Drill.new, Drill.next]
+claim never uses Round.commit except [game.commit_mark, Drill.commit]
 claim never uses game.show_outcome except [game.commit_mark]
 
 claim never uses Storage.set except [
@@ -39,9 +45,13 @@ view Page() {
   <div class="page dark">
     <header class="masthead">
       <h1>"Where the Straw " <em>"Really"</em> " Ends"</h1>
-      if game.current is not none { <Progress flight={game.flight}/> }
+      if practice.is_on {
+        <DrillProgress/>
+      } else if game.current is not none {
+        <Progress flight={game.flight}/>
+      }
     </header>
-    <main>
+    <main key={practice.is_on}>
       if game.current is some(round) {
         <Stage round={round}/>
         <aside>
@@ -49,10 +59,11 @@ view Page() {
           <Scoreboard/>
         </aside>
       } else {
-        <p class="muted">"Pouring the first round…"</p>
+        <p class="muted">"Pouring the first {if practice.is_on { "scene" } else { "round" }}…"</p>
       }
     </main>
     if game.shows_results { <Results flight={game.flight}/> }
+    if practice.asked_about is some(shape) { <Chooser shape={shape}/> }
     <dialog.ConfirmDialog/>
   </div>
 }

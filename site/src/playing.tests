@@ -3,9 +3,12 @@ import json
 import test_tabs { BrowserTab, css, open_blank_tab, wait }
 
 import ./light/camera { Spot }
+import ./light/vessel { Shape }
+import ./rules/choice { Choice }
 import ./rules/deal { Ticket }
 import ./rules/puzzle { Puzzle }
 import ./rules/shot { Shot }
+import ./ui/seeds { Seeds }
 
 // In the first round the eye is at (0.598, 22.690, 26.620), looking down by 32.5°, and the straw's
 // tip is at (-2.099, 1.150, -0.902). That's 34.79 cm ahead, where a pixel covers 0.3865 mm.
@@ -62,3 +65,40 @@ pub fn is_drawn_at(tab: BrowserTab, selector: Str, spot: Spot) -> Bool {
 }
 
 pub fn prompt(tab: BrowserTab) -> List<Text> { tab.texts(css(".prompt > *")) }
+
+// With this, a test's first drill has the seed 1, its second has 2, and so on.
+pub data CountedSeeds { count: Int = 0 }
+
+pub CountedSeeds is Seeds {
+  fn next(edit self) -> Int {
+    @count += 1
+    @count
+  }
+}
+
+pub const coin_in_honey = Choice { shape: :tank, thing: :coin, drink: :honey }
+
+pub fn practice(tab: BrowserTab, shape: Shape = :tank, thing: Str = "coin", liquid: Str = "honey") {
+  tab.click(css("#gauge-{shape.name} button"))
+  tab.type("Thing", thing)
+  tab.type("Liquid", liquid)
+  tab.click("Start")
+  wait(50ms)
+}
+
+pub fn go_back(tab: BrowserTab) {
+  tab.click(css(".progress button", text: "Back to my flight"))
+  wait(50ms)
+}
+
+pub fn next_scene(tab: BrowserTab) {
+  tab.click("Next scene")
+  wait(50ms)
+}
+
+// What the top of the page says of the flight, or of the drill.
+pub fn progress(tab: BrowserTab) -> List<Text> {
+  tab.texts(css("#round-number, #total, #scene-number"))
+}
+
+pub fn readings(tab: BrowserTab) -> List<Text> { tab.texts(css(".reading")) }

@@ -3,7 +3,7 @@ import test_tabs { BrowserTab, css, open_tab, wait }
 
 import ./light/camera { Spot }
 import ./playing {
-  drain, first_truth, is_drawn_at, mark, open_first_visit, open_round, open_game, prompt,
+  drain, first_truth, is_drawn_at, mark, open_first_visit, open_round, open_game, progress, prompt,
   puzzle_for,
 }
 
@@ -11,8 +11,6 @@ with test_tabs
 
 const tip = Spot { x: 342, y: 418 }
 const no_marks = `{"seed":77,"shots":[]}`
-
-fn progress(tab: BrowserTab) -> List<Text> { tab.texts(css("#round-number, #total")) }
 
 fn gives_nothing_away(tab: BrowserTab) -> Bool {
   tab.is_visible("Where does the straw really end?")

@@ -11,7 +11,7 @@ import ./words
 const swing_ms = 700.0
 
 pub view Explainer(round: Round) {
-  var is_from_above = false
+  var is_from_above = round.mark is :final(_) and is_shift_sideways(round)
   var is_close = false
   var vantage = Vantage {}
   var width = 0

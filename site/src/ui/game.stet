@@ -1,4 +1,4 @@
-// The game's state, and everything that the player can do to it.
+// The flight's state, and everything that the player can do to the round that shows.
 import json
 import storage
 import worker
@@ -7,9 +7,10 @@ import widgets/dialog
 import ../light/camera { Spot, middle }
 import ../rules/deal { Ticket }
 import ../rules/flight { Flight }
-import ../rules/round { Round }
+import ../rules/round { Move, Round }
 import ../rules/scorebook { Scorebook }
 import ../rules/shot { Shot }
+import ./practice
 
 const drain_ms = 3000.0
 
@@ -24,20 +25,26 @@ pub live is_saving = @unsaved_book is none
 live score = @unsaved_book else @book.value
 
 pub var ticket = Ticket { seed: 0, number: 0 }
-pub var current: Round? = none
+var flight_round: Round? = none
+var flight_outcome: Shot? = none
+
+// Whether the flight's mark was turned down, since it couldn't be added to the saved score.
+pub var is_refused = false
+
+// The round that shows. A drill's hides the flight's, which goes on following other tabs.
+pub live current: Round? = if practice.is_on { practice.current?.round } else { @flight_round }
 
 // How the current round's final mark was judged.
-pub var outcome: Shot? = none
-
-// Whether this round's mark was turned down, since it couldn't be added to the saved score.
-pub var is_refused = false
+pub live outcome: Shot? = if practice.is_on { practice.current?.outcome() } else { @flight_outcome }
 
 // Once the mark is final, the diagram traces the light from whichever spot the player points at.
 pub var probe: Spot? = none
 
 pub type Stage = pouring | aiming | draining | revealed
 
-pub live stage: Stage = if next_round.running or @current is none {
+live is_pouring = if practice.is_on { practice.is_pouring } else { next_round.running }
+
+pub live stage: Stage = if @is_pouring or @current is none {
   :pouring
 } else if @outcome is none {
   :aiming
@@ -50,7 +57,11 @@ pub live stage: Stage = if next_round.running or @current is none {
 // A mark is saved as soon as it's final, but its score isn't shown until the draining is over.
 pub live shots: List<Shot> = {
   made = @score.shots
-  if @stage == :draining { made[..min(made.size, @ticket.number)] } else { made }
+  if @stage == :draining and not practice.is_on {
+    made[..min(made.size, @ticket.number)]
+  } else {
+    made
+  }
 }
 
 pub live flight = Flight.around(@ticket.number, @shots)
@@ -102,28 +113,30 @@ pub fn ask_to_start_over() {
 pub action next_round() {
   restart if running
 
-  drain.stop()
+  if not practice.is_on { drain.stop() }
   close_results()
   @is_refused = false
   next = @score.next_ticket()
   puzzle = await worker.run(() => deal.deal(next)) else deal.deal(next)
   @ticket = next
-  @current = Round(puzzle)
-  @outcome = none
-  @probe = none
+  @flight_round = Round(puzzle)
+  @flight_outcome = none
+  if not practice.is_on { @probe = none }
 }
 
-pub fn place_mark(spot: Spot) {
-  if edit @current is some(round) { round.place(spot.kept_in_picture()) }
+fn make(move: Move) {
+  if practice.is_on {
+    practice.make(move)
+  } else if edit @flight_round is some(round) {
+    round.make(move)
+  }
 }
 
-pub fn choose_image_at(press: Spot) {
-  if edit @current is some(round) { round.choose_at(press) }
-}
+pub fn place_mark(spot: Spot) { make(:place(spot.kept_in_picture())) }
 
-pub fn choose_next_image() {
-  if edit @current is some(round) { round.choose_next() }
-}
+pub fn choose_image_at(press: Spot) { make(:choose_at(press)) }
+
+pub fn choose_next_image() { make(:choose_next) }
 
 // Moves the mark until it's final, and after that the probe, which starts from the mark.
 pub fn nudge(right: F64, down: F64) {
@@ -139,7 +152,9 @@ pub fn set_probe(spot: Spot?) {
 // Does what the page's one main button says.
 pub fn go_on() {
   match @stage {
+    :aiming if practice.is_on => if practice.commit_mark() { drain() }
     :aiming => commit_mark()
+    :revealed if practice.is_on => practice.go_on()
     :revealed => if @flight.is_over() { @shows_results = true } else { next_round() }
     :pouring | :draining => {}
   }
@@ -152,7 +167,7 @@ type Entry = taken | stale | refused
 
 // This works on a copy of the round, so nothing shows until the book has taken the mark.
 fn commit_mark() {
-  var round = @current else return
+  var round = @flight_round else return
   shot = round.commit() else return
   entry = enter(@ticket, shot)
   @is_refused = entry == :refused
@@ -182,14 +197,12 @@ fn enter(played: Ticket, shot: Shot) -> Entry {
 fn show_outcome(take round: Round, shot: Shot) {
   proved require round.mark is :final(aim) and shot == Shot.of(round.puzzle, aim)
 
-  @current = round
-  @outcome = shot
+  @flight_round = round
+  @flight_outcome = shot
   drain()
 }
 
-pub fn set_fill(fill: F64) {
-  if edit @current is some(round) { round.set_fill(fill) }
-}
+pub fn set_fill(fill: F64) { make(:set_fill(fill)) }
 
 action drain() {
   restart if running

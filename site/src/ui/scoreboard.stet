@@ -5,6 +5,7 @@ import ../light/vessel { Shape }
 import ../rules/habit { Habit, habit_with, remembered_marks }
 import ../rules/shot { lean_of }
 import ./game
+import ./practice
 
 pub view Scoreboard() {
   <section class="panel">
@@ -12,7 +13,7 @@ pub view Scoreboard() {
       <h2>"How much you correct"</h2>
       <button
         class="ghost small"
-        disabled={game.shots.is_empty()}
+        disabled={game.shots.is_empty() or practice.is_on}
         on.click={await game.ask_to_start_over()}
       >
         "Start over"
@@ -34,7 +35,7 @@ pub view Scoreboard() {
 
 view Gauge(shape: Shape, habit: Habit?) {
   <li id="gauge-{shape.name}" data-lean={habit.map(known => lean_of(known.average).name)}>
-    <span class="name"><ShapeIcon shape={shape}/> {shape.title}</span>
+    <span id="name-{shape.name}" class="name"><ShapeIcon shape={shape}/> {shape.title}</span>
     <div class="track" aria-hidden="true">
       if habit is some(known) {
         <span
@@ -54,6 +55,14 @@ view Gauge(shape: Shape, habit: Habit?) {
         "not yet tried"
       }
     </span>
+    <button
+      class="small"
+      aria-describedby="name-{shape.name}"
+      disabled={game.stage == :draining}
+      on.click={practice.ask_about(shape)}
+    >
+      "Practice"
+    </button>
   </li>
 }
 

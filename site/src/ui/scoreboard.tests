@@ -1,11 +1,9 @@
 import test_tabs { BrowserTab, css, open_tab, wait }
 
-import ../playing { drain, first_image, first_truth, mark, open_first_visit, open_game }
+import ../playing { drain, first_image, first_truth, mark, open_first_visit, open_game, readings }
 import ../rules/shot { Shot }
 
 with test_tabs
-
-fn readings(tab: BrowserTab) -> List<Text> { tab.texts(css(".reading")) }
 
 // Where an element's two ends are on a gauge's track, as corrections.
 fn extent(tab: BrowserTab, gauge: Str, part: Str) -> (F64, F64) {

@@ -7,12 +7,13 @@ import ../rules/shot { points_per_mm }
 import ./game
 import ./marks { AimingFrom, Answer, Crosshair, Probe }
 import ./picture { Picture }
+import ./practice
 import ./words
 
 pub view Stage(round: Round) {
   <section class="stage">
     <Prompt round={round}/>
-    if game.is_refused { <Refusal/> }
+    if game.is_refused and not practice.is_on { <Refusal/> }
     <Board round={round}/>
     <Controls round={round}/>
     if round.puzzle.shows_reflection and round.mark is not :final(_) {
@@ -22,19 +23,29 @@ pub view Stage(round: Round) {
 }
 
 view Prompt(round: Round) {
+  live way_on: Text = if not practice.is_on {
+    if game.flight.is_over() { "See results" } else { "Next round" }
+  } else if practice.is_pouring {
+    "Pouring…"
+  } else {
+    "Next scene"
+  }
+
   fn press() {
     game.go_on()
     Window.focus("board")
   }
 
   <header>
-    <div class="prompt" role="status">
+    <div id="prompt" class="prompt" role="status" tabindex="-1">
       if game.stage == :draining {
         <h2>"Draining…"</h2>
         <p>"The {round.puzzle.scene.target.thing.label} stays put. Only its image moves."</p>
       } else if game.outcome is some(shot) {
         <h2>{words.headline(shot)}</h2>
-        <p>{words.result_of(shot)}</p>
+        <p>
+          if practice.is_on { {words.practice_result_of(shot)} } else { {words.result_of(shot)} }
+        </p>
       } else {
         <h2>{words.question(round.puzzle.scene.target.thing)}</h2>
         <p>{words.setting(round.puzzle)}</p>
@@ -42,7 +53,7 @@ view Prompt(round: Round) {
     </div>
     if round.mark is :final(_) {
       <button class="primary" disabled={game.stage != :revealed} on.click={press()}>
-        if game.flight.is_over() { "See results" } else { "Next round" }
+        {@way_on}
         <Icon name={icons.arrow_right}/>
       </button>
     } else {
@@ -92,6 +103,7 @@ view Board(round: Round) {
     id="board"
     class.aiming={game.stage == :aiming}
     tabindex="0"
+    autofocus={practice.is_on}
     role="application"
     aria-label={
       if round.mark is :final(_) {
@@ -186,7 +198,8 @@ view Controls(round: Round) {
         <button on.click={choose_other_image(event)}>"Other image"</button>
       }
       <p>
-        "Drag to adjust, then lock it in. Each millimeter off costs {points_per_mm} of 100 points."
+        "Drag to adjust, then lock it in."
+        if not practice.is_on { " Each millimeter off costs {points_per_mm} of 100 points." }
       </p>
     }
   </footer>

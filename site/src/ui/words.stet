@@ -2,7 +2,7 @@
 import ../diagram/rays { Bend, bends_in }
 import ../light/camera { Spot }
 import ../light/target { Thing }
-import ../light/vessel { Shape, Vessel }
+import ../light/vessel { Liquid, Shape, Vessel }
 import ../light/world { Medium, Scene }
 import ../rules/images { light_at }
 import ../rules/puzzle { Puzzle }
@@ -32,8 +32,12 @@ pub fn setting(puzzle: Puzzle) -> Text {
 }
 
 fn describe(vessel: Vessel) -> Text {
-  liquids = vessel.layers.reversed().map(layer => layer.liquid.label).join(" over ")
-  "a {vessel.shape.name} of {liquids}"
+  "a {vessel.shape.name} of {name_of_drink(vessel.layers.map(layer => layer.liquid))}"
+}
+
+// The liquids are given from the bottom up, and named from the top down.
+pub fn name_of_drink(liquids: [Liquid]) -> Text {
+  liquids.reversed().map(liquid => liquid.label).join(" over ")
 }
 
 pub fn headline(shot: Shot) -> Str { headline_for(lean_of(shot.correction), shot.miss_mm) }
@@ -47,6 +51,8 @@ table headline_for(lean: Lean, miss_mm: Int) -> Str {
 }
 
 pub fn result_of(shot: Shot) -> Text { "Off by {shot.miss_mm} mm, for {shot.points()} points." }
+
+pub fn practice_result_of(shot: Shot) -> Text { "Off by {shot.miss_mm} mm." }
 
 pub fn hint(scene: Scene) -> Text {
   vessel = scene.vessel

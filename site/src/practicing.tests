@@ -1,0 +1,136 @@
+// Starting a drill, playing it, and going back to the flight.
+import test_tabs { css, wait }
+
+import ./light/camera { Spot, middle }
+import ./light/vessel { Shape }
+import ./playing {
+  CountedSeeds, coin_in_honey, drain, go_back, is_drawn_at, mark, next_scene, open_game, practice,
+  progress, prompt, readings,
+}
+import ./rules/deal { deal_practice }
+import ./ui/seeds { Seeds }
+
+with test_tabs, Seeds = CountedSeeds {}
+
+const low_tip = Spot { x: 342, y: 418 }
+const past_truth = Spot { x: 362, y: 352 }
+
+test "a drill leaves the score alone, and going back returns the mark and its image" {
+  set_time_limit(3m)
+  tab = open_game(seed: 77)
+  mark(tab, low_tip)
+  mark(tab, past_truth)
+  practice(tab)
+  for place in 0..2 {
+    if place > 0 { next_scene(tab) }
+    expect progress(tab) == ["Practice {place + 1} of 6"] and tab.count(css("#marks > *")) == 0
+    expect prompt(tab) == ["Where is the coin, really?", "One coin lies in a tank of honey."]
+    truth = deal_practice(coin_in_honey, 1, place).truth()
+    mark(tab, truth)
+    expect not tab.has_text(css("body"), "points")
+    drain(tab)
+    expect prompt(tab) == ["Right on it!", "Off by 0 mm."] and is_drawn_at(tab, ".truth", truth)
+    expect tab.has_text(css(".story"), "from honey into air")
+  }
+
+  tab.point_at(css("#marks"), 400, 300)
+  expect tab.is_visible("Pointer")
+  go_back(tab)
+  expect progress(tab) == ["Round 1 of 8", "0 points"] and not tab.is_visible("Pointer")
+  expect is_drawn_at(tab, ".crosshair", past_truth) and is_drawn_at(tab, ".aiming-from", low_tip)
+  expect tab.count(css(".ring.seemed, .ring.truth, .legend .path, .level")) == 0
+  expect readings(tab) == List.filled(4, "not yet tried")
+  expect tab.stored(:local, "scorebook") == `{"seed":77,"shots":[]}`
+  drain(tab)
+  expect prompt(tab)[1] == "Off by 8 mm, for 60 points." and readings(tab)[0] == "150%, too much"
+}
+
+test "going back to a finished round returns its verdict and level, and gives no second mark" {
+  set_time_limit(3m)
+  tab = open_game(seed: 77)
+  mark(tab, low_tip)
+  mark(tab, past_truth)
+  drain(tab)
+  tab.type("Pour it back", "40")
+  saved = tab.stored(:local, "scorebook")
+  expect tab.is_enabled("Start over")
+
+  practice(tab, shape: :bowl)
+  expect tab.is_disabled("Start over")
+  mark(tab, middle)
+  always(() => readings(tab)[0] == "150%, too much", () => drain(tab))
+  next_scene(tab)
+  practice(tab, shape: :prism, thing: "marble", liquid: "water over rose syrup")
+  expect progress(tab) == ["Practice 1 of 6"]
+  expect prompt(tab)[1] == "One marble lies in a prism of water over rose syrup."
+
+  go_back(tab)
+  expect progress(tab) == ["Round 1 of 8", "60 points"]
+  expect prompt(tab)[1] == "Off by 8 mm, for 60 points." and tab.value("Pour it back") == "40"
+  mark(tab, middle)
+  expect is_drawn_at(tab, ".crosshair", past_truth) and tab.stored(:local, "scorebook") == saved
+  tab.click("Next round")
+  wait(50ms)
+  expect progress(tab) == ["Round 2 of 8", "60 points"]
+}
+
+test "each gauge offers its own things and nine liquids, and canceling changes nothing" {
+  set_time_limit(3m)
+  tab = open_game(seed: 77)
+  if each(false, true) { practice(tab) }
+  mark(tab, past_truth)
+  before = tab.screen()
+  for (shape, things) in [
+    (Shape.tumbler, "straw cherry"),
+    (Shape.tank, "straw cherry coin marble"),
+    (Shape.bowl, "straw coin marble"),
+    (Shape.prism, "straw coin marble"),
+  ] {
+    tab.click(css("#gauge-{shape.name} button"))
+    expect tab.is_visible("Practice the {shape.name}")
+    expect tab.texts(css("label:nth-child(1) option")).join(" ") == things
+    expect tab.texts(css("label:nth-child(2) option")).join(", ")
+      == "water, mint cordial, blue syrup, rose syrup, honey, water over mint cordial, "
+        + "water over blue syrup, water over rose syrup, water over honey"
+    if shape == :tank { tab.press("escape") } else { tab.click("Cancel") }
+    expect tab.screen() == before and is_drawn_at(tab, ".crosshair", past_truth)
+  }
+}
+
+test "nobody can start or leave a drill while a vessel drains" {
+  set_time_limit(3m)
+  tab = open_game(seed: 77)
+  for is_drill in [false, true] {
+    if is_drill { practice(tab) }
+    mark(tab, middle)
+    tab.click("Lock in and drain")
+    expect tab.count(css("[id^=gauge] button:disabled")) == 4
+    if is_drill { expect tab.is_disabled("Back to my flight") }
+    wait(4s)
+    expect tab.count(css("[id^=gauge] button:enabled")) == 4
+  }
+
+  expect tab.is_enabled("Back to my flight")
+}
+
+test "a drill can be played by keyboard, and a second Enter on going back locks nothing in" {
+  set_time_limit(3m)
+  tab = open_game(seed: 77)
+  mark(tab, past_truth)
+  tab.press_in(css("#gauge-tumbler button"), "enter")
+  for key in ["down", "tab", "end", "tab", "tab", "enter"] { tab.press(key) }
+  wait(50ms)
+  expect prompt(tab)[1] == "One cherry lies behind a tumbler of water over honey."
+  tab.press("shift+left")
+  expect is_drawn_at(tab, ".crosshair", middle.moved(-20, 0))
+  tab.press("enter")
+  wait(4s)
+  tab.press("enter")
+  wait(50ms)
+  expect progress(tab) == ["Practice 2 of 6"]
+
+  tab.press_in("Back to my flight", "enter")
+  tab.press("enter")
+  expect tab.is_focused(css("#prompt")) and tab.is_enabled("Lock in and drain")
+  expect is_drawn_at(tab, ".crosshair", past_truth)
+}

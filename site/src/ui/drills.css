@@ -1,0 +1,14 @@
+.progress { display: flex; flex-wrap: wrap; align-items: center; gap: 4px 16px; white-space: nowrap }
+.progress span { color: var(--truth); font-weight: 600 }
+.progress button { margin-block: -6px }
+
+.drill { background: var(--panel) }
+h2 { margin: 0; font-size: 1.6rem; font-weight: 400 }
+p { margin: 4px 0 16px }
+
+@media (max-width: 600px) {
+  .progress { flex: 1; justify-content: space-between }
+  .progress button { margin-block: 0 }
+  button,
+  select { min-height: 44px }
+}

@@ -1,0 +1,63 @@
+// The drill that's being played, if any. The flight waits behind it in game.stet, untouched.
+import worker
+
+import ../light/vessel { Shape }
+import ../rules/choice { Choice }
+import ../rules/drill { Drill }
+import ../rules/round { Move }
+import ./game
+import ./seeds { Seeds }
+
+// The vessel for which the player is choosing a thing and a liquid.
+pub var asked_about: Shape? = none
+
+// This is none until the first scene has been poured, which can take a few seconds.
+pub var current: Drill? = none
+
+pub live is_pouring = pour_first.running or pour_next.running
+pub live is_on = @current is not none or pour_first.running
+
+pub fn ask_about(shape: Shape?) { @asked_about = shape }
+
+pub fn start(choice: Choice) {
+  if game.stage == :draining { return }
+  @asked_about = none
+  game.close_results()
+  end()
+  pour_first(choice, Seeds.next())
+}
+
+pub fn end() {
+  if game.stage == :draining { return }
+  pour_first.stop()
+  pour_next.stop()
+  game.set_probe(none)
+  @current = none
+}
+
+pub fn make(move: Move) {
+  if edit @current is some(drill) { drill.make(move) }
+}
+
+// Returns false if there's no mark to make final.
+pub fn commit_mark() -> Bool {
+  if edit @current is some(drill) { drill.commit() } else { false }
+}
+
+pub fn go_on() {
+  drill = @current else return
+  if not drill.is_over() { pour_next(drill) }
+}
+
+action pour_first(choice: Choice, seed: Int) {
+  restart if running
+
+  @current = await worker.run(() => Drill(choice, seed)) else Drill(choice, seed)
+}
+
+action pour_next(drill: Drill) {
+  skip if running
+
+  game.set_probe(none)
+  @current = await worker.run(() => drill.next()) else drill.next()
+}
