@@ -1,5 +1,5 @@
 // Starting a drill, playing it, and going back to the flight.
-import test_tabs { css, wait }
+import test_tabs { BrowserTab, css, wait }
 
 import ./light/camera { Spot, middle }
 import ./light/vessel { Shape }
@@ -41,6 +41,8 @@ test "a drill leaves the score alone, and going back returns the mark and its im
   expect tab.count(css(".ring.seemed, .ring.truth, .legend .path, .level")) == 0
   expect readings(tab) == List.filled(4, "not yet tried")
   expect tab.stored(:local, "scorebook") == `{"seed":77,"shots":[]}`
+  tab.press_in(css("#board"), "h")
+  expect tab.count(css(".way")) == 0 and not tab.is_visible("Show the way")
   drain(tab)
   expect prompt(tab)[1] == "Off by 8 mm, for 60 points." and readings(tab)[0] == "150%, too much"
 }
@@ -133,4 +135,47 @@ test "a drill can be played by keyboard, and a second Enter on going back locks 
   tab.press("enter")
   expect tab.is_focused(css("#prompt")) and tab.is_enabled("Lock in and drain")
   expect is_drawn_at(tab, ".crosshair", past_truth)
+}
+
+fn end_of_way(tab: BrowserTab, end: Int) -> Spot {
+  [some(x), some(y)] = ["x", "y"].map(
+    axis => tab.attribute(css(".way line"), "{axis}{end}")?.to_float()
+  ) else panic("the line is drawn")
+  Spot { x, y }
+}
+
+test "a hint draws a line from the ringed image through the truth, and reveals nothing else" {
+  set_time_limit(3m)
+  puzzle = deal_practice(coin_in_honey, 1, 0)
+  truth = puzzle.truth()
+  expect puzzle.images.size > 1
+  tab = open_game(seed: 77)
+  practice(tab)
+  tab.press("h")
+  expect not tab.is_visible("Show the way")
+  mark(tab, puzzle.images[0])
+  expect tab.count(css(".way")) == 0 and tab.is_enabled("Show the way")
+
+  if each(false, true) { tab.click("Show the way") } else { tab.press("h") }
+  for image in puzzle.images[..2] {
+    expect end_of_way(tab, 1) == image and is_drawn_at(tab, ".aiming-from", image)
+    end = end_of_way(tab, 2)
+    expect (image.distance_to(truth) + truth.distance_to(end)).is_near(
+      image.distance_to(end),
+      0.001,
+    )
+    expect end.is_in_picture(margin: -0.01) and not end.is_in_picture(margin: 0.01)
+    tab.press("n")
+
+    // A second H doesn't take it back.
+    tab.press("h")
+  }
+
+  expect tab.count(css(".ring.seemed, .ring.truth, .legend .path, .level")) == 0
+  mark(tab, truth)
+  drain(tab)
+  expect prompt(tab) == ["Right on it!", "Off by 0 mm, with a hint."]
+  next_scene(tab)
+  mark(tab, middle)
+  expect tab.count(css(".way")) == 0 and tab.is_enabled("Show the way")
 }

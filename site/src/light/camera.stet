@@ -26,6 +26,23 @@ pub fn Spot.kept_in_picture(self, margin: F64 = 0.0) -> Spot {
   }
 }
 
+// Where a line from this spot leaves the picture, once it has passed through another.
+pub fn Spot.edge_beyond(self, through: Spot) -> Spot {
+  (right, down) = (through.x - @x, through.y - @y)
+  steps = min(steps_to_edge(@x, right, picture_width), steps_to_edge(@y, down, picture_height))
+  @moved(right * steps, down * steps)
+}
+
+fn steps_to_edge(from: F64, step: F64, size: Int) -> F64 {
+  if step > 0.0 {
+    (F64(size) - from) / step
+  } else if step < 0.0 {
+    -from / step
+  } else {
+    F64.max_value()
+  }
+}
+
 pub data Camera { eye: Vec, forward: Vec, upward: Vec }
 
 // Faces a point from the front of the table, looking down by `pitch` degrees.

@@ -1,4 +1,5 @@
 // A run of practice scenes. It has a round of its own, and knows nothing of flights or the score.
+import ../light/camera { Spot }
 import ./choice { Choice, is_scene_of }
 import ./deal { deal_practice }
 import ./round { Move, Round }
@@ -6,39 +7,70 @@ import ./shot { Shot }
 
 pub const drill_size = 6
 
-// `round` is the scene that's being played, and `shots` has each final mark so far.
+pub data Attempt { shot: Shot, is_hinted: Bool }
+
+// The line that a hint draws. It runs on to the picture's edge, so as not to show where the truth
+// is.
+pub data Way { from: Spot, to: Spot }
+
+// `round` is the scene that's being played, and `is_hinted` says whether the way has been shown in
+// it. `attempts` has each final mark so far.
 pub type Drill {
   pub readonly choice: Choice,
   seed: Int,
   pub readonly round: Round,
-  pub readonly shots: List<Shot>,
+  pub readonly is_hinted: Bool,
+  pub readonly attempts: List<Attempt>,
 }
   // Every scene is what the player chose.
   claim is_scene_of(@choice, @round.puzzle.scene)
-  claim if @round.mark is :final(_) { 1 <= @shots.size <= 6 } else { @shots.size < 6 }
+  claim if @round.mark is :final(_) { 1 <= @attempts.size <= 6 } else { @attempts.size < 6 }
 
 pub fn Drill.new(choice: Choice, seed: Int) -> Drill {
-  claim result.choice == choice and result.shots.is_empty() and result.round.mark is :unplaced
+  claim result.choice == choice and result.attempts.is_empty()
+  claim result.round.mark is :unplaced and not result.is_hinted
 
-  Drill { choice, seed, round: Round(deal_practice(choice, seed, 0)), shots: [] }
+  Drill {
+    choice,
+    seed,
+    round: Round(deal_practice(choice, seed, 0)),
+    is_hinted: false,
+    attempts: [],
+  }
 }
 
 // The present scene's number, counted from one.
 pub fn Drill.number(self) -> Int {
-  if @round.mark is :final(_) { @shots.size } else { @shots.size + 1 }
+  if @round.mark is :final(_) { @attempts.size } else { @attempts.size + 1 }
 }
 
-pub fn Drill.is_over(self) -> Bool { @shots.size == drill_size }
+pub fn Drill.is_over(self) -> Bool { @attempts.size == drill_size }
 
 // The final mark on the present scene.
 pub fn Drill.outcome(self) -> Shot? {
-  if @round.mark is :final(_) { @shots.last() } else { none }
+  if @round.mark is :final(_) { @attempts.last()?.shot } else { none }
 }
 
 pub fn Drill.make(edit self, move: Move) {
-  claim @choice == old @choice and @shots == old @shots
+  claim @choice == old @choice and @attempts == old @attempts and @is_hinted == old @is_hinted
 
   @round.make(move)
+}
+
+pub fn Drill.take_hint(edit self) {
+  claim @is_hinted == (old @is_hinted or @round.mark is :placed(_))
+  claim identical(@round, old @round) and @choice == old @choice and @attempts == old @attempts
+
+  if @round.mark is :placed(_) { @is_hinted = true }
+}
+
+pub fn Drill.way(self) -> Way? {
+  claim (result is not none) == (@is_hinted and @round.mark is :placed(_))
+  claim if result is some(way) { @round.aim() is some(aim) and identical(way.from, aim.image) }
+
+  if not @is_hinted or @round.mark is :final(_) { return none }
+  image = (try @round.aim()).image
+  Way { from: image, to: image.edge_beyond(@round.puzzle.truth()) }
 }
 
 // Makes the mark final. It returns false if there's no mark, or it's final already.
@@ -47,20 +79,23 @@ pub fn Drill.commit(edit self) -> Bool {
   claim if result {
     old @round.aim() is some(aim)
       and identical(@round.mark, :final(aim))
-      and @shots == old @shots + [Shot.of(@round.puzzle, aim)]
+      and @attempts
+        == old @attempts
+          + [Attempt { shot: Shot.of(@round.puzzle, aim), is_hinted: old @is_hinted }]
   } else {
     identical(self, old self)
   }
 
   shot = @round.commit() else return false
-  @shots.push(shot)
+  @attempts.push(Attempt { shot, is_hinted: @is_hinted })
   true
 }
 
 // The same drill at its next scene.
 pub fn Drill.next(self) -> Drill {
   require @round.mark is :final(_) and not @is_over()
-  claim result.choice == @choice and result.shots == @shots and result.round.mark is :unplaced
+  claim result.choice == @choice and result.attempts == @attempts
+  claim result.round.mark is :unplaced and not result.is_hinted
 
-  Drill { ..self, round: Round(deal_practice(@choice, @seed, @shots.size)) }
+  Drill { ..self, round: Round(deal_practice(@choice, @seed, @attempts.size)), is_hinted: false }
 }

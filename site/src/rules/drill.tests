@@ -15,8 +15,41 @@ test "a drill is six different scenes, each of which takes one final mark" {
     drill.make(:place(truth.moved(50, 0)))
     expect not drill.commit()
     expect drill.outcome() == Shot { shape: :tank, miss_mm: 0, correction: 100 }
-    expect drill.number() == number and drill.shots.size == number
+    expect drill.number() == number and drill.attempts.size == number
   }
 
   expect drill.is_over() and truths.size == 6
+}
+
+test "a hint can only be taken while the mark is placed, and counts for that scene alone" {
+  var drill = Drill(coin_in_honey, 5)
+  for is_hinted in [false, true, false] {
+    drill.take_hint()
+    drill.make(:place(Spot { x: 10, y: 10 }))
+    if is_hinted { drill.take_hint() }
+    expect (drill.way() is not none) == is_hinted
+    expect drill.commit() and drill.way() is none
+    drill.take_hint()
+    expect drill.is_hinted == is_hinted
+    drill = drill.next()
+  }
+
+  expect drill.attempts.map(attempt => attempt.is_hinted) == [false, true, false]
+}
+
+test "the way runs from each image, through the truth, and well on to the picture's edge" {
+  var drill = Drill(coin_in_honey, each(0..24))
+  truth = drill.round.puzzle.truth()
+  drill.make(:place(truth))
+  drill.take_hint()
+  for image in copy drill.round.puzzle.images {
+    drill.make(:choose_at(image))
+    way = drill.way() else panic("the hint was taken")
+    expect way.from == image and way.to.distance_to(truth) >= 40.0
+    expect (image.distance_to(truth) + truth.distance_to(way.to)).is_near(
+      image.distance_to(way.to),
+      1e-9,
+    )
+    expect way.to.is_in_picture(margin: -1e-9) and not way.to.is_in_picture(margin: 1e-9)
+  }
 }

@@ -1,5 +1,6 @@
 // What is drawn over the picture, in its own coordinates.
 import ../light/camera { Spot }
+import ../rules/drill { Way }
 import ../rules/shot { Aim }
 
 const label_gap = 44.0
@@ -22,6 +23,10 @@ pub view AimingFrom(aim: Aim) {
 
   <g class="tether"><line x1={image.x} y1={image.y} x2={mark.x} y2={mark.y}/></g>
   <Ring kind="aiming-from" label="Aiming from" spot={image} label_y={label_y}/>
+}
+
+pub view Hint(way: Way) {
+  <g class="way"><line x1={way.from.x} y1={way.from.y} x2={way.to.x} y2={way.to.y}/></g>
 }
 
 pub view Answer(aim: Aim, truth: Spot, shows_truth: Bool) {

@@ -39,6 +39,10 @@ pub fn make(move: Move) {
   if edit @current is some(drill) { drill.make(move) }
 }
 
+pub fn take_hint() {
+  if edit @current is some(drill) { drill.take_hint() }
+}
+
 // Returns false if there's no mark to make final.
 pub fn commit_mark() -> Bool {
   if edit @current is some(drill) { drill.commit() } else { false }

@@ -25,7 +25,7 @@ header button { flex: none; min-width: 11.5rem; min-height: 44px; font-weight: 6
 
 footer { display: flex; flex-wrap: wrap; align-items: center; gap: 4px 28px; min-height: 32px }
 footer button { flex: none; margin-inline-end: -14px }
-footer button + p { flex: 1 }
+footer button + p { flex: 1 1 9rem }
 .reflection { margin-top: -6px; color: var(--seemed); font-size: 0.875rem }
 .level { display: flex; flex: 1 1 14rem; align-items: center; gap: 14px; white-space: nowrap }
 .level input { flex: 1 }

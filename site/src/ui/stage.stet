@@ -5,7 +5,7 @@ import ../light/camera { Spot, picture_height, picture_width }
 import ../rules/round { Round }
 import ../rules/shot { points_per_mm }
 import ./game
-import ./marks { AimingFrom, Answer, Crosshair, Probe }
+import ./marks { AimingFrom, Answer, Crosshair, Hint, Probe }
 import ./picture { Picture }
 import ./practice
 import ./words
@@ -43,9 +43,11 @@ view Prompt(round: Round) {
         <p>"The {round.puzzle.scene.target.thing.label} stays put. Only its image moves."</p>
       } else if game.outcome is some(shot) {
         <h2>{words.headline(shot)}</h2>
-        <p>
-          if practice.is_on { {words.practice_result_of(shot)} } else { {words.result_of(shot)} }
-        </p>
+        if practice.current is some(drill) {
+          <p>{words.practice_result_of(shot, drill.is_hinted)}</p>
+        } else {
+          <p>{words.result_of(shot)}</p>
+        }
       } else {
         <h2>{words.question(round.puzzle.scene.target.thing)}</h2>
         <p>{words.setting(round.puzzle)}</p>
@@ -82,6 +84,7 @@ view Refusal() {
 view Board(round: Round) {
   // The pointer that is dragging the mark.
   var holder: Int? = none
+  live hint_key = if practice.is_on { " H shows the way." } else { "" }
 
   fn grab(event: PointerEvent) {
     if event.button != 0 { return }
@@ -109,9 +112,9 @@ view Board(round: Round) {
       if round.mark is :final(_) {
         "The picture. The arrow keys trace its light, and Enter goes on."
       } else if round.puzzle.images.size > 1 {
-        "The picture. The arrow keys move your mark, N chooses another image, and Enter locks it in."
+        "The picture. The arrow keys move your mark, N chooses another image, and Enter locks it in.{@hint_key}"
       } else {
-        "The picture. The arrow keys move your mark, and Enter locks it in."
+        "The picture. The arrow keys move your mark, and Enter locks it in.{@hint_key}"
       }
     }
     on.keydown={press_key(event)}
@@ -126,6 +129,7 @@ view Board(round: Round) {
       on.pointercancel={let_go(event)}
       on.pointerleave={if not event.touch { game.set_probe(none) }}
     >
+      if practice.current?.way() is some(way) { <Hint way={way}/> }
       if round.aim() is some(aim) {
         if round.mark is :final(_) {
           <Answer aim={aim} truth={round.puzzle.truth()} shows_truth={game.stage != :draining}/>
@@ -153,6 +157,7 @@ fn press_key(event: KeyEvent) {
     "ArrowUp" => game.nudge(0, -step)
     "ArrowDown" => game.nudge(0, step)
     "n" | "N" => if not event.repeat { game.choose_next_image() }
+    "h" | "H" => practice.take_hint()
     "Enter" => if not event.repeat { game.go_on() }
     else => return
   }
@@ -169,9 +174,18 @@ view Controls(round: Round) {
   live percent = (round.fill * 100.0).round().to_int_clamped(0, 100)
 
   // A click hands the keys back to the picture. Enter doesn't, or a second would lock the mark in.
+  fn hand_back_keys(event: PointerEvent) {
+    if event.click_count > 0 { Window.focus("board") }
+  }
+
   fn choose_other_image(event: PointerEvent) {
     game.choose_next_image()
-    if event.click_count > 0 { Window.focus("board") }
+    hand_back_keys(event)
+  }
+
+  fn show_the_way(event: PointerEvent) {
+    practice.take_hint()
+    hand_back_keys(event)
   }
 
   <footer>
@@ -196,6 +210,11 @@ view Controls(round: Round) {
     } else {
       if round.puzzle.images.size > 1 {
         <button on.click={choose_other_image(event)}>"Other image"</button>
+      }
+      if practice.current is some(drill) {
+        <button aria-disabled={drill.is_hinted} on.click={show_the_way(event)}>
+          "Show the way"
+        </button>
       }
       <p>
         "Drag to adjust, then lock it in."

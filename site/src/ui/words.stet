@@ -52,7 +52,9 @@ table headline_for(lean: Lean, miss_mm: Int) -> Str {
 
 pub fn result_of(shot: Shot) -> Text { "Off by {shot.miss_mm} mm, for {shot.points()} points." }
 
-pub fn practice_result_of(shot: Shot) -> Text { "Off by {shot.miss_mm} mm." }
+pub fn practice_result_of(shot: Shot, is_hinted: Bool) -> Text {
+  "Off by {shot.miss_mm} mm{if is_hinted { ", with a hint" } else { "" }}."
+}
 
 pub fn hint(scene: Scene) -> Text {
   vessel = scene.vessel
