@@ -7,7 +7,7 @@ import ./light/hit
 import ./light/optics
 import ./rules/drill { Drill }
 import ./rules/round { Round }
-import ./ui/drills { Chooser, DrillProgress }
+import ./ui/drills { Chooser, DrillProgress, Summary }
 import ./ui/explainer { Explainer }
 import ./ui/game
 import ./ui/practice
@@ -63,6 +63,7 @@ view Page() {
       }
     </main>
     if game.shows_results { <Results flight={game.flight}/> }
+    if practice.shows_summary and practice.current is some(drill) { <Summary drill={drill}/> }
     if practice.asked_about is some(shape) { <Chooser shape={shape}/> }
     <dialog.ConfirmDialog/>
   </div>

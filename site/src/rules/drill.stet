@@ -2,6 +2,7 @@
 import ../light/camera { Spot }
 import ./choice { Choice, is_scene_of }
 import ./deal { deal_practice }
+import ./habit { average_of }
 import ./round { Move, Round }
 import ./shot { Shot }
 
@@ -98,4 +99,22 @@ pub fn Drill.next(self) -> Drill {
   claim result.round.mark is :unplaced and not result.is_hinted
 
   Drill { ..self, round: Round(deal_practice(@choice, @seed, @attempts.size)), is_hinted: false }
+}
+
+// The average of the corrections that were made without a hint, if there are any.
+pub fn unaided_average(attempts: [Attempt]) -> Int? {
+  spec own =
+    attempts.filter(attempt => not attempt.is_hinted).map(attempt => attempt.shot.correction)
+  claim (result is none) == every attempt in attempts { attempt.is_hinted }
+  claim if result is some(average) { -own.size < 2 * (average * own.size - own.sum()) <= own.size }
+
+  // A player is never told of a lean that only their hinted marks have.
+  claim if result is some(average) {
+    (any attempt in attempts { not attempt.is_hinted and attempt.shot.correction <= average })
+      and any attempt in attempts { not attempt.is_hinted and attempt.shot.correction >= average }
+  }
+
+  unaided = attempts.filter(attempt => not attempt.is_hinted)
+  if unaided.is_empty() { return none }
+  average_of(unaided.map(attempt => attempt.shot.correction))
 }

@@ -1,3 +1,5 @@
+import ./shot { Correction }
+
 const coin_in_honey = Choice { shape: :tank, thing: :coin, drink: :honey }
 
 test "a drill is six different scenes, each of which takes one final mark" {
@@ -53,3 +55,14 @@ test "the way runs from each image, through the truth, and well on to the pictur
     expect way.to.is_in_picture(margin: -1e-9) and not way.to.is_in_picture(margin: 1e-9)
   }
 }
+
+fn attempts_at(corrections: [Correction], is_hinted: Bool) -> List<Attempt> {
+  corrections.map(correction => Attempt {
+    shot: Shot { shape: :tank, miss_mm: 0, correction },
+    is_hinted,
+  })
+}
+
+expect unaided_average(attempts_at([40, 100], true) + attempts_at([60, 80, 95, 103], false)) == 85
+expect unaided_average(attempts_at([0], false) + attempts_at([200], true)) == 0
+expect unaided_average(attempts_at([40, 100], true)) is none

@@ -31,5 +31,12 @@ pub fn habit_with(shape: Shape, shots: [Shot]) -> Habit? {
   all = shots.filter(shot => shot.shape == shape).map(shot => shot.correction)
   if all.is_empty() { return none }
   latest = all[max(0, all.size - remembered_marks)..]
-  Habit { corrections: latest, average: (latest.sum() + latest.size / 2) / latest.size }
+  Habit { corrections: latest, average: average_of(latest) }
+}
+
+// It's rounded to the nearest percent, and a half goes up.
+pub fn average_of(corrections: [Correction]) -> Int {
+  require not corrections.is_empty()
+
+  (corrections.sum() + corrections.size / 2) / corrections.size
 }

@@ -5,6 +5,10 @@
 .drill { background: var(--panel) }
 h2 { margin: 0; font-size: 1.6rem; font-weight: 400 }
 p { margin: 4px 0 16px }
+#averages { color: var(--truth) }
+
+/* The summary's four columns have to fit a phone. */
+.drill :global(:is(th, td)) { padding-inline: 6px; background: var(--panel); text-align: end }
 
 @media (max-width: 600px) {
   .progress { flex: 1; justify-content: space-between }

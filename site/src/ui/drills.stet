@@ -1,10 +1,13 @@
-// Choosing a drill, and how far it has got.
+// Choosing a drill, how far it has got, and its summary once it's over.
+import fields
+import extra/data_table
 import widgets/dialog
 
 import ../light/target { Thing }
 import ../light/vessel { Shape }
 import ../rules/choice { Choice, Drink, is_offered }
-import ../rules/drill { drill_size }
+import ../rules/drill { Drill, drill_size, unaided_average }
+import ../rules/habit { habit_with }
 import ./game
 import ./practice
 import ./words
@@ -47,6 +50,41 @@ pub view DrillProgress() {
     <span id="scene-number">"Practice {practice.current?.number() else 1} of {drill_size}"</span>
     <BackButton/>
   </div>
+}
+
+pub data SummaryRow { scene: Int, miss: Text, correction: Text, hint: Text }
+pub SummaryRow is fields.Fields
+
+pub view Summary(drill: Drill) {
+  live rows = List.filled_by(drill.attempts.size, i => {
+    attempt = drill.attempts[i]
+    SummaryRow {
+      scene: i + 1,
+      miss: "{attempt.shot.miss_mm} mm",
+      correction: "{attempt.shot.correction}%",
+      hint: if attempt.is_hinted { "yes" } else { "no" },
+    }
+  })
+
+  live columns = [
+    data_table.column("scene", "Scene", sortable: false),
+    data_table.column("miss", "Off by", sortable: false, numeric: true),
+    data_table.column("correction", "Correction", sortable: false, numeric: true),
+    data_table.column("hint", "Hint", sortable: false),
+  ]
+
+  live table = data_table.table(@rows, row => "{row.scene}", @columns)
+  live habit = habit_with(drill.choice.shape, game.shots)
+
+  <dialog.Dialog class="drill" aria-labelledby="summary-title" on.close={practice.close_summary()}>
+    <h2 id="summary-title">"Your {drill.choice.shape.name} practice"</h2>
+    <p id="averages">{words.drill_summary(unaided_average(drill.attempts), @habit)}</p>
+    <data_table.Table table={@table} label="Your marks" cards={false}/>
+    <footer>
+      <BackButton/>
+      <button class="primary" autofocus on.click={practice.start(drill.choice)}>"Again"</button>
+    </footer>
+  </dialog.Dialog>
 }
 
 view BackButton() {

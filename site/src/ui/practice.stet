@@ -14,6 +14,8 @@ pub var asked_about: Shape? = none
 // This is none until the first scene has been poured, which can take a few seconds.
 pub var current: Drill? = none
 
+pub var shows_summary = false
+
 pub live is_pouring = pour_first.running or pour_next.running
 pub live is_on = @current is not none or pour_first.running
 
@@ -32,6 +34,7 @@ pub fn end() {
   pour_first.stop()
   pour_next.stop()
   game.set_probe(none)
+  close_summary()
   @current = none
 }
 
@@ -50,8 +53,10 @@ pub fn commit_mark() -> Bool {
 
 pub fn go_on() {
   drill = @current else return
-  if not drill.is_over() { pour_next(drill) }
+  if drill.is_over() { @shows_summary = true } else { pour_next(drill) }
 }
+
+pub fn close_summary() { @shows_summary = false }
 
 action pour_first(choice: Choice, seed: Int) {
   restart if running

@@ -6,6 +6,7 @@ import ../rules/habit { Habit, habit_with, remembered_marks }
 import ../rules/shot { lean_of }
 import ./game
 import ./practice
+import ./words
 
 pub view Scoreboard() {
   <section class="panel">
@@ -48,13 +49,7 @@ view Gauge(shape: Shape, habit: Habit?) {
         }
       }
     </div>
-    <span class="reading">
-      if habit is some(known) {
-        "{known.average}%, {lean_of(known.average).label}"
-      } else {
-        "not yet tried"
-      }
-    </span>
+    <span class="reading">{words.gauge_reading(habit)}</span>
     <button
       class="small"
       aria-describedby="name-{shape.name}"

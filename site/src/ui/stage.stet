@@ -27,6 +27,8 @@ view Prompt(round: Round) {
     if game.flight.is_over() { "See results" } else { "Next round" }
   } else if practice.is_pouring {
     "Pouring…"
+  } else if practice.current?.is_over() == true {
+    "See summary"
   } else {
     "Next scene"
   }

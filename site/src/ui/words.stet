@@ -4,6 +4,7 @@ import ../light/camera { Spot }
 import ../light/target { Thing }
 import ../light/vessel { Liquid, Shape, Vessel }
 import ../light/world { Medium, Scene }
+import ../rules/habit { Habit }
 import ../rules/images { light_at }
 import ../rules/puzzle { Puzzle }
 import ../rules/shot { Aim, Lean, Shot, lean_of }
@@ -54,6 +55,18 @@ pub fn result_of(shot: Shot) -> Text { "Off by {shot.miss_mm} mm, for {shot.poin
 
 pub fn practice_result_of(shot: Shot, is_hinted: Bool) -> Text {
   "Off by {shot.miss_mm} mm{if is_hinted { ", with a hint" } else { "" }}."
+}
+
+// What a gauge says of an average correction.
+pub fn reading(average: Int) -> Text { "{average}%, {lean_of(average).label}" }
+
+pub fn gauge_reading(habit: Habit?) -> Text {
+  habit.map(known => reading(known.average)) else "not yet tried"
+}
+
+pub fn drill_summary(average: Int?, habit: Habit?) -> Text {
+  in_practice = average.map(reading) else "no marks without a hint"
+  "In practice: {in_practice}. In flights: {gauge_reading(habit)}."
 }
 
 pub fn hint(scene: Scene) -> Text {

@@ -46,3 +46,6 @@ expect direction(middle, middle.moved(-50, -40)) == "higher and further left"
 
 expect headline(Shot { shape: :tank, miss_mm: 13, correction: 100 })
   == "About the right amount, but wide"
+
+expect drill_summary(none, none)
+  == "In practice: no marks without a hint. In flights: not yet tried."
