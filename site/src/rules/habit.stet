@@ -1,5 +1,5 @@
 import ../light/vessel { Shape }
-import ./shot { Correction, Shot }
+import ./shot { Correction, Shot, lean_of }
 
 // Only the latest marks count, so that a player who learns sees the change.
 pub const remembered_marks = 8
@@ -39,4 +39,28 @@ pub fn average_of(corrections: [Correction]) -> Int {
   require not corrections.is_empty()
 
   (corrections.sum() + corrections.size / 2) / corrections.size
+}
+
+// The shape whose gauge is furthest from 100%, unless none is too little or too much.
+pub fn weakest_shape(shots: [Shot]) -> Shape? {
+  claim (result is none) == every shape: Shape { gap_of(shape, shots) <= 15 }
+  claim if result is some(weakest) {
+    every shape: Shape {
+      gap_of(shape, shots) < gap_of(weakest, shots)
+        or (gap_of(shape, shots) == gap_of(weakest, shots) and Int(weakest) <= Int(shape))
+    }
+  }
+
+  var weakest: Shape? = none, widest = 0
+  for shape in Shape.all {
+    habit = habit_with(shape, shots) else continue
+    gap = (habit.average - 100).abs()
+    if lean_of(habit.average) != :about_right and gap > widest { (weakest, widest) = (shape, gap) }
+  }
+
+  weakest
+}
+
+spec fn gap_of(shape: Shape, shots: [Shot]) -> Int {
+  if habit_with(shape, shots) is some(habit) { (habit.average - 100).abs() } else { 0 }
 }

@@ -13,3 +13,8 @@ test "a mark is forgotten after eight more on the same shape" {
   shots = shots_at(:tank, [0, 20, 100, 100, 100, 100, 100, 100, 100]) + shots_at(:bowl, [1, 2, 3])
   expect habit_with(:tank, shots)?.average == 90
 }
+
+expect weakest_shape([]) is none
+expect weakest_shape(shots_at(:tank, [85]) + shots_at(:prism, [115])) is none
+expect weakest_shape(shots_at(:tank, [85]) + shots_at(:prism, [116])) == :prism
+expect weakest_shape(shots_at(:prism, [130]) + shots_at(:tank, [70])) == :tank

@@ -3,8 +3,10 @@ import widgets/dialog
 
 import ../rules/deal { flight_size }
 import ../rules/flight { Flight, perfect_total }
+import ../rules/habit { weakest_shape }
 import ../rules/shot { lean_of }
 import ./game
+import ./practice
 import ./scoreboard { ShapeIcon }
 
 pub view Progress(flight: Flight) {
@@ -47,6 +49,9 @@ pub view Results(flight: Flight) {
       }
     </ol>
     <button class="primary" autofocus on.click={play_again()}>"Pour {flight_size} more"</button>
+    if weakest_shape(game.shots) is some(shape) {
+      <button on.click={practice.ask_about(shape)}>"Practice the {shape.name}"</button>
+    }
   </dialog.Dialog>
 }
 

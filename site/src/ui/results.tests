@@ -1,7 +1,9 @@
-import test_tabs { css, wait }
+import test_tabs { BrowserTab, css, wait }
 
-import ../playing { drain, mark, open_game, puzzle_for }
-import ../rules/shot { Shot }
+import ../light/camera { Spot }
+import ../light/vessel { Shape }
+import ../playing { drain, go_back, mark, open_game, progress, prompt, puzzle_for, readings }
+import ../rules/shot { Correction, Shot }
 
 // These are worth 90, 50, 0, 75, 25, 95 and 60 points.
 const seven_shots: List<Shot> = [
@@ -37,6 +39,50 @@ test "the eighth round ends a flight, whose results add up, and another follows"
   wait(50ms)
   expect tab.texts(css("#round-number, #total")) == ["Round 1 of 8", "0 points"]
   expect tab.count(css("#summary")) == 0 and tab.count(css(".dot")) == 8
+}
+
+// Finishes a flight of seed 77, whose eighth mark is 130% on the prism, and opens its results.
+fn open_results(corrections: [Correction]) -> BrowserTab {
+  shapes: List<Shape> = [:tumbler, :tank, :tumbler, :bowl, :prism, :tank, :bowl]
+  shots = List.filled_by(7, i => Shot { shape: shapes[i], miss_mm: 9, correction: corrections[i] })
+  tab = open_game(shots: shots, seed: 77)
+  mark(tab, Spot { x: 325, y: 362 })
+  drain(tab)
+  tab.click("See results")
+  tab
+}
+
+test "the results offer the weakest vessel, and going back gives the last verdict" with test_tabs {
+  set_time_limit(3m)
+  tab = open_results([60, 75, 90, 105, 120, 135, 150])
+  verdict = prompt(tab)
+  expect readings(tab)
+    == ["75%, too little", "105%, about right", "128%, too much", "125%, too much"]
+  tab.click("Practice the bowl")
+  tab.press("escape")
+  expect tab.count(css("dialog")) == 1 and tab.is_focused(css(".results button:last-child"))
+
+  tab.click("Practice the bowl")
+  tab.click("Start")
+  wait(50ms)
+  expect tab.count(css("dialog")) == 0 and tab.is_focused(css("#board"))
+  expect prompt(tab)[1] == "Its one red tip is in a bowl of water."
+  go_back(tab)
+  expect progress(tab)[0] == "Round 8 of 8" and prompt(tab) == verdict
+  expect tab.count(css("dialog")) == 0 and tab.is_enabled("See results")
+}
+
+test "a tie offers the vessel that's listed first, and none is offered if all are about right"
+    with test_tabs {
+  set_time_limit(3m)
+  if each(true, false) {
+    tab = open_results([60, 75, 90, 105, 120, 135, 145])
+    expect tab.texts(css(".results button")) == ["Pour 8 more", "Practice the tumbler"]
+  } else {
+    tab = open_results([100; 7])
+    expect readings(tab)[3] == "115%, about right"
+    expect tab.texts(css(".results button")) == ["Pour 8 more"]
+  }
 }
 
 test "a flight has to pass the best total to beat it" {
