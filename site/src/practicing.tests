@@ -1,11 +1,11 @@
 // Starting a drill, playing it, and going back to the flight.
-import test_tabs { BrowserTab, css, wait }
+import test_tabs { BrowserTab, css, open_tab, wait }
 
 import ./light/camera { Spot, middle }
 import ./light/vessel { Shape }
 import ./playing {
-  CountedSeeds, coin_in_honey, drain, go_back, is_drawn_at, mark, next_scene, open_game, practice,
-  progress, prompt, readings,
+  CountedSeeds, coin_in_honey, drain, go_back, is_drawn_at, mark, next_scene, open_game, open_round,
+  practice, progress, prompt, readings,
 }
 import ./rules/deal { deal_practice }
 import ./ui/seeds { Seeds }
@@ -178,4 +178,67 @@ test "a hint draws a line from the ringed image through the truth, and reveals n
   next_scene(tab)
   mark(tab, middle)
   expect tab.count(css(".way")) == 0 and tab.is_enabled("Show the way")
+}
+
+test "another tab's mark doesn't disturb a drill, and going back moves on with it" {
+  set_time_limit(3m)
+  tab = open_game(seed: 77)
+  mark(tab, low_tip)
+  practice(tab)
+  mark(tab, middle)
+  other = open_tab("/")
+  wait(50ms)
+  mark(other, past_truth)
+  other.click("Lock in and drain")
+  wait(50ms)
+  other.close()
+  expect progress(tab) == ["Practice 1 of 6"] and is_drawn_at(tab, ".crosshair", middle)
+  drain(tab)
+  expect is_drawn_at(tab, ".ring.truth", deal_practice(coin_in_honey, 1, 0).truth())
+
+  go_back(tab)
+  expect progress(tab) == ["Round 2 of 8", "60 points"] and tab.count(css("#marks > *")) == 0
+}
+
+test "a drill drains to the end while the saved score is cleared, and going back starts over" {
+  set_time_limit(3m)
+  tab = open_round(1, seed: 77)
+  mark(tab, middle)
+  practice(tab)
+  mark(tab, middle)
+  tab.click("Lock in and drain")
+  wait(1s)
+  tab.store(:local, "scorebook", none)
+  wait(50ms)
+  expect tab.is_visible("Draining…")
+  wait(3s)
+  expect tab.value("Pour it back") == "0" and progress(tab) == ["Practice 1 of 6"]
+
+  go_back(tab)
+  expect progress(tab) == ["Round 1 of 8", "0 points"] and tab.count(css("#marks > *")) == 0
+  expect tab.stored(:local, "scorebook") is none
+}
+
+test "a drill can be started, hinted and left by touch, on a phone" {
+  set_time_limit(3m)
+  tab = open_game(seed: 77)
+  tab.resize(340, 700)
+  tab.tap(css("#gauge-tank button"))
+  tab.type("Thing", "coin")
+  tab.type("Liquid", "honey")
+  tab.tap("Start")
+  wait(50ms)
+
+  // The gauges are far down the page, and the drill has to come into view.
+  for part in [".progress", "#prompt", "#board"] {
+    box = tab.bounding_box(css(part))
+    expect box.y >= 0.0 and box.y + box.height <= 700.0
+  }
+
+  tab.tap(css("#marks"))
+  tab.tap("Show the way")
+  wait(300ms)
+  expect tab.count(css(".way")) == 1 and not tab.overflows_horizontally(css("html"))
+  tab.tap("Back to my flight")
+  expect progress(tab) == ["Round 1 of 8", "0 points"] and tab.count(css("#marks > *")) == 0
 }

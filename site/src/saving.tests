@@ -3,8 +3,8 @@ import test_tabs { BrowserTab, css, open_tab, wait }
 
 import ./light/camera { Spot }
 import ./playing {
-  drain, first_truth, is_drawn_at, mark, open_first_visit, open_round, open_game, progress, prompt,
-  puzzle_for,
+  drain, first_truth, go_back, is_drawn_at, mark, open_first_visit, open_round, open_game, practice,
+  progress, prompt, puzzle_for,
 }
 
 with test_tabs
@@ -205,4 +205,54 @@ test "whichever save fails, and whatever the player does next, no scene is revea
   }
 
   expect not revealed.is_empty() and Set.of(revealed).size == revealed.size
+}
+
+test "drills go on with storage full, and going back returns the refused mark, or the unsaved game" {
+  set_time_limit(5m)
+  tab = open_game(seed: 77)
+  tab.set_storage_full(true)
+  lock_in(tab)
+  practice(tab)
+  mark(tab, tip)
+  always(() => not tab.has_text(css("body"), "be saved"), () => drain(tab))
+  expect tab.is_enabled("Next scene")
+  go_back(tab)
+  expect is_refused(tab) and gives_nothing_away(tab) and is_drawn_at(tab, ".crosshair", tip)
+
+  tab.click("Play without saving")
+  wait(50ms)
+  points = play(tab)
+  verdict = prompt(tab)
+  practice(tab)
+  mark(tab, tip)
+  drain(tab)
+  go_back(tab)
+  expect prompt(tab) == verdict and tab.is_visible("Not saved") and tab.count(css(".dot")) == 1
+  expect progress(tab) == ["Round 1 of 8", "{points} points"]
+}
+
+test "a reload ends a drill, whether or not the game is being saved" {
+  set_time_limit(3m)
+  tab = if each(false, true) { open_without_saving() } else { open_game(seed: 77) }
+  practice(tab)
+  lock_in(tab)
+  tab.reload()
+  wait(50ms)
+  mark(tab, tip.moved(5, 5))
+  expect gives_nothing_away(tab) and is_drawn_at(tab, ".ring.aiming-from", tip)
+  expect tab.stored(:local, "scorebook") == no_marks
+}
+
+test "the same choice gives new scenes each time, even after a reload" {
+  set_time_limit(3m)
+  tab = open_game(seed: 77)
+  var scenes = Set<Text>()
+  for _ in 0..2 {
+    practice(tab)
+    scenes.add(reveal_scene(tab) else panic("a drill takes any mark"))
+    tab.reload()
+    wait(50ms)
+  }
+
+  expect scenes.size == 2
 }
