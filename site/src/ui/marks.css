@@ -22,7 +22,7 @@ text {
 .probe { color: var(--probe); pointer-events: none }
 .aiming-from,
 .tether { color: var(--seemed); pointer-events: none }
-.way { color: var(--truth); stroke-dasharray: 10 12; pointer-events: none }
+.way { color: white; stroke-dasharray: 10 12; pointer-events: none }
 .seemed { color: var(--seemed) }
 .seemed circle:not(.edge) { stroke-dasharray: 4 6.7 }
 .truth { color: var(--truth) }
