@@ -5,6 +5,7 @@ import ./diagram/labels { Labels }
 import ./diagram/pen { Pen }
 import ./light/hit
 import ./light/optics
+import ./rules/deal
 import ./rules/drill { Drill }
 import ./rules/round { Round }
 import ./ui/drills { Chooser, DrillProgress, Summary }
@@ -37,6 +38,9 @@ claim never uses Storage.set except [
 ]
 
 claim never uses game.ask_to_start_over except [Scoreboard]
+
+// A flight's rounds are dealt for the flight alone, so no drill can show one.
+claim never uses deal.deal except [game.next_round]
 
 // All of the diagram's text is laid out, so that none is cut off or covered.
 claim never uses Pen.write except [Labels.write]

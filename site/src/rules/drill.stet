@@ -54,6 +54,8 @@ pub fn Drill.outcome(self) -> Shot? {
 
 pub fn Drill.make(edit self, move: Move) {
   claim @choice == old @choice and @attempts == old @attempts and @is_hinted == old @is_hinted
+  claim identical(@round.puzzle, old @round.puzzle)
+  claim if old @round.mark is :final(_) { identical(@round.mark, old @round.mark) }
 
   @round.make(move)
 }

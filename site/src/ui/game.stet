@@ -125,6 +125,8 @@ pub action next_round() {
 }
 
 fn make(move: Move) {
+  claim if old practice.is_on { identical(@flight_round, old @flight_round) }
+
   if practice.is_on {
     practice.make(move)
   } else if edit @flight_round is some(round) {
@@ -167,6 +169,9 @@ type Entry = taken | stale | refused
 
 // This works on a copy of the round, so nothing shows until the book has taken the mark.
 fn commit_mark() {
+  // Practice never adds to the score, and never reveals the flight's round.
+  proved require not practice.is_on
+
   var round = @flight_round else return
   shot = round.commit() else return
   entry = enter(@ticket, shot)

@@ -11,13 +11,14 @@ import ./seeds { Seeds }
 // The vessel for which the player is choosing a thing and a liquid.
 pub var asked_about: Shape? = none
 
+pub var is_on = false
+
 // This is none until the first scene has been poured, which can take a few seconds.
 pub var current: Drill? = none
 
 pub var shows_summary = false
 
 pub live is_pouring = pour_first.running or pour_next.running
-pub live is_on = @current is not none or pour_first.running
 
 pub fn ask_about(shape: Shape?) { @asked_about = shape }
 
@@ -26,6 +27,7 @@ pub fn start(choice: Choice) {
   @asked_about = none
   game.close_results()
   end()
+  @is_on = true
   pour_first(choice, Seeds.next())
 }
 
@@ -35,6 +37,7 @@ pub fn end() {
   pour_next.stop()
   game.set_probe(none)
   close_summary()
+  @is_on = false
   @current = none
 }
 
