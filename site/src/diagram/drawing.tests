@@ -1,6 +1,10 @@
 import test_tabs { css, wait }
 
+import ../light/target { Thing }
+import ../light/vessel { Shape }
 import ../playing { drain, mark, open_round, puzzle_for }
+import ../rules/choice { Choice, Drink, is_offered }
+import ../rules/deal { deal_practice }
 import ../rules/shot { Shot }
 import ../ui/words { explanation }
 
@@ -116,6 +120,22 @@ test "in any dealt round and any view at rest, every label can be read in full" 
     for vantage in views_at_rest {
       labels = writing_on(round, vantage)
       expect labels.any(label => label.text == "5 cm") and illegible(labels) == []
+    }
+  }
+}
+
+// Flights have no tumblers or tanks of two layers, which can bend light more often.
+test "in a drill of any choice, the diagram gives each bend, and every label can be read in full" {
+  set_time_limit(2m)
+  (shape, thing) = (Shape.all[each(0..4)], Thing.all[each(0..4)])
+  if not is_offered(shape, thing) { return }
+  puzzle = deal_practice(Choice { shape, thing, drink: Drink.all[each(0..9)] }, 5, 0)
+  for image in puzzle.images {
+    bends = bends_in(light_at(puzzle.scene, image))
+    round = locked_in(puzzle, image)
+    for vantage in views_at_rest {
+      expect not bends.is_empty() and angles_on(round, vantage).size == bends.size
+      expect illegible(writing_on(round, vantage)) == []
     }
   }
 }
