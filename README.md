@@ -61,18 +61,18 @@ Both get their paths from `trace` in light/optics.stet. The compiler checks that
 ### The diagram's labels can be read, and give the right angles
 
 - **Checked as each label is placed, and proved never to be skipped:** its box is wholly inside the diagram, and overlaps no other's. The compiler checks that the diagram writes text in no other way.
-- **Only tested:** that there's always a free place, that the text stays in its box, and that each angle stands by its own bend and is the one that the words give. The tests read what's written for every image of 64 rounds, in all four views.
+- **Only tested:** that there's always a free place, that the text stays in its box, and that each angle stands by its own bend and is the one that the words give. The tests read what's written for every image of 64 rounds, in all four views, and check that it's legible in a scene of each drill.
 
 ### A target is used only if some of it is visible from the player's viewpoint
 
 - **Checked as each scene is dealt:** one that fails is thrown away.
 - **Proved:** no round can skip that check. Each has a spot in the picture whose line of sight, traced through the full vessel, ends on the target.
-- **Only tested:** that the dealer finds a scene that passes, that the target has its own color there, and that specks, smears, reflections and views through a second glass are left out.
+- **Only tested:** that the dealer finds a scene that passes, that the target has its own color there, that specks, smears, reflections and views through a second glass are left out, and that the page tells of a reflection.
 
 ### Each round accepts one final mark
 
 - **Proved:** a placed mark can be locked in, it then can't be moved or locked in again, and the verdict is for that mark. Before that, no liquid drains, and the diagram traces no light, draws no target and is framed the same wherever the target is.
-- **Proved:** the scorebook takes a result only for the next unplayed round, and never two for one round. The compiler checks that only dealing opens a round, and that only locking in shows an outcome. Only locking in, starting over and catching up with another tab after a failed save can write the saved score.
+- **Proved:** the scorebook takes a result only for the next unplayed round, and never two for one round. The compiler checks that only dealing opens a round, and that only locking in shows a flight's outcome. Only locking in, starting over and catching up with another tab after a failed save can write the saved score.
 - **Only tested:** that the page uses these properly through double clicks, reloads, two tabs and cleared data, that it shows no verdict on a mark that the scorebook refused or that couldn't be added to a saved score, that playing without saving leaves the saved score alone, and that it asks before clearing the score.
 - **Not kept:** browsers don't lock their storage, so if two tabs lock in within a few milliseconds, both may start to drain. Only one mark is saved, and the other tab moves on when it hears of that.
 
@@ -101,6 +101,20 @@ Both get their paths from `trace` in light/optics.stet. The compiler checks that
 - **Checked as it's loaded:** a saved score that can't be read gives way to a new one.
 - **Only tested:** measuring the miss and the correction, calling that too little or too much, the best earlier flight, the ranks, and drawing the gauges.
 
+### Practice leaves the flight alone
+
+- **Proved:** a flight's mark is never locked in while a drill is on, and that's the only way that a mark is scored or a flight's round revealed. Marking, choosing an image and pouring in a drill leave the flight's round as it was. The compiler checks that the drill's file can't write the flight's state, and that a drill doesn't use the flights' dealer.
+- **Only tested:** that a drill's scenes differ from each other and from a flight's, even with the same seed, and that a seed deals the flights that it always has.
+- **Only tested:** that going back shows the round as it was, or moves on with another tab, that "Start over" is off, and that drills go on with storage full.
+
+### A drill is what you chose, and a hinted mark never counts
+
+- **Proved:** each of a drill's scenes has the vessel, thing and liquids of its choice. It passes the same checks as a flight's, so its target is visible. A drill takes one final mark for each scene, and at most six.
+- **Proved:** there's a hint's line to draw just when a hint has been taken and the mark is still placed, and it starts at the image that's aimed from. A hint can't be taken back, its mark is recorded as hinted, and the next scene starts without one.
+- **Proved:** the summary's average is that of the marks without a hint, to the nearest percent, and there's none only if all had one.
+- **Proved:** the vessel that's offered has the gauge furthest from 100%, and is the first listed in a tie. There's no offer just when every gauge is untried or within 85% to 115%.
+- **Only tested:** that the dialog passes on what was picked, that each of the 108 choices can be dealt, that the line runs through the truth to the picture's edge, and what the page shows of all this. The hardest choice, a cherry behind a tumbler of two layers, can take a few seconds to pour.
+
 ## What the optics leave out
 
 All colors bend alike. Total internal reflection is traced, but the faint reflections on glass are of a made-up room. The target is tinted less than real syrup would tint it, so that it's easy to see. An empty glass still bends light a little, so the drained target can sit slightly off the middle of its ring. The diagram is a flat view of light that bends in three dimensions, so a bend may look larger or smaller than its label.
@@ -110,9 +124,9 @@ All colors bend alike. Total internal reflection is traced, but the faint reflec
 | In site/src | |
 |-|-|
 | light/ | Vessels, targets, the viewpoint and the ray tracer |
-| rules/ | Dealing, the visibility check, a round, and scoring |
+| rules/ | Dealing, the visibility check, a round, a drill, and scoring |
 | paint/ | Turns light paths into pixels. It runs as Wasm, in four workers |
 | diagram/ | The side diagram's geometry, drawing and labels |
-| ui/ | The state and the views |
+| ui/ | The views, and the state: the flight's in game.stet, and the drill's in practice.stet |
 
-The page uses Stet's look, icons and dialogs. It leaves out extra/data_table, since the score is four fixed gauges with nothing to sort, filter or select. It also leaves out widgets/shortcuts, since its few keys belong to the picture while that has the focus, and would otherwise stop the arrow keys from scrolling the page or moving the slider. A refused mark's notice is a plain alert and not one of widgets/toasts, since it has to stay for just as long as the mark is refused, and a toast goes by its timer or by hand.
+The page uses Stet's look, icons and dialogs, and extra/data_table for a drill's summary. The score doesn't use that, since it's four fixed gauges with nothing to sort, filter or select. The page leaves out widgets/shortcuts, since its few keys belong to the picture while that has the focus, and would otherwise stop the arrow keys from scrolling the page or moving the slider. A refused mark's notice is a plain alert and not one of widgets/toasts, since it has to stay for just as long as the mark is refused, and a toast goes by its timer or by hand.
