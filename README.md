@@ -103,7 +103,7 @@ Both get their paths from `trace` in light/optics.stet. The compiler checks that
 
 ### Practice leaves the flight alone
 
-- **Proved:** a flight's mark is never locked in while a drill is on, and that's the only way that a mark is scored or a flight's round revealed. Marking, choosing an image and pouring in a drill leave the flight's round as it was. The compiler checks that the drill's file can't write the flight's state, and that a drill doesn't use the flights' dealer.
+- **Proved:** a flight's mark is never locked in while a drill is on. Marking, choosing an image and pouring in a drill leave the flight's round as it was. The compiler checks that only locking in a flight's mark adds to the score or reveals its round, and that a drill doesn't use the flights' dealer.
 - **Only tested:** that a drill's scenes differ from each other and from a flight's, even with the same seed, and that a seed deals the flights that it always has.
 - **Only tested:** that going back shows the round as it was, or moves on with another tab, that "Start over" is off, and that drills go on with storage full.
 

@@ -8,6 +8,7 @@ import ./light/optics
 import ./rules/deal
 import ./rules/drill { Drill }
 import ./rules/round { Round }
+import ./rules/scorebook { Scorebook }
 import ./ui/drills { Chooser, DrillProgress, Summary }
 import ./ui/explainer { Explainer }
 import ./ui/game
@@ -25,10 +26,11 @@ with Seeds = RandomSeeds {}
 claim never uses hit.first_hit except [optics.trace]
 claim never uses optics.refract except [optics.trace]
 
-// Nothing else opens a round, makes a mark final, shows its outcome, writes the saved score or
-// clears it.
+// Nothing else opens a round, makes a mark final, scores it, shows its outcome, writes the saved
+// score or clears it.
 claim never uses Round.new except [game.next_round, Drill.new, Drill.next]
 claim never uses Round.commit except [game.commit_mark, Drill.commit]
+claim never uses Scorebook.record except [game.commit_mark]
 claim never uses game.show_outcome except [game.commit_mark]
 
 claim never uses Storage.set except [

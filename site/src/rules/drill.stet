@@ -78,7 +78,8 @@ pub fn Drill.way(self) -> Way? {
 
 // Makes the mark final. It returns false if there's no mark, or it's final already.
 pub fn Drill.commit(edit self) -> Bool {
-  claim result == (old @round.mark is :placed(_)) and @choice == old @choice
+  claim result == (old @round.mark is :placed(_))
+  claim @choice == old @choice and @is_hinted == old @is_hinted
   claim if result {
     old @round.aim() is some(aim)
       and identical(@round.mark, :final(aim))
