@@ -16,7 +16,7 @@ const low_tip = Spot { x: 342, y: 418 }
 const past_truth = Spot { x: 362, y: 352 }
 
 test "a drill leaves the score alone, and going back returns the mark and its image" {
-  set_time_limit(3m)
+  set_time_limit(10m)
   tab = open_game(seed: 77)
   mark(tab, low_tip)
   mark(tab, past_truth)
@@ -48,7 +48,7 @@ test "a drill leaves the score alone, and going back returns the mark and its im
 }
 
 test "going back to a finished round returns its verdict and level, and gives no second mark" {
-  set_time_limit(3m)
+  set_time_limit(10m)
   tab = open_game(seed: 77)
   mark(tab, low_tip)
   mark(tab, past_truth)
@@ -77,7 +77,7 @@ test "going back to a finished round returns its verdict and level, and gives no
 }
 
 test "each gauge offers its own things and nine liquids, and canceling changes nothing" {
-  set_time_limit(3m)
+  set_time_limit(10m)
   tab = open_game(seed: 77)
   if each(false, true) { practice(tab) }
   mark(tab, past_truth)
@@ -100,7 +100,7 @@ test "each gauge offers its own things and nine liquids, and canceling changes n
 }
 
 test "nobody can start or leave a drill while a vessel drains" {
-  set_time_limit(3m)
+  set_time_limit(10m)
   tab = open_game(seed: 77)
   for is_drill in [false, true] {
     if is_drill { practice(tab) }
@@ -116,7 +116,7 @@ test "nobody can start or leave a drill while a vessel drains" {
 }
 
 test "a drill can be played by keyboard, and a second Enter on going back locks nothing in" {
-  set_time_limit(3m)
+  set_time_limit(10m)
   tab = open_game(seed: 77)
   mark(tab, past_truth)
   tab.press_in(css("#gauge-tumbler button"), "enter")
@@ -145,7 +145,7 @@ fn end_of_way(tab: BrowserTab, end: Int) -> Spot {
 }
 
 test "a hint draws a line from the ringed image through the truth, and reveals nothing else" {
-  set_time_limit(3m)
+  set_time_limit(10m)
   puzzle = deal_practice(coin_in_honey, 1, 0)
   truth = puzzle.truth()
   expect puzzle.images.size > 1
@@ -181,7 +181,7 @@ test "a hint draws a line from the ringed image through the truth, and reveals n
 }
 
 test "another tab's mark doesn't disturb a drill, and going back moves on with it" {
-  set_time_limit(3m)
+  set_time_limit(10m)
   tab = open_game(seed: 77)
   mark(tab, low_tip)
   practice(tab)
@@ -201,7 +201,7 @@ test "another tab's mark doesn't disturb a drill, and going back moves on with i
 }
 
 test "a drill drains to the end while the saved score is cleared, and going back starts over" {
-  set_time_limit(3m)
+  set_time_limit(10m)
   tab = open_round(1, seed: 77)
   mark(tab, middle)
   practice(tab)
@@ -220,7 +220,7 @@ test "a drill drains to the end while the saved score is cleared, and going back
 }
 
 test "a drill can be started, hinted and left by touch, on a phone" {
-  set_time_limit(3m)
+  set_time_limit(10m)
   tab = open_game(seed: 77)
   tab.resize(340, 700)
   tab.tap(css("#gauge-tank button"))

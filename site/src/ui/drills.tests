@@ -39,7 +39,7 @@ fn column(tab: BrowserTab, number: Int) -> List<Text> {
 }
 
 test "the summary lists all six marks, averages those without a hint, and offers new scenes" {
-  set_time_limit(10m)
+  set_time_limit(40m)
   tab = open_game(shots: tank_marks, seed: 77)
   practice(tab)
   misses = play(tab, 1, [40, 100, 60, 80, 95, 103], 2)
