@@ -8,6 +8,10 @@ A game about refraction. A straw, a cherry, a coin or a marble is in or behind a
 
 It's written in Stet, whose pages are experimental. It has only been tried in Chromium.
 
+## An open question
+
+Should **Refill with** offer liquids that a flight wouldn't deal? The ticket says that it "offers others", and not which. A drill's scenes have to pass a flight's checks, and about a third of refills don't, so those are grayed out. Some would hide the target altogether. Others only leave its image under 14 mm from the truth, which rules out water in three of the six scenes of the ticket's drill. Those could be allowed, if a drill may ask an easier question than a flight.
+
 ## How to play
 
 1. Click, tap or drag in the picture to place your mark. The arrow keys move it a pixel at a time, and go further when held or with Shift.
@@ -24,7 +28,7 @@ If a vessel shows several images, the one that you'll be judged from is ringed a
 - Until you choose, it's the image nearest your mark. A tie goes to the larger.
 - Pressing within 20 of the picture's 800 by 600 pixels of an image's middle chooses it, or the nearer of two. Dragging over it and the arrow keys don't.
 - **Other image**, or N while the picture has the focus, chooses the next smaller image, and the largest after the smallest. Both wait for a mark to be placed.
-- A choice stays however the mark moves, until you make another. It becomes final with the mark, and each round starts without one.
+- A choice stays however the mark moves, until you make another or refill a drill's vessel. It becomes final with the mark, and each round starts without one.
 
 The score is saved in the browser. If another tab plays a round or starts over, this one moves on with it. If the browser's data is cleared, play starts over with new scenes. A reload drops a mark that isn't locked in, with its choice of image. After a flight's eighth round, it goes on to the next flight.
 
@@ -40,9 +44,20 @@ Each gauge's **Practice** button asks for a thing and a liquid, and starts a *dr
 - A flight's results offer the vessel whose gauge is furthest from 100%, unless all are about right. A tie goes to the one listed first, and a vessel that's not yet tried isn't offered.
 - A drill is played as a flight is, but gives no points and leaves the gauges alone. **Start over** isn't available. Practicing again during a drill begins a new one.
 - While a mark is placed, **Show the way**, or H while the picture has the focus, draws a dashed line from the image that you're aiming from, through the truth, to the picture's edge. It follows your choice of image, and stays until the mark is final. That scene counts as hinted. Flights have no hints.
-- The summary lists the six marks, and averages the corrections that had no hint, beside the vessel's gauge. **Again** gives six new scenes of the same choice.
+- The summary lists the six marks, each with the liquid that it was judged in. It averages the corrections that had no hint, refilled or not, beside the vessel's gauge. **Again** gives six new scenes of the same choice.
 - **Back to my flight** ends the drill, and returns the round as you left it, unless another tab has moved the saved score on or cleared it. Neither it nor **Practice** is available while a vessel drains.
 - Drills aren't saved, and a reload ends one. Full storage and other tabs don't disturb them.
+
+### The same scene in another liquid
+
+Until a drill's mark is final, the **Refill with** menu under the picture shows the scene's liquid, and lists the nine that **Practice** has. Flights have no such menu.
+
+- Picking one refills the vessel to the same level, with water over a syrup taking the upper half. Nothing else in the scene moves. The picture, the diagram, the words and the sentence about reflections follow.
+- A liquid is grayed out if the scene wouldn't be fit to deal in it, as when the target would be hidden, smeared, or too near where it seems. In a few scenes, that's all of the others. They're tried just after the scene appears, and are all gray for that moment.
+- The mark stays where it is, and isn't final. The choice of image is dropped. Picking the liquid that's already there changes nothing.
+- Refilling isn't a hint. A hint that was taken stays, and its line starts from the image that's now aimed from.
+- The mark is judged and explained in the liquid that's there when it's locked in, and **Pour it back** pours that one. **Next scene** and **Again** use the liquid that the drill began with.
+- Picking with the pointer hands the keys back to the picture. Picking by keyboard leaves them with the menu, so that the arrow keys can go through the liquids.
 
 ## The rules that it keeps
 
@@ -89,7 +104,7 @@ Both get their paths from `trace` in light/optics.stet. The compiler checks that
 
 ### Draining never moves the target
 
-- **Proved:** draining or refilling leaves the target, the vessels, the viewpoint and the mark as they were. At every level, light is traced to the same target through the same glass, and the other vessels stay full.
+- **Proved:** draining or pouring back leaves the target, the vessels, the viewpoint and the mark as they were. At every level, light is traced to the same target through the same glass, and the other vessels stay full.
 - **Checked as each scene is dealt, and proved never to be skipped:** the right answer is in the picture, and its line of sight ends on the target once the vessel is empty, but not while it's full.
 - **Only tested:** the heights of the layers on the way down, and that the drained picture shows the target under the ring, with its middle within 2 mm of the answer.
 
