@@ -24,6 +24,14 @@ pub Shape is Json
 // `top` is the height of the layer's surface above the table.
 pub data Layer { liquid: Liquid, top: F64 }
 
+// Shares the height up to `level` equally among the liquids, which are given from the bottom up.
+pub fn layers_up_to(level: F64, liquids: [Liquid]) -> List<Layer> {
+  List.filled_by(liquids.size, i => Layer {
+    liquid: liquids[i],
+    top: level * (F64(i + 1) / F64(liquids.size)),
+  })
+}
+
 pub data Vessel {
   shape: Shape,
   foot: Vec,    // The middle of its base.
@@ -53,6 +61,9 @@ pub fn Vessel.body(self) -> Solid {
 pub fn Vessel.hollow(self) -> Solid {
   Solid { surfaces: @sides(wall_thickness) + [:plane(-up, -floor_height)] }
 }
+
+// The height of the liquid's surface, or of the floor if there's no liquid.
+pub fn Vessel.level(self) -> F64 { @layers.last()?.top else floor_height }
 
 // The layers when only a share of the liquid is left, from 1 for full to 0 for empty.
 pub fn Vessel.layers_at(self, fill: F64) -> List<Layer> {

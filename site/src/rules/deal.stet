@@ -4,7 +4,7 @@ import random { Rng }
 import ../light/camera { Camera }
 import ../light/space { Vec, heading, up, vec }
 import ../light/target { Target, Thing }
-import ../light/vessel { Layer, Liquid, Shape, Vessel, floor_height }
+import ../light/vessel { Liquid, Shape, Vessel, floor_height, layers_up_to }
 import ../light/world { Scene }
 import ./choice { Choice, is_scene_of }
 import ./puzzle { Puzzle }
@@ -100,12 +100,7 @@ fn pour(edit rng: Rng, shape: Shape, liquids: [Liquid]) -> Vessel {
     :prism => (3.9 * size, 10.0 * stretch)
   }
 
-  level = height * between(edit rng, 0.7, 0.88)
-  layers = List.filled_by(liquids.size, i => Layer {
-    liquid: liquids[i],
-    top: level * F64(i + 1) / F64(liquids.size),
-  })
-
+  layers = layers_up_to(height * between(edit rng, 0.7, 0.88), liquids)
   Vessel { shape, foot: vec(0, 0, 0), radius, height, turn: between(edit rng, -60, 60), layers }
 }
 
