@@ -44,6 +44,9 @@ claim never uses game.ask_to_start_over except [Scoreboard]
 // A flight's rounds are dealt for the flight alone, so no drill can show one.
 claim never uses deal.deal except [game.next_round]
 
+// Only a drill's round can be refilled.
+claim never uses Round.refill except [Drill.refill]
+
 // All of the diagram's text is laid out, so that none is cut off or covered.
 claim never uses Pen.write except [Labels.write]
 

@@ -5,6 +5,7 @@ import ../light/vessel { Shape }
 import ../playing { drain, mark, open_round, puzzle_for }
 import ../rules/choice { Choice, Drink, is_offered }
 import ../rules/deal { deal_practice }
+import ../rules/refill { refilled }
 import ../rules/shot { Shot }
 import ../ui/words { explanation }
 
@@ -129,7 +130,20 @@ test "in a drill of any choice, the diagram gives each bend, and every label can
   set_time_limit(2m)
   (shape, thing) = (Shape.all[each(0..4)], Thing.all[each(0..4)])
   if not is_offered(shape, thing) { return }
-  puzzle = deal_practice(Choice { shape, thing, drink: Drink.all[each(0..9)] }, 5, 0)
+  check_bends_and_labels(deal_practice(Choice { shape, thing, drink: Drink.all[each(0..9)] }, 5, 0))
+}
+
+test "in any refill that's fit, the diagram gives each bend, and every label can be read in full" {
+  set_time_limit(2m)
+  (shape, thing) = (Shape.all[each(0..4)], Thing.all[each(0..4)])
+  if not is_offered(shape, thing) { return }
+  scene = deal_practice(Choice { shape, thing, drink: :honey }, 5, 1).scene
+  for drink in Drink.all {
+    if Puzzle.of(refilled(scene, drink)) is some(puzzle) { check_bends_and_labels(puzzle) }
+  }
+}
+
+fn check_bends_and_labels(puzzle: Puzzle) {
   for image in puzzle.images {
     bends = bends_in(light_at(puzzle.scene, image))
     round = locked_in(puzzle, image)

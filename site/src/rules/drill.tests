@@ -56,9 +56,60 @@ test "the way runs from each image, through the truth, and well on to the pictur
   }
 }
 
+// The ticket's drill, at its fourth scene, which is fit to play in every drink.
+fn fourth_scene() -> Drill {
+  var drill = Drill(coin_in_honey, 1)
+  for _ in 0..3 {
+    drill.make(:place(Spot { x: 10, y: 10 }))
+    _ = drill.commit()
+    drill = drill.next()
+  }
+
+  drill
+}
+
+const under_truth = Spot { x: 435, y: 380 }
+
+test "a mark is judged in the last refill, which is final with it and lasts for that scene alone" {
+  (refills, drink, correction) =
+    each((List<Drink>(), Drink.honey, 86), ([:water], :water, 83), ([:water, :honey], :honey, 86))
+  var drill = fourth_scene()
+  drill.make(:place(under_truth))
+  for refill in refills { drill.refill(refill) }
+  expect drill.round.mark == :placed(under_truth) and drill.commit()
+  expect drill.attempts[3]
+    == Attempt { shot: Shot { shape: :tank, miss_mm: 4, correction }, drink, is_hinted: false }
+
+  locked = copy drill
+  drill.refill(:rose)
+  expect drill == locked
+  expect drill.next().drink == :honey
+  expect drill.next().round.puzzle == deal_practice(coin_in_honey, 1, 4)
+}
+
+test "a refill drops the choice of image, even one that the new liquid has too few images for" {
+  var drill = fourth_scene()
+  drill.refill(:water_on_honey)
+  drill.make(:choose_at(drill.round.puzzle.images[3]))
+  drill.make(:place(under_truth))
+  drill.refill(:water_on_honey)
+  expect drill.round.choice == 3
+  drill.refill(:water)
+  expect drill.round.aim()?.image == Spot { x: 435, y: 333 }
+}
+
+test "a refill that would make the scene unfit changes nothing" {
+  var drill = Drill(coin_in_honey, 1)
+  drill.make(:choose_at(drill.round.puzzle.images[1]))
+  before = copy drill
+  drill.refill(each(Drink.water, Drink.water_on_honey))
+  expect drill == before
+}
+
 fn attempts_at(corrections: [Correction], is_hinted: Bool) -> List<Attempt> {
   corrections.map(correction => Attempt {
     shot: Shot { shape: :tank, miss_mm: 0, correction },
+    drink: :honey,
     is_hinted,
   })
 }

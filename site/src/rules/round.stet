@@ -1,5 +1,6 @@
 import ../light/camera { Spot }
 import ./puzzle { Puzzle }
+import ./refill { differs_only_in_liquid }
 import ./shot { Aim, Shot }
 
 pub type Mark = unplaced | placed(Spot) | final(Aim)
@@ -113,7 +114,16 @@ pub fn Round.commit(edit self) -> Shot? {
   Shot.of(@puzzle, aim)
 }
 
-// Drains or refills the vessel, once the mark is final.
+// Goes on with the same scene in another liquid. Its images are others, so the choice is dropped.
+pub fn Round.refill(edit self, take puzzle: Puzzle) {
+  proved require @mark is not :final(_) and differs_only_in_liquid(puzzle.scene, @puzzle.scene)
+  claim identical(@puzzle, puzzle) and identical(@mark, old @mark) and @choice is none
+
+  @puzzle = puzzle
+  @choice = none
+}
+
+// Drains the vessel or pours it back, once the mark is final.
 pub fn Round.set_fill(edit self, fill: F64) {
   // The puzzle holds the target, the vessels and the viewpoint.
   claim identical(@puzzle, old @puzzle)
