@@ -86,6 +86,19 @@ pub fn practice(tab: BrowserTab, shape: Shape = :tank, thing: Str = "coin", liqu
   wait(50ms)
 }
 
+pub fn refill(tab: BrowserTab, liquid: Str) {
+  tab.type("Refill with", liquid)
+  wait(50ms)
+}
+
+// One end of a hint's line, which starts at 1 and ends at 2.
+pub fn end_of_way(tab: BrowserTab, end: Int) -> Spot {
+  [some(x), some(y)] = ["x", "y"].map(
+    axis => tab.attribute(css(".way line"), "{axis}{end}")?.to_float()
+  ) else panic("the line is drawn")
+  Spot { x, y }
+}
+
 pub fn go_back(tab: BrowserTab) {
   tab.click(css(".progress button", text: "Back to my flight"))
   wait(50ms)

@@ -1,10 +1,10 @@
 // Starting a drill, playing it, and going back to the flight.
-import test_tabs { BrowserTab, css, open_tab, wait }
+import test_tabs { css, open_tab, wait }
 
 import ./light/camera { Spot, middle }
 import ./light/vessel { Shape }
 import ./playing {
-  CountedSeeds, coin_in_honey, drain, go_back, is_drawn_at, mark, next_scene, open_game, open_round,
+  CountedSeeds, coin_in_honey, drain, end_of_way, go_back, is_drawn_at, mark, next_scene, open_game, open_round,
   practice, progress, prompt, readings,
 }
 import ./rules/deal { deal_practice }
@@ -135,13 +135,6 @@ test "a drill can be played by keyboard, and a second Enter on going back locks 
   tab.press("enter")
   expect tab.is_focused(css("#prompt")) and tab.is_enabled("Lock in and drain")
   expect is_drawn_at(tab, ".crosshair", past_truth)
-}
-
-fn end_of_way(tab: BrowserTab, end: Int) -> Spot {
-  [some(x), some(y)] = ["x", "y"].map(
-    axis => tab.attribute(css(".way line"), "{axis}{end}")?.to_float()
-  ) else panic("the line is drawn")
-  Spot { x, y }
 }
 
 test "a hint draws a line from the ringed image through the truth, and reveals nothing else" {

@@ -2,8 +2,10 @@
 import worker
 
 import ../light/vessel { Shape }
-import ../rules/choice { Choice }
+import ../light/world { Scene }
+import ../rules/choice { Choice, Drink }
 import ../rules/drill { Drill }
+import ../rules/refill { fit_drinks }
 import ../rules/round { Move }
 import ./game
 import ./seeds { Seeds }
@@ -15,6 +17,9 @@ pub var is_on = false
 
 // This is none until the first scene has been poured, which can take a few seconds.
 pub var current: Drill? = none
+
+// The drinks that the scene is fit to play in. This is none until they've all been tried.
+pub var refills: List<Drink>? = none
 
 pub var shows_summary = false
 
@@ -35,6 +40,7 @@ pub fn end() {
   if game.stage == :draining { return }
   pour_first.stop()
   pour_next.stop()
+  try_refills.stop()
   game.set_probe(none)
   close_summary()
   @is_on = false
@@ -43,6 +49,11 @@ pub fn end() {
 
 pub fn make(move: Move) {
   if edit @current is some(drill) { drill.make(move) }
+}
+
+// This doesn't wait for a worker, so no mark can be locked in between the pick and the refill.
+pub fn refill(drink: Drink) {
+  if edit @current is some(drill) { drill.refill(drink) }
 }
 
 pub fn take_hint() {
@@ -64,12 +75,25 @@ pub fn close_summary() { @shows_summary = false }
 action pour_first(choice: Choice, seed: Int) {
   restart if running
 
-  @current = await worker.run(() => Drill(choice, seed)) else Drill(choice, seed)
+  show_scene(await worker.run(() => Drill(choice, seed)) else Drill(choice, seed))
 }
 
 action pour_next(drill: Drill) {
   skip if running
 
   game.set_probe(none)
-  @current = await worker.run(() => drill.next()) else drill.next()
+  show_scene(await worker.run(() => drill.next()) else drill.next())
+}
+
+fn show_scene(drill: Drill) {
+  @current = drill
+  try_refills(drill.round.puzzle.scene)
+}
+
+// This takes longer than pouring most scenes does, so the scene doesn't wait for it.
+action try_refills(scene: Scene) {
+  restart if running
+
+  @refills = none
+  @refills = await worker.run(() => fit_drinks(scene)) else fit_drinks(scene)
 }

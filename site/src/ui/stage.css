@@ -23,6 +23,10 @@ header button { flex: none; min-width: 11.5rem; min-height: 44px; font-weight: 6
 #board > :global(*) { position: absolute; inset: 0; width: 100%; height: 100% }
 #board.aiming { touch-action: none }
 
+.refill { display: flex; flex-wrap: wrap; align-items: center; gap: 2px 14px }
+.refill select { width: auto }
+.refill p { flex: 1 1 19rem; font-size: 0.875rem }
+
 footer { display: flex; flex-wrap: wrap; align-items: center; gap: 4px 28px; min-height: 32px }
 footer button { flex: none; margin-inline-end: -14px }
 footer button + p { flex: 1 1 9rem }
@@ -38,6 +42,7 @@ footer button + p { flex: 1 1 9rem }
   header button,
   .alert { order: 1 }
   footer { min-height: 48px }
-  footer button { min-height: 44px }
+  footer button,
+  .refill select { min-height: 44px }
   footer button + p { font-size: 0.85rem; line-height: 16px }
 }

@@ -2,6 +2,7 @@
 import icons { Icon }
 
 import ../light/camera { Spot, picture_height, picture_width }
+import ../rules/choice { Drink }
 import ../rules/round { Round }
 import ../rules/shot { points_per_mm }
 import ./game
@@ -15,6 +16,9 @@ pub view Stage(round: Round) {
     <Prompt round={round}/>
     if game.is_refused and not practice.is_on { <Refusal/> }
     <Board round={round}/>
+    if practice.current is some(drill) and round.mark is not :final(_) {
+      <RefillMenu drink={drill.drink}/>
+    }
     <Controls round={round}/>
     if round.puzzle.shows_reflection and round.mark is not :final(_) {
       <p class="reflection">"The glass also mirrors it. You can't aim from a reflection."</p>
@@ -170,6 +174,44 @@ fn press_key(event: KeyEvent) {
 // One press moves as finely as a mouse can, and a key that is held goes faster.
 fn step_for(event: KeyEvent) -> F64 {
   if event.shift { 20.0 } else if event.repeat { 4.0 } else { 1.0 }
+}
+
+view RefillMenu(drink: Drink) {
+  var is_by_pointer = false
+  live offered: List<Drink> = practice.refills else [drink]
+
+  // A click hands the keys back to the picture. The arrow keys stay, to go through the liquids.
+  fn pick(picked: Drink) {
+    practice.refill(picked)
+    if @is_by_pointer { Window.focus("board") }
+  }
+
+  <div class="refill">
+    <label for="refill">"Refill with"</label>
+    <select
+      id="refill"
+      aria-describedby="refill-note"
+      value={drink}
+      on.pointerdown={@is_by_pointer = true}
+      on.keydown={@is_by_pointer = false}
+      on.change={pick(value)}
+    >
+      for option in Drink.all {
+        <option value={option.name} disabled={not @offered.has(option)}>
+          {words.name_of_drink(option.liquids)}
+        </option>
+      }
+    </select>
+    <p id="refill-note">
+      if practice.refills is none {
+        "Trying the other liquids…"
+      } else if @offered.size < Drink.all.size {
+        "A grayed liquid would make this scene unfair."
+      } else {
+        "Only the liquid changes."
+      }
+    </p>
+  </div>
 }
 
 view Controls(round: Round) {
