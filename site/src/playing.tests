@@ -86,7 +86,7 @@ pub fn practice(tab: BrowserTab, shape: Shape = :tank, thing: Str = "coin", liqu
   wait(50ms)
 }
 
-pub fn refill(tab: BrowserTab, liquid: Str) {
+pub fn refill_with(tab: BrowserTab, liquid: Str) {
   tab.type("Refill with", liquid)
   wait(50ms)
 }

@@ -1,11 +1,18 @@
 // Trying a drill's scene in another liquid.
 import test_tabs { BrowserTab, css, wait }
 
+import ./diagram/projection { Projection, Vantage, diagram_width }
 import ./light/camera { Spot, middle }
+import ./light/space { up }
 import ./playing {
-  CountedSeeds, drain, go_back, is_drawn_at, mark, next_scene, open_game, practice, progress,
-  prompt, refill,
+  CountedSeeds, coin_in_honey, drain, end_of_way, is_drawn_at, mark, next_scene, open_game,
+  practice, progress, prompt, refill_with,
 }
+import ./rules/choice { Drink }
+import ./rules/deal { deal_practice }
+import ./rules/puzzle { Puzzle }
+import ./rules/refill { refilled }
+import ./ui/picture { check_sharp_picture }
 import ./ui/seeds { Seeds }
 
 with test_tabs, Seeds = CountedSeeds {}
@@ -19,7 +26,7 @@ test "a scene that's refilled before it's marked is judged in that liquid, and t
   tab = open_game(seed: 77)
   practice(tab)
   expect tab.value(menu) == "honey"
-  refill(tab, "mint cordial")
+  refill_with(tab, "mint cordial")
   expect prompt(tab)[1] == "One coin lies in a tank of mint cordial." and tab.value(menu) == "mint"
   expect progress(tab) == ["Practice 1 of 6"] and tab.count(css("#marks > *")) == 0
   expect tab.has_text(css(".story"), "1.38 times slower in mint cordial")
@@ -88,8 +95,120 @@ test "on a phone, a refill leaves the picture where it is, and hands the keys ba
   expect box.y >= board.y + board.height and box.y + box.height <= 700.0 and box.height >= 44.0
 
   tab.tap(menu)
-  refill(tab, "water over mint cordial")
+  refill_with(tab, "water over mint cordial")
   expect prompt(tab)[1] == "One coin lies in a tank of water over mint cordial."
   expect tab.bounding_box(css("#board")) == board and tab.is_focused(css("#board"))
   expect is_drawn_at(tab, ".crosshair", middle) and not tab.overflows_horizontally(css("html"))
+}
+
+fn open_fourth_scene() -> BrowserTab {
+  tab = open_game(seed: 77)
+  practice(tab)
+  for _ in 0..3 {
+    mark(tab, middle)
+    drain(tab)
+    next_scene(tab)
+  }
+
+  tab
+}
+
+fn fourth_in(drink: Drink) -> Puzzle {
+  Puzzle.of(refilled(deal_practice(coin_in_honey, 1, 3).scene, drink))
+    else panic("all nine are fit")
+}
+
+const truth = Spot { x: 435, y: 390 }
+const near_truth = Spot { x: 435, y: 380 }
+
+test "a mark is judged and explained in the last refill, and that's what is poured back" {
+  set_time_limit(20m)
+  (liquids, drink, headline, shift, percent) = each(
+    (List<Text>(), Drink.honey, "Nicely corrected", 30, 86),
+    (["water"], :water, "You corrected too little", 25, 83),
+    (["water", "honey"], :honey, "Nicely corrected", 30, 86),
+  )
+  tab = open_fourth_scene()
+  mark(tab, near_truth)
+
+  // No time passes between the last pick and locking in.
+  for liquid in liquids { tab.type(menu, liquid) }
+  drain(tab)
+  expect prompt(tab) == [headline, "Off by 4 mm."] and is_drawn_at(tab, ".ring.truth", truth)
+  expect tab.has_text(css(".story"), "from {drink.name} into air")
+  expect tab.has_text(css(".story"), "seemed {shift} mm higher. You allowed for {percent}% of")
+
+  tab.type("Pour it back", "100")
+  wait(200ms)
+  check_sharp_picture(tab, fourth_in(drink), 1)
+}
+
+test "a refill keeps the mark and a hint, and drops the choice of image unless nothing changed" {
+  set_time_limit(20m)
+  note = "The glass also mirrors it. You can't aim from a reflection."
+  (side_image, top_image) = (Spot { x: 501, y: 433 }, Spot { x: 435, y: 333 })
+  tab = open_fourth_scene()
+  mark(tab, side_image)
+  mark(tab, near_truth)
+  refill_with(tab, "honey")
+  expect is_drawn_at(tab, ".aiming-from", side_image) and not tab.is_visible(note)
+
+  tab.click(menu)
+  refill_with(tab, "water")
+  expect is_drawn_at(tab, ".crosshair", near_truth) and is_drawn_at(tab, ".aiming-from", top_image)
+  expect tab.is_visible(note) and tab.count(css(".way, .ring.seemed, .ring.truth")) == 0
+  tab.press("n")
+  expect is_drawn_at(tab, ".aiming-from", Spot { x: 490, y: 426 })
+
+  refill_with(tab, "honey")
+  tab.press("h")
+  expect end_of_way(tab, 1) == Spot { x: 435, y: 321 } and not tab.is_visible(note)
+  refill_with(tab, "water")
+  end = end_of_way(tab, 2)
+  expect end_of_way(tab, 1) == top_image
+  expect (top_image.distance_to(truth) + truth.distance_to(end)).is_near(
+    top_image.distance_to(end),
+    0.01,
+  )
+
+  mark(tab, truth)
+  drain(tab)
+  expect prompt(tab)[1] == "Off by 0 mm, with a hint."
+}
+
+// What the diagram shows in the fourth scene's tank, at shares of the height that it was filled to.
+fn liquids_drawn(tab: BrowserTab, shares: [F64]) -> Text {
+  scene = deal_practice(coin_in_honey, 1, 3).scene
+  scale = tab.bounding_box(css("#diagram")).width / diagram_width
+  names = shares.map(share => {
+    place = up * (scene.vessel.layers[0].top * share)
+    point = Projection.of(scene, Vantage {}).point(place) * scale
+    color = tab.color_at(css("#diagram"), point.x, point.y)
+    if color.a == 0 { "air" } else if color.r > color.b { "honey" } else { "water" }
+  })
+
+  names.join(" ")
+}
+
+test "water over honey comes up to the same level, in the picture and in the diagram" {
+  set_time_limit(20m)
+  shares = [0.15, 0.46, 0.54, 0.96, 1.04]
+  tab = open_fourth_scene()
+  wait(2s)
+  expect liquids_drawn(tab, shares) == "honey honey honey honey air"
+  expect tab.is_visible("Only the liquid changes.")
+  refill_with(tab, "water over honey")
+  wait(200ms)
+  expect liquids_drawn(tab, shares) == "honey honey water water air"
+  check_sharp_picture(tab, fourth_in(:water_on_honey), 1)
+
+  mark(tab, Spot { x: 425, y: 385 })
+  var ringed = Set<Text?>()
+  expect is_drawn_at(tab, ".aiming-from", Spot { x: 387, y: 398 })
+  for _ in 0..4 {
+    tab.click("Other image")
+    ringed.add(tab.attribute(css(".aiming-from"), "transform"))
+  }
+
+  expect ringed.size == 4 and is_drawn_at(tab, ".aiming-from", Spot { x: 387, y: 398 })
 }

@@ -15,7 +15,7 @@ fn levels_of(light: Color) -> List<Int> {
 
 // Compares the canvas with the light that the diagram would trace, at the images, at the answer and
 // at spots across the vessel in all four quarters. The sharp picture is 1200 pixels wide.
-fn check_sharp_picture(tab: BrowserTab, puzzle: Puzzle, fill: F64) {
+pub fn check_sharp_picture(tab: BrowserTab, puzzle: Puzzle, fill: F64) {
   expect tab.attribute(css("#picture"), "width") == "1200"
   scene = puzzle.scene
   sunlight = Sunlight.on(World.of(scene, fill), Quality.fine.sun_cells)
