@@ -52,7 +52,7 @@ pub view DrillProgress() {
   </div>
 }
 
-pub data SummaryRow { scene: Int, miss: Text, correction: Text, hint: Text }
+pub data SummaryRow { scene: Int, liquid: Text, miss: Text, correction: Text, hint: Text }
 pub SummaryRow is fields.Fields
 
 pub view Summary(drill: Drill) {
@@ -60,6 +60,7 @@ pub view Summary(drill: Drill) {
     attempt = drill.attempts[i]
     SummaryRow {
       scene: i + 1,
+      liquid: words.name_of_drink(attempt.drink.liquids),
       miss: "{attempt.shot.miss_mm} mm",
       correction: "{attempt.shot.correction}%",
       hint: if attempt.is_hinted { "yes" } else { "no" },
@@ -68,6 +69,7 @@ pub view Summary(drill: Drill) {
 
   live columns = [
     data_table.column("scene", "Scene", sortable: false),
+    data_table.column("liquid", "Liquid", sortable: false, cell_class: "liquid"),
     data_table.column("miss", "Off by", sortable: false, numeric: true),
     data_table.column("correction", "Correction", sortable: false, numeric: true),
     data_table.column("hint", "Hint", sortable: false),
@@ -76,7 +78,11 @@ pub view Summary(drill: Drill) {
   live table = data_table.table(@rows, row => "{row.scene}", @columns)
   live habit = habit_with(drill.choice.shape, game.shots)
 
-  <dialog.Dialog class="drill" aria-labelledby="summary-title" on.close={practice.close_summary()}>
+  <dialog.Dialog
+    class="drill summary"
+    aria-labelledby="summary-title"
+    on.close={practice.close_summary()}
+  >
     <h2 id="summary-title">"Your {drill.choice.shape.name} practice"</h2>
     <p id="averages">{words.drill_summary(unaided_average(drill.attempts), @habit)}</p>
     <data_table.Table table={@table} label="Your marks" cards={false}/>
