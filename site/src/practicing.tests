@@ -4,8 +4,8 @@ import test_tabs { css, open_tab, wait }
 import ./light/camera { Spot, middle }
 import ./light/vessel { Shape }
 import ./playing {
-  CountedSeeds, coin_in_honey, drain, end_of_way, go_back, is_drawn_at, mark, next_scene, open_game, open_round,
-  practice, progress, prompt, readings,
+  CountedSeeds, coin_in_honey, drain, end_of_way, go_back, is_drawn_at, mark, next_scene, open_game,
+  open_round, practice, progress, prompt, readings,
 }
 import ./rules/deal { deal_practice }
 import ./ui/seeds { Seeds }

@@ -29,6 +29,12 @@ pub type Drill {
   // Every scene is what the player chose, in the liquid that they last chose for it.
   claim is_scene_of(Choice { ..@choice, drink: @drink }, @round.puzzle.scene)
   claim if @round.mark is :final(_) { 1 <= @attempts.size <= 6 } else { @attempts.size < 6 }
+  // A verdict is never for a liquid other than the one in the vessel.
+  claim if @round.mark is :final(aim) {
+    @attempts.last() is some(last)
+      and last.drink == @drink
+      and last.shot == Shot.of(@round.puzzle, aim)
+  }
 
 pub fn Drill.new(choice: Choice, seed: Int) -> Drill {
   claim result.choice == choice and result.drink == choice.drink and result.attempts.is_empty()

@@ -8,6 +8,7 @@ import ./puzzle { Puzzle }
 pub fn refilled(scene: Scene, drink: Drink) -> Scene {
   claim differs_only_in_liquid(result, scene)
   claim result.vessel.layers.map(layer => layer.liquid) == drink.liquids
+  claim if scene.vessel.level().is_finite() { result.vessel.level() == scene.vessel.level() }
 
   layers = layers_up_to(scene.vessel.level(), drink.liquids)
   Scene { ..scene, vessel: Vessel { ..scene.vessel, layers } }
@@ -20,5 +21,9 @@ pub spec fn differs_only_in_liquid(a: Scene, b: Scene) -> Bool {
 
 // The drinks in which this scene passes the checks that a dealt one does.
 pub fn fit_drinks(scene: Scene) -> List<Drink> {
+  claim every drink: Drink {
+    result.has(drink) == (Puzzle.of(refilled(scene, drink)) is not none)
+  }
+
   Drink.all.filter(drink => Puzzle.of(refilled(scene, drink)) is not none)
 }
