@@ -124,11 +124,23 @@ Both get their paths from `trace` in light/optics.stet. The compiler checks that
 
 ### A drill is what you chose, and a hinted mark never counts
 
-- **Proved:** each of a drill's scenes has the vessel, thing and liquids of its choice. It passes the same checks as a flight's, so its target is visible. A drill takes one final mark for each scene, and at most six.
+- **Proved:** each of a drill's scenes has the vessel and thing of its choice, and starts with its liquid. Refilled or not, it passes the same checks as a flight's, so its target is visible. A drill takes one final mark for each scene, and at most six.
 - **Proved:** there's a hint's line to draw just when a hint has been taken and the mark is still placed, and it starts at the image that's aimed from. A hint can't be taken back, its mark is recorded as hinted, and the next scene starts without one.
 - **Proved:** the summary's average is that of the marks without a hint, to the nearest percent, and there's none only if all had one.
 - **Proved:** the vessel that's offered has the gauge furthest from 100%, and is the first listed in a tie. There's no offer just when every gauge is untried or within 85% to 115%.
 - **Only tested:** that the dialog passes on what was picked, that each of the 108 choices can be dealt, that the line runs through the truth to the picture's edge, and what the page shows of all this. The hardest choice, a cherry behind a tumbler of two layers, can take a few seconds to pour.
+
+### Refilling never moves the thing or your mark
+
+- **Proved:** a refill changes nothing in the scene but its vessel's liquid, which becomes the one that was picked, up to the same level. The mark, the right answer, a hint and the earlier marks stay as they were, and the choice of image is dropped.
+- **Proved:** a pick changes nothing if the mark is final, the liquid is already there, or the scene would fail its checks. Any other pick is carried out. The list that's worked out for the menu has just the liquids that pass. The compiler checks that only a drill refills a round.
+- **Only tested:** that water over a syrup takes the upper half, that the menu shows that list and passes on the pick, and that it works by keyboard and in a phone's width.
+
+### A mark is judged in the liquid that the page showed when it was locked in
+
+- **Proved:** a drill's verdict is worked out in the liquid that the vessel holds, and is recorded with that liquid. Nothing changes the liquid once the mark is final.
+- **Only tested:** that the menu, the words, the picture and the diagram show that liquid, and that the summary names it.
+- **Not kept to the instant:** a pick changes the round, the menu and the words together, and the picture is repainted just after. That took about 30 ms on a desktop, and will take longer on a phone.
 
 ## What the optics leave out
 
@@ -139,9 +151,9 @@ All colors bend alike. Total internal reflection is traced, but the faint reflec
 | In site/src | |
 |-|-|
 | light/ | Vessels, targets, the viewpoint and the ray tracer |
-| rules/ | Dealing, the visibility check, a round, a drill, and scoring |
+| rules/ | Dealing, the visibility check, a round, a drill, refilling, and scoring |
 | paint/ | Turns light paths into pixels. It runs as Wasm, in four workers |
 | diagram/ | The side diagram's geometry, drawing and labels |
 | ui/ | The views, and the state: the flight's in game.stet, and the drill's in practice.stet |
 
-The page uses Stet's look, icons and dialogs, and extra/data_table for a drill's summary. The score doesn't use that, since it's four fixed gauges with nothing to sort, filter or select. The page leaves out widgets/shortcuts, since its few keys belong to the picture while that has the focus, and would otherwise stop the arrow keys from scrolling the page or moving the slider. A refused mark's notice is a plain alert and not one of widgets/toasts, since it has to stay for just as long as the mark is refused, and a toast goes by its timer or by hand.
+The page uses Stet's look, icons and dialogs, and extra/data_table for a drill's summary. The score doesn't use that, since it's four fixed gauges with nothing to sort, filter or select. The page leaves out widgets/shortcuts, since its few keys belong to the picture while that has the focus, and would otherwise stop the arrow keys from scrolling the page or moving the slider. **Refill with** is a plain select and not one of widgets/menus, since its options need no markup, it matches the one in **Practice**, and a phone gives it its own picker. A refused mark's notice is a plain alert and not one of widgets/toasts, since it has to stay for just as long as the mark is refused, and a toast goes by its timer or by hand.
