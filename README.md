@@ -61,21 +61,21 @@ Until a drill's mark is final, the **Refill with** menu under the picture shows 
 
 ## The rules that it keeps
 
-`stet prove` checks the proofs. Most say nothing about a call that panics or never ends, and none says what a view draws.
+`stet prove` checks the proofs. They cover the game's rules. That a click or a key reaches the right rule, and that the page then shows its answer, is only tested. That goes for every verdict, ring and figure on the screen. Most proofs also say nothing about code that crashes or never ends. REVIEWS.md lists the known bugs.
 
 ### The picture and the explanatory rays use the same refraction calculation
 
 Both get their paths from `trace` in light/optics.stet. The compiler checks that nothing else calls its Snell's law, or its search for the next surface.
 
 - **Proved:** for any scene and level, each pixel that the painter returns has the color of the light that the diagram would trace from that pixel's middle. In the sharp picture it may instead be a blend of four such rays from within the pixel.
-- **Proved:** each path that the diagram turns into a ray is an image's light in the full vessel, or the pointer's light at the present level. The path that's used for the bold ray, the dashes and the bends in the words is that of the image that the mark was judged from.
+- **Proved:** each ray in the diagram is made from an image's light in the full vessel, or from the pointer's light in as much liquid as is left. The bold ray, the dashes and the bends in the words all come from the image that your mark was judged from.
 - **Proved:** every syrup's index is more than water's, and less than glass's.
 - **Only tested:** that the tracing is right, since the picture and the diagram would share a mistake in it. Each liquid's bend is compared with an angle worked out by hand, and a flight's light with a plain model of the glassware.
 - **Only tested:** turning a path into a color, lines or words, putting those on the page, and placing the two rings. The bends that are named have to account for the light's whole turn. Tests in Chromium read back the sharp picture in rounds with two layers, and the diagram, the words and the rings in a round with three images.
 
 ### The diagram's labels can be read, and give the right angles
 
-- **Checked as each label is placed, and proved never to be skipped:** its box is wholly inside the diagram, and overlaps no other's. The compiler checks that the diagram writes text in no other way.
+- **Checked as each label is placed, and proved never to be skipped:** the label's box is wholly inside the diagram, and overlaps no other's. The compiler checks that the diagram writes text in no other way.
 - **Only tested:** that there's always a free place, that the text stays in its box, and that each angle stands by its own bend and is the one that the words give. The tests read what's written for every image of 64 rounds, in all four views, and check that it's legible in a scene of each drill.
 
 ### A target is used only if some of it is visible from the player's viewpoint
@@ -87,8 +87,9 @@ Both get their paths from `trace` in light/optics.stet. The compiler checks that
 ### Each round accepts one final mark
 
 - **Proved:** a placed mark can be locked in, it then can't be moved or locked in again, and the verdict is for that mark. Before that, no liquid drains, and the diagram traces no light, draws no target and is framed the same wherever the target is.
-- **Proved:** the scorebook takes a result only for the next unplayed round, and never two for one round. The compiler checks that only dealing opens a round, and that only locking in shows a flight's outcome. Only locking in, starting over and catching up with another tab after a failed save can write the saved score.
-- **Only tested:** that the page uses these properly through double clicks, reloads, two tabs and cleared data, that it shows no verdict on a mark that the scorebook refused or that couldn't be added to a saved score, that playing without saving leaves the saved score alone, and that it asks before clearing the score.
+- **Proved:** the score takes a result only for the next unplayed round, and never two for one round.
+- **Checked by the compiler:** only dealing opens a round, and only locking in shows a flight's outcome. Only three things write the saved score: locking in, starting over, and catching up with another tab after a failed save.
+- **Only tested:** that this holds through double clicks, reloads, two tabs and cleared data, that there's no verdict on a mark that was refused, that playing without saving leaves the saved score alone, and that it asks before clearing the score.
 - **Not kept:** browsers don't lock their storage, so if two tabs lock in within a few milliseconds, both may start to drain. Only one mark is saved, and the other tab moves on when it hears of that.
 
 ### A mark is judged from the image that was ringed when it was locked in
@@ -96,7 +97,8 @@ Both get their paths from `trace` in light/optics.stet. The compiler checks that
 - **Proved:** a round aims from the chosen image, or from a nearest one while there's no choice. Locking in judges the mark from that image, and no later move, choice or draining changes it.
 - **Proved:** a press chooses a nearest image if that's within 20 pixels, and otherwise changes no choice. Choosing the next image goes one down the round's list, and wraps round. Moving the mark keeps the choice, and a round starts without one.
 - **Proved:** the image never changes the points.
-- **Only tested:** that the list has the largest image first, that the ring and its line are drawn at the round's image, and that the pointer, the button and N do these things. The ring's view is given only the image and the mark, and nothing of the truth.
+- **Only tested:** finding the images, and listing the largest first. The proofs above are about the images that were found. The ring is drawn from the image and the mark alone, so it gives away nothing of the truth.
+- **Not kept:** two images that touch are taken for one. You can't aim from the other, and there's no ring if those are the only two.
 
 ### No failed save lets a revealed round take a second mark
 
@@ -112,35 +114,36 @@ Both get their paths from `trace` in light/optics.stet. The compiler checks that
 
 - **Proved:** a round is worth 100 points less 5 for each millimeter, down to none, so a smaller miss never scores less. A flight's total adds up just its own rounds.
 - **Proved:** a result is put down to the round's own vessel. A gauge's average is that of the last eight corrections on that vessel, to the nearest percent, and lies between the least and the greatest of them.
-- **Checked as each scene is dealt, and proved never to be skipped:** a mark on the target where it looks is under 85% when it's judged from the nearest image, at all but at most 23 of the spots where it was found to show. Those spots are three pixels apart. Finding them is only tested. A player who chooses another image gets no such promise.
+- **Checked as each scene is dealt, and proved never to be skipped:** if you mark the target where you see it, and aim from the nearest image, your correction is under 85%. Up to 23 spots, three pixels apart, may break this rule. That's about half of a straw's tip, so a mark on a small view of the target can even be called too much. Finding the spots where the target shows is only tested.
 - **Checked as it's loaded:** a saved score that can't be read gives way to a new one.
 - **Only tested:** measuring the miss and the correction, calling that too little or too much, the best earlier flight, the ranks, and drawing the gauges.
 
 ### Practice leaves the flight alone
 
-- **Proved:** a flight's mark is never locked in while a drill is on. Marking, choosing an image and pouring in a drill leave the flight's round as it was. The compiler checks that only locking in a flight's mark adds to the score or reveals its round, and that a drill doesn't use the flights' dealer.
+- **Proved:** a flight's mark is never locked in while a drill is on. Marking, choosing an image, draining and pouring back in a drill leave the flight's round as it was. The compiler checks that only locking in a flight's mark adds to the score or reveals its round, and that a drill doesn't use the flights' dealer.
 - **Only tested:** that a drill's scenes differ from each other and from a flight's, even with the same seed, and that a seed deals the flights that it always has.
 - **Only tested:** that going back shows the round as it was, or moves on with another tab, that "Start over" is off, and that drills go on with storage full.
 
 ### A drill is what you chose, and a hinted mark never counts
 
-- **Proved:** each of a drill's scenes has the vessel and thing of its choice, and starts with its liquid. Refilled or not, it passes the same checks as a flight's, so its target is visible. A drill takes one final mark for each scene, and at most six.
+- **Proved:** each of a drill's scenes has the vessel and thing of its choice, and starts with its liquid. Refilled or not, its target is visible, and shows at the answer once it's drained. A drill takes one final mark for each scene, and at most six.
 - **Proved:** there's a hint's line to draw just when a hint has been taken and the mark is still placed, and it starts at the image that's aimed from. A hint can't be taken back, its mark is recorded as hinted, and the next scene starts without one.
 - **Proved:** the summary's average is that of the marks without a hint, to the nearest percent, and there's none only if all had one.
 - **Proved:** the vessel that's offered has the gauge furthest from 100%, and is the first listed in a tie. There's no offer just when every gauge is untried or within 85% to 115%.
-- **Only tested:** that the dialog passes on what was picked, that each of the 108 choices can be dealt, that the line runs through the truth to the picture's edge, and what the page shows of all this. The hardest choice, a cherry behind a tumbler of two layers, can take a few seconds to pour.
+- **Only tested:** that the dialog passes on what was picked, that each of the 108 choices can be dealt, and that the hint's line runs through the truth to the picture's edge. The hardest choice, a cherry behind a tumbler of two layers, can take a few seconds to pour.
 
 ### Refilling never moves the thing or your mark
 
 - **Proved:** a refill changes nothing in the scene but its vessel's liquid, which becomes the one that was picked, up to the same level. The mark, the right answer, a hint and the earlier marks stay as they were, and the choice of image is dropped.
 - **Proved:** a pick changes nothing if the mark is final, the liquid is already there, or the scene would fail its checks. Any other pick is carried out. The list that's worked out for the menu has just the liquids that pass. The compiler checks that only a drill refills a round.
-- **Only tested:** that water over a syrup takes the upper half, that the menu shows that list and passes on the pick, and that it works by keyboard and in a phone's width.
+- **Only tested:** that the checks let the right liquids through. No proof says that any other liquid is offered.
+- **Only tested:** that water over a syrup takes the upper half, and that the menu works by keyboard and in the width of an upright phone.
 
 ### A mark is judged in the liquid that the page showed when it was locked in
 
 - **Proved:** a drill's verdict is worked out in the liquid that the vessel holds, and is recorded with that liquid. Nothing changes the liquid once the mark is final.
 - **Only tested:** that the menu, the words, the picture and the diagram show that liquid, and that the summary names it.
-- **Not kept to the instant:** a pick changes the round, the menu and the words together, and the picture is repainted just after. That took about 30 ms on a desktop, and will take longer on a phone.
+- **Not kept to the instant:** a pick changes the round, the menu and the words together, and the picture is repainted just after. A mark that's locked in before then is judged in the new liquid. On desktops the gap has been from 30 ms to a third of a second, the longest after quick picks. It will be longer on a phone.
 
 ## What the optics leave out
 
