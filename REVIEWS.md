@@ -36,3 +36,32 @@ All of this was in the built site in Chromium, except the last item.
 - Two tabs locking in at the same millisecond, six times. Each time one mark was saved, and only its tab kept a verdict.
 - About 1,200 random steps in two tabs. The menu always agreed with the words, and no saved mark changed.
 - The words for every image of 324 drill scenes, in every liquid that they offer, with no panic or impossible bend. In those and 245 more, the drained target's middle was within 2 mm of the answer.
+
+## 2027-01-08, of a3226c3
+
+A second review of the same code, which looked where the first didn't. It found one more bug, a small one that changes no points. Bugs 1 and 2 are still open. Spots and seeds are given as above.
+
+### Bug 3: an image that's crossed by the vessel's rim is taken for two
+
+- **Input:** round 2 of seed 9, a coin in a tank of water. It shows three coins, one above another. The top one is a reflection, and the thin line of the tank's rim runs across the middle one. Click the bottom coin at (286, 382), then (291, 329), and then choose **Other image** twice.
+- **Right answer:** README.md says that the button chooses the next image, and the largest after the smallest. There are two coins to aim from, so the ring goes to the middle one and then back to the bottom one. One mark from one coin has one verdict.
+- **What it did:** the ring went to (286, 289), and then to (287, 285), on the same coin. So the second press seems to do nothing, but it changes the verdict. After one press, locking in gives "You corrected too little", 84%, and a coin that seemed 23 mm higher. After two, it gives "Nicely corrected", 85% and 25 mm.
+- Round 2 of seeds 52 and 75 does the same, and so does the marble in round 4 of seeds 114 and 150. In the first flights of seeds 0 to 199, 23 of the 1,600 rounds have two images under 12 pixels apart. This is the opposite of bug 1, so try a cure for either on both.
+
+### For the owner to decide
+
+- **Should a smear be aimed from just for being nearest?** Round 3 of seed 16 shows a cherry with its stalk at (269, 301), and a plain red smear at (414, 309), close to the truth. One click at (360, 288) is 72% of the way from the cherry, but it's judged from the smear, as "You corrected too much" and 152%. README.md allows this, and the ring does show it. But the tumbler's gauge leans the wrong way unless the player clicks the cherry first, and the page never says that a click chooses an image.
+- **Should locking in scroll the verdict away?** In a window of 853 by 600, 880 by 560 or 768 by 500, a click on **Lock in and drain** scrolls the page down to the picture. The verdict, the points and **Next round** end up above the window, and the diagram is still below it.
+- **Should the arrow keys work as soon as the page opens?** It says "Click, tap or use the arrow keys", but they place no mark until the player tabs to the picture or clicks it. It's the same after **Start over**.
+- **Should a browser without WebAssembly be told why it can't play?** With that turned off, as some strict security settings do, the page is blank and has no words at all. README.md doesn't say that it's needed.
+- **Should a double click on Cancel move the mark?** At 1280 by 800, the second click on **Practice**'s **Cancel** lands on the picture, and took a placed mark from (300, 300) to (778, 429).
+- **Should the diagram keep "Where it seemed" in view with Close-up off?** In round 4 of seed 16, a mark at (400, 500) leaves that ring almost wholly below the diagram's edge. About one round in 150 has a ring off the diagram.
+
+### What else was tried, and held
+
+- In the release build, in Chromium: 24 rounds in a row, with the level jerked about after each. The picture always came back to the same pixels, memory stayed level, and the best flight was right.
+- A held Enter and double clicks on **See results**, and double taps on **Start over**. None skipped the results or cleared the score.
+- Losing the network after loading, a browser that reports one or two cores, leaving the hardest drill while it pours, and letting go of a drag outside the picture.
+- German and Arabic locales, reduced motion, and widths from 320 to 1366. In forced colors it can be played, though the gauges' bars vanish and the diagram is faint.
+- Outside the browser: none of 1,600 dealt rounds had a straw through glass or short of the rim. In 2,400, the page never told of a reflection that wasn't there, though in 24 it was mostly or wholly in a glass behind. Each of the 108 drills found a scene in under 70 tries on average, of the 5,000 allowed.
+- No other browser was tried, and no real phone or screen reader.
