@@ -157,3 +157,20 @@ test "a round that shows a reflection says so, until the mark is final" {
   tab.click("Lock in and drain")
   expect not tab.is_visible(note)
 }
+
+test "a coin that the rim crosses is one image, with one verdict" {
+  set_time_limit(2m)
+  (low_coin, crossed_coin) = (Spot { x: 286, y: 382 }, Spot { x: 286, y: 289 })
+  (presses, image, headline, percent) = each(
+    (1, crossed_coin, "You corrected too little", 84),
+    (2, low_coin, "You corrected too much", 117),
+  )
+  tab = open_round(1, seed: 9)
+  mark(tab, low_coin)
+  mark(tab, Spot { x: 291, y: 329 })
+  for _ in 0..presses { tab.click("Other image") }
+  expect is_drawn_at(tab, ".ring.aiming-from", image)
+  drain(tab)
+  expect prompt(tab) == [headline, "Off by 4 mm, for 80 points."]
+  expect tab.has_text(css(".story"), "You allowed for {percent}% of that.")
+}
