@@ -13,6 +13,10 @@ pub type Puzzle {
   // Some of the target is visible from the player's viewpoint.
   claim @images.size >= 1
   claim every image in @images { is_seen_at(@scene, image) }
+  // No two rings are on what looks like the same spot.
+  claim every i, a in @images {
+    every j, b in @images { i == j or a.distance_to(b) >= 12.0 }
+  }
   // The answer is in the picture, and the target shows there once it's drained, but not before.
   claim is_revealed_by_draining(@scene)
   // A player who just marks what they see is told, from the nearest image, that it's too little.

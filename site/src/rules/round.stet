@@ -73,6 +73,11 @@ pub fn Round.choose_at(edit self, press: Spot) {
     identical(self, old self)
   }
 
+  // No image is out of reach behind another.
+  claim every rank, pressed in @puzzle.images {
+    if identical(pressed, press) and @mark is not :final(_) { @choice == rank }
+  }
+
   claim identical(@puzzle, old @puzzle) and identical(@mark, old @mark)
 
   if @mark is :final(_) { return }
