@@ -13,6 +13,17 @@ pub const middle = Spot { x: F64(picture_width) / 2.0, y: F64(picture_height) / 
 
 pub fn Spot.distance_to(self, other: Spot) -> F64 { (@x - other.x).hypot(@y - other.y) }
 
+pub proof fn equal_spots_are_no_distance_apart(a: Spot, b: Spot) {
+  claim if a == b and a.is_in_picture() { a.distance_to(b) == 0.0 }
+
+  // The prover can't follow hypot, except by running it, and a zero has either sign.
+  spec (right, down) = (a.x - b.x, a.y - b.y)
+  prove if a == b and a.is_in_picture() { right == 0.0 and down == 0.0 }
+  prove every x in [0.0, -0.0] {
+    every y in [0.0, -0.0] { x.hypot(y) == 0.0 }
+  }
+}
+
 pub fn Spot.moved(self, right: F64, down: F64) -> Spot { Spot { x: @x + right, y: @y + down } }
 
 pub fn Spot.is_in_picture(self, margin: F64 = 0.0) -> Bool {

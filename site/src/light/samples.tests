@@ -102,3 +102,20 @@ pub fn coin_under_rim() -> Scene {
     target: Target { thing: :coin, center: vec(0.074, 0.53, 1.625) },
   }
 }
+
+// The prism's rims cut the marble's upper image into three pieces, of which the outer two would be
+// ringed 15 pixels apart.
+pub fn marble_in_three_pieces() -> Scene {
+  Scene {
+    camera: Camera.facing(vec(-0.8022, 4.7893, 0), 33.0735, 38.436),
+    vessel: Vessel {
+      shape: :prism,
+      foot: vec(0, 0, 0),
+      radius: 3.7173,
+      height: 9.5786,
+      turn: 48.089,
+      layers: [Layer { liquid: :rose, top: 7.3531 }],
+    },
+    target: Target { thing: :marble, center: vec(-1.5973, 1.26, 0.2984) },
+  }
+}

@@ -9,7 +9,13 @@ const cell_size = 3
 // An image that covers fewer cells than this is a sliver, which nobody could be asked to find.
 const least_cells = 24
 
+// Views that would be ringed closer than this many pixels are one image.
+const least_gap = 12.0
+
 type Cell = (Int, Int)
+
+// The cells of what may be an image, or just a piece of one.
+data View { cells: List<Cell>, spot: Spot, is_reflection: Bool, shows_reflection: Bool }
 
 // `spot` is where it comes closest to showing the target's middle. `extent` is its width or its
 // height in pixels, whichever is more. It `shows_reflection` if it is one, or runs into one that is
@@ -23,9 +29,27 @@ pub fn light_at(scene: Scene, spot: Spot, fill: F64 = 1.0) -> LightPath {
 
 // Every image in the full vessel, with the largest first.
 export fn find_images(scene: Scene) -> List<Image> {
+  claim every i, a in result {
+    every j, b in result {
+      i == j or a.is_reflection or b.is_reflection or a.spot.distance_to(b.spot) >= least_gap
+    }
+  }
+
   patches =
     split_into_patches(cells_showing_target(scene)).filter(patch => patch.size >= least_cells)
-  patches.sorted_by(patch => -patch.size).map(patch => image_of(scene, patch))
+  views = patches.map(patch => view_of(scene, patch))
+  joined = join_close(scene, views.filter(view => not view.is_reflection))
+  reflections = views.filter(view => view.is_reflection)
+  (joined + reflections).sorted_by(view => -view.cells.size).map(image_of)
+}
+
+fn image_of(view: View) -> Image {
+  Image {
+    spot: view.spot,
+    extent: extent_of(view.cells),
+    is_reflection: view.is_reflection,
+    shows_reflection: view.shows_reflection,
+  }
 }
 
 // A spot for each cell where the target shows, even in a reflection or a sliver.
@@ -78,8 +102,38 @@ fn claim_patch(edit unclaimed: Set<Cell>, first: Cell) -> List<Cell> {
   patch
 }
 
+// A rim or a corner can cut an image into pieces. The piece that shows the middle worst is joined
+// to its neighbor first, so a row of pieces ends up with the ring of the best.
+fn join_close(scene: Scene, take views: List<View>) -> List<View> {
+  claim every i, a in result {
+    every j, b in result { i == j or a.spot.distance_to(b.spot) >= least_gap }
+  }
+
+  loop {
+    worst = crowded(views).max_by(i => off_middle(scene, light_at(scene, views[i].spot)))
+      else return views
+    piece = views.remove(worst)
+    edit view = views[nearest(views, piece.spot)]
+    view.cells.extend(piece.cells)
+    view.shows_reflection = view.shows_reflection or piece.shows_reflection
+  }
+}
+
+// The positions of the views that are too close to another.
+fn crowded(views: [View]) -> List<Int> {
+  positions = List.filled_by(views.size, i => i)
+  positions.filter(
+    i => not positions.all(j => i == j or views[i].spot.distance_to(views[j].spot) >= least_gap)
+  )
+}
+
+fn nearest(views: [View], spot: Spot) -> Int {
+  List.filled_by(views.size, i => i).min_by(i => views[i].spot.distance_to(spot))
+    else panic("there's a view")
+}
+
 // An image can run into its own reflection, and then it's the bent part that counts.
-fn image_of(scene: Scene, patch: [Cell]) -> Image {
+fn view_of(scene: Scene, patch: [Cell]) -> View {
   (world, spots) = (World.of(scene, 1), patch.map(spot_of))
   bent = spots.count(spot => not is_mirrored(trace(world, scene.camera.line_of_sight(spot))))
   is_reflection = bent < least_cells
@@ -89,9 +143,9 @@ fn image_of(scene: Scene, patch: [Cell]) -> Image {
     for right in -cell_size..=cell_size { nearby.push(rough.moved(F64(right), F64(down))) }
   }
 
-  Image {
+  View {
+    cells: patch,
     spot: best_aimed(scene, nearby, is_reflection),
-    extent: extent_of(patch),
     is_reflection,
     shows_reflection: is_reflection or patch.size - bent >= least_cells,
   }
@@ -105,14 +159,20 @@ fn extent_of(patch: [Cell]) -> Int {
 
 // The spot whose light comes most nearly from the target's middle.
 fn best_aimed(scene: Scene, spots: [Spot], is_reflection: Bool) -> Spot {
-  (world, center) = (World.of(scene, 1), scene.target.center)
+  world = World.of(scene, 1)
   best = spots.min_by(spot => {
     path = trace(world, scene.camera.line_of_sight(spot))
     if not path.reaches_target() or is_mirrored(path) != is_reflection { return F64.max_value() }
-    (path.last().ray.nearest_to(center) - center).length()
+    off_middle(scene, path)
   })
 
   best else panic("a patch has at least one cell")
+}
+
+// How many centimeters from the target's middle this light's line passes.
+fn off_middle(scene: Scene, path: LightPath) -> F64 {
+  center = scene.target.center
+  (path.last().ray.nearest_to(center) - center).length()
 }
 
 fn spot_of(cell: Cell) -> Spot {

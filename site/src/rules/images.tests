@@ -1,16 +1,21 @@
+import ../light/samples
 import ./deal { Ticket }
+
+fn listed(spots: [Spot]) -> Text {
+  spots.map(spot => "({spot.x.to_fixed(0)}, {spot.y.to_fixed(0)})").join(" ")
+}
 
 // Rounds are counted from one here, as they are on the page.
 fn images_in(seed: Int, round: Size) -> Text {
-  images = deal.deal(Ticket { seed, number: round - 1 }).images
-  images.map(image => "({image.x.to_fixed(0)}, {image.y.to_fixed(0)})").join(" ")
+  listed(deal.deal(Ticket { seed, number: round - 1 }).images)
 }
 
 test "a view that a rim or a corner cuts in two or three is one image, as large as all its pieces" {
   set_time_limit(2m)
   expect images_in(52, 2) == "(393, 412) (355, 295) (303, 407)"
   expect images_in(114, 4) == "(358, 371) (386, 261)"
-  expect images_in(86, 5) == "(378, 318) (437, 411) (335, 386)"
+  found = find_images(samples.marble_in_three_pieces()).filter(image => not image.is_reflection)
+  expect listed(found.map(image => image.spot)) == "(378, 318) (437, 411) (335, 386)"
 }
 
 // These were read from the program as it was before it counted images by their middles.

@@ -81,6 +81,10 @@ pub fn Round.choose_at(edit self, press: Spot) {
   claim identical(@puzzle, old @puzzle) and identical(@mark, old @mark)
 
   if @mark is :final(_) { return }
+  prove every spot in @puzzle.images { spot != press or spot.distance_to(press) == 0.0 } by {
+    camera.equal_spots_are_no_distance_apart(spot, press)
+  }
+
   image = @puzzle.image_nearest(press)
   if image.distance_to(press) <= choosing_reach { @choice = @puzzle.rank_of(image) }
 }
