@@ -174,3 +174,35 @@ test "a coin that the rim crosses is one image, with one verdict" {
   expect prompt(tab) == [headline, "Off by 4 mm, for 80 points."]
   expect tab.has_text(css(".story"), "You allowed for {percent}% of that.")
 }
+
+// In round 8 of seed 12, the tip that's seen through the water touches the one through the syrup.
+const upper_tip = Spot { x: 389, y: 397 }
+const lower_tip = Spot { x: 396, y: 420 }
+
+test "a mark on one of two tips that touch is judged from that tip, and its light is explained" {
+  set_time_limit(2m)
+  tab = open_round(7, seed: 12)
+  mark(tab, upper_tip)
+  expect is_drawn_at(tab, ".ring.aiming-from", upper_tip) and tab.is_visible("Other image")
+  drain(tab)
+  expect prompt(tab) == ["You corrected too little", "Off by 17 mm, for 15 points."]
+  expect tab.has_text(css(".story"), "8° from blue syrup into water, then 16° from water into air.")
+  expect tab.has_text(css(".story"), "You allowed for none of that.")
+}
+
+test "the button goes back and forth between two tips that touch" {
+  set_time_limit(2m)
+  (presses, image, headline, percent) = each(
+    (0, upper_tip, "You corrected too little", 79),
+    (1, lower_tip, "Nicely corrected", 85),
+    (2, upper_tip, "You corrected too little", 79),
+  )
+  tab = open_round(7, seed: 12)
+  mark(tab, upper_tip)
+  mark(tab, Spot { x: 354, y: 398 })
+  for _ in 0..presses { tab.click("Other image") }
+  expect is_drawn_at(tab, ".ring.aiming-from", image)
+  drain(tab)
+  expect prompt(tab) == [headline, "Off by 4 mm, for 80 points."]
+  expect tab.has_text(css(".story"), "You allowed for {percent}% of that.")
+}

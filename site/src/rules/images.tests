@@ -32,3 +32,9 @@ test "a flight whose images were already counted rightly keeps its scenes and it
     "(288, 386)",
   ]
 }
+
+test "a scene isn't dealt if one of two tips that touch is too near the truth" {
+  set_time_limit(2m)
+  puzzle = deal.deal(Ticket { seed: 18, number: 7 })
+  expect not light_at(puzzle.scene, Spot { x: 427, y: 380 }).reaches_target()
+}
