@@ -38,3 +38,48 @@ test "a scene isn't dealt if one of two tips that touch is too near the truth" {
   puzzle = deal.deal(Ticket { seed: 18, number: 7 })
   expect not light_at(puzzle.scene, Spot { x: 427, y: 380 }).reaches_target()
 }
+
+type Pixel = (Int, Int)
+
+fn light_of(scene: Scene, pixel: Pixel) -> LightPath {
+  light_at(scene, Spot { x: F64(pixel.0), y: F64(pixel.1) })
+}
+
+// The pixels around this one that show the target through the same things, in the same order.
+fn view_around(scene: Scene, first: Pixel) -> Set<Pixel> {
+  way = light_of(scene, first).legs.map(leg => leg.medium)
+  var view = Set<Pixel>()
+  var waiting: List<Pixel> = [first]
+  while waiting.pop() is some((x, y)) {
+    if view.has((x, y)) { continue }
+    light = light_of(scene, (x, y))
+    if not light.reaches_target() or light.legs.map(leg => leg.medium) != way { continue }
+    view.add((x, y))
+    waiting.extend([(x - 1, y), (x + 1, y), (x, y - 1), (x, y + 1)])
+  }
+
+  view
+}
+
+// This goes a pixel at a time, and knows nothing of patches or of joining them. A sliver has about
+// 216 pixels at most, so a view of 260 is clearly more. Layers are what most often make views
+// touch.
+test "in any dealt round, every view that plainly shows the target's middle has a ring of its own" {
+  set_time_limit(2m)
+  seed = each(0..24)
+  puzzle = deal.deal(Ticket { seed, number: each(seed % 6, 6, 7) })
+  (scene, center) = (puzzle.scene, puzzle.scene.target.center)
+  rings = puzzle.images.map(image => (image.x.to_int_clamped(), image.y.to_int_clamped()))
+  var looked_at = Set<Pixel>()
+  for spot in find_sightings(scene) {
+    pixel = (spot.x.to_int_clamped(), spot.y.to_int_clamped())
+    light = light_at(scene, spot)
+    shows_middle = (light.last().ray.nearest_to(center) - center).length() < 0.1
+    if looked_at.has(pixel) or not shows_middle or is_mirrored(light) { continue }
+    view = view_around(scene, pixel)
+    for part in view { looked_at.add(part) }
+    if view.size < 260 { continue }
+    expect rings.count(ring => view.has(ring)) <= 1
+    expect rings.any(ring => view.has(ring)) or puzzle.image_nearest(spot).distance_to(spot) < 12.0
+  }
+}
