@@ -24,7 +24,8 @@ Your *correction* is how far you went from the image toward the truth, counted f
 
 If a vessel shows several images, the one that you'll be judged from is ringed as **Aiming from**, and joined to your mark. It decides your correction and how the light is explained, but not your points.
 
-- Reflections and slivers aren't images to aim from. While you aim, the page says so if a reflection that's bigger than a sliver shows, even one that runs into an image.
+- Two views that each show the thing's middle, 12 or more pixels apart, are two images even if they touch. Views that would be ringed under 12 pixels apart are one image, ringed where it best shows the middle. A view that a lens only stretches is one, however long.
+- Reflections and slivers aren't images to aim from. A sliver covers under about 216 pixels, and two that don't touch are never added together. While you aim, the page says so if a reflection that's bigger than a sliver shows, even one that runs into an image.
 - Until you choose, it's the image nearest your mark. A tie goes to the larger.
 - Pressing within 20 of the picture's 800 by 600 pixels of an image's middle chooses it, or the nearer of two. Dragging over it and the arrow keys don't.
 - **Other image**, or N while the picture has the focus, chooses the next smaller image, and the largest after the smallest. Both wait for a mark to be placed.
@@ -96,9 +97,9 @@ Both get their paths from `trace` in light/optics.stet. The compiler checks that
 
 - **Proved:** a round aims from the chosen image, or from a nearest one while there's no choice. Locking in judges the mark from that image, and no later move, choice or draining changes it.
 - **Proved:** a press chooses a nearest image if that's within 20 pixels, and otherwise changes no choice. Choosing the next image goes one down the round's list, and wraps round. Moving the mark keeps the choice, and a round starts without one.
+- **Proved:** no two images of a scene are under 12 pixels apart, and until the mark is final, a press on an image's middle chooses that image.
 - **Proved:** the image never changes the points.
-- **Only tested:** finding the images, and listing the largest first. The proofs above are about the images that were found. The ring is drawn from the image and the mark alone, so it gives away nothing of the truth.
-- **Not kept:** two images that touch are taken for one. You can't aim from the other, and there's no ring if those are the only two.
+- **Only tested:** finding the images, telling apart those that touch, where a joined one is ringed, and listing the largest first. The proofs above are about the images that were found. A test looks at 72 rounds a pixel at a time, for a view that has no ring or has two. The ring is drawn from the image and the mark alone, so it gives away nothing of the truth.
 
 ### No failed save lets a revealed round take a second mark
 

@@ -119,3 +119,23 @@ pub fn marble_in_three_pieces() -> Scene {
     target: Target { thing: :marble, center: vec(-1.5973, 1.26, 0.2984) },
   }
 }
+
+// The straw stands in the tank's near corner, and its tip shows through both walls, side by side.
+pub fn tips_at_a_corner() -> Scene {
+  Scene {
+    camera: Camera.facing(vec(-0.89718, 4.88614, 0), 35.66078, 20.51195),
+    vessel: Vessel {
+      shape: :tank,
+      foot: vec(0, 0, 0),
+      radius: 4.76491,
+      height: 9.77229,
+      turn: -36.64543,
+      layers: [Layer { liquid: :curacao, top: 4.08725 }, Layer { liquid: :water, top: 8.1745 }],
+    },
+    target: Target {
+      thing: :straw,
+      center: vec(2.56365, 1.15, 6.65156),
+      lean: vec(-0.03165, 0.65618, -0.75394).normalize_or_zero(),
+    },
+  }
+}

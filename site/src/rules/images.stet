@@ -27,6 +27,11 @@ pub fn light_at(scene: Scene, spot: Spot, fill: F64 = 1.0) -> LightPath {
   trace(World.of(scene, fill), scene.camera.line_of_sight(spot))
 }
 
+// Whether the light at this spot comes from within a millimeter of the target's middle.
+pub fn shows_middle(scene: Scene, spot: Spot) -> Bool {
+  off_middle(scene, light_at(scene, spot)) < 0.1
+}
+
 // Every image in the full vessel, with the largest first.
 export fn find_images(scene: Scene) -> List<Image> {
   claim every i, a in result {
@@ -35,9 +40,9 @@ export fn find_images(scene: Scene) -> List<Image> {
     }
   }
 
-  patches =
-    split_into_patches(cells_showing_target(scene)).filter(patch => patch.size >= least_cells)
-  views = patches.map(patch => view_of(scene, patch))
+  patches = split_into_patches(cells_showing_target(scene), (_, _) => true)
+  views =
+    patches.filter(patch => patch.size >= least_cells).flat_map(patch => views_in(scene, patch))
   joined = join_close(scene, views.filter(view => not view.is_reflection))
   reflections = views.filter(view => view.is_reflection)
   (joined + reflections).sorted_by(view => -view.cells.size).map(image_of)
@@ -79,27 +84,76 @@ fn block_around(cell: Cell) -> List<Cell> {
   List.filled_by(9, i => (cell.0 + i % 3 - 1, cell.1 + i / 3 - 1))
 }
 
-fn split_into_patches(cells: [Cell]) -> List<List<Cell>> {
+fn split_into_patches(cells: [Cell], are_joined: fn(Cell, Cell) -> Bool) -> List<List<Cell>> {
   var unclaimed = Set.of(cells)
   var patches = List<List<Cell>>()
   for cell in cells {
-    if unclaimed.has(cell) { patches.push(claim_patch(edit unclaimed, cell)) }
+    if unclaimed.has(cell) { patches.push(claim_patch(edit unclaimed, cell, are_joined)) }
   }
 
   patches
 }
 
 // Takes a cell, and all that are joined to it by their sides or corners.
-fn claim_patch(edit unclaimed: Set<Cell>, first: Cell) -> List<Cell> {
+fn claim_patch(
+  edit unclaimed: Set<Cell>,
+  first: Cell,
+  are_joined: fn(Cell, Cell) -> Bool,
+) -> List<Cell> {
   var patch = List<Cell>()
   var waiting: List<Cell> = [first]
   while waiting.pop() is some(cell) {
     if not unclaimed.swap_remove(cell) { continue }
     patch.push(cell)
-    waiting.extend(block_around(cell))
+    for next in block_around(cell) {
+      if unclaimed.has(next) and are_joined(cell, next) { waiting.push(next) }
+    }
   }
 
   patch
+}
+
+// Views that touch are told apart if they each show the middle, and are more than slivers.
+fn views_in(scene: Scene, patch: [Cell]) -> List<View> {
+  whole = view_of(scene, patch)
+  parts = split_by_route(scene, patch)
+  if parts.size == 1 { return [whole] }
+  large = parts.filter(part => part.size >= least_cells).map(part => view_of(scene, part))
+  clear = large.filter(view => not view.is_reflection and shows_middle(scene, view.spot))
+  var views = join_close(scene, clear)
+
+  // Even a lone view needs its own ring, if the patch's is on a sliver some way off.
+  if views.size < 2 and views.all(view => view.spot.distance_to(whole.spot) < least_gap) {
+    return [whole]
+  }
+
+  // The rest of the patch goes with whichever of them is nearest.
+  taken = Set.of(views.flat_map(view => view.cells))
+  for cell in patch {
+    if not taken.has(cell) { views[nearest(views, spot_of(cell))].cells.push(cell) }
+  }
+
+  views.map(view => View { ..view, shows_reflection: whole.shows_reflection })
+}
+
+// A view that a lens only stretches stays in one part, though it may show the middle again at the
+// glass's very edge.
+fn split_by_route(scene: Scene, patch: [Cell]) -> List<List<Cell>> {
+  world = World.of(scene, 1)
+  paths = Map.of(patch, cell => (cell, trace(world, scene.camera.line_of_sight(spot_of(cell)))))
+  split_into_patches(patch, (a, b) => is_same_route(paths[a], paths[b]))
+}
+
+// Whether the light of two neighbors passes through the same things, by the same faces. A curved
+// face turns by far less than 30° from one cell to the next, and two faces meet at more.
+fn is_same_route(a: LightPath, b: LightPath) -> Bool {
+  if a.legs.size != b.legs.size { return false }
+  for i in 1..a.legs.size {
+    is_same_face = a.legs[i - 1].normal.dot(b.legs[i - 1].normal) > 0.866
+    if not is_same_face or a.legs[i].medium != b.legs[i].medium { return false }
+  }
+
+  true
 }
 
 // A rim or a corner can cut an image into pieces. The piece that shows the middle worst is joined

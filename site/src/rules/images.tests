@@ -5,6 +5,10 @@ fn listed(spots: [Spot]) -> Text {
   spots.map(spot => "({spot.x.to_fixed(0)}, {spot.y.to_fixed(0)})").join(" ")
 }
 
+fn images_found(scene: Scene) -> Text {
+  listed(find_images(scene).filter(image => not image.is_reflection).map(image => image.spot))
+}
+
 // Rounds are counted from one here, as they are on the page.
 fn images_in(seed: Int, round: Size) -> Text {
   listed(deal.deal(Ticket { seed, number: round - 1 }).images)
@@ -14,8 +18,7 @@ test "a view that a rim or a corner cuts in two or three is one image, as large 
   set_time_limit(2m)
   expect images_in(52, 2) == "(393, 412) (355, 295) (303, 407)"
   expect images_in(114, 4) == "(358, 371) (386, 261)"
-  found = find_images(samples.marble_in_three_pieces()).filter(image => not image.is_reflection)
-  expect listed(found.map(image => image.spot)) == "(378, 318) (437, 411) (335, 386)"
+  expect images_found(samples.marble_in_three_pieces()) == "(378, 318) (437, 411) (335, 386)"
 }
 
 // These were read from the program as it was before it counted images by their middles.
@@ -37,6 +40,21 @@ test "a scene isn't dealt if one of two tips that touch is too near the truth" {
   set_time_limit(2m)
   puzzle = deal.deal(Ticket { seed: 18, number: 7 })
   expect not light_at(puzzle.scene, Spot { x: 427, y: 380 }).reaches_target()
+}
+
+test "a sliver that touches an image isn't another, and nor is the far end of a stretched one" {
+  set_time_limit(2m)
+  expect images_in(2, 8) == "(515, 366) (476, 284)"
+  expect images_in(11, 4) == "(460, 396) (424, 251)"
+}
+
+test "a tip is ringed at its own middle, even if a sliver that touches it is better aimed" {
+  set_time_limit(2m)
+  expect images_in(6, 8) == "(368, 405) (410, 324) (485, 392)"
+}
+
+test "views that touch at a corner are two images, though their light passes through the same things" {
+  expect images_found(samples.tips_at_a_corner()) == "(495, 476) (516, 476)"
 }
 
 type Pixel = (Int, Int)
