@@ -17,9 +17,16 @@ pub const first_image = Spot { x: 296, y: 417 }
 
 pub fn puzzle_for(number: Size, seed: Int = 1) -> Puzzle { deal.deal(Ticket { seed, number }) }
 
+pub data Screen { width: Int, height: Int, is_touch: Bool = false }
+
 // Opens the page for a player who has already made these shots.
-pub fn open_game(shots: List<Shot> = [], seed: Int = 1) -> BrowserTab {
+pub fn open_game(shots: List<Shot> = [], seed: Int = 1, screen: Screen? = none) -> BrowserTab {
   tab = open_blank_tab()
+  if screen is some(device) {
+    if device.is_touch { tab.add_touch_screen() }
+    tab.resize(device.width, device.height)
+  }
+
   tab.store(:local, "scorebook", `{"seed":` + "{seed}" + `,"shots":` + json.encode(shots) + "}")
   tab.visit("/")
   tab.set_frame_rate(2)
