@@ -1,8 +1,11 @@
 // What's in view on each size of screen, and what scrolling and the keys do there.
 import test_tabs { BrowserTab, css, wait }
 
-import ./light/camera { Spot }
-import ./playing { CountedSeeds, Screen, is_drawn_at, open_game, practice, prompt, refill_with }
+import ./light/camera { Spot, middle }
+import ./playing {
+  CountedSeeds, Screen, drain, is_drawn_at, mark, open_game, practice, prompt, refill_with,
+}
+import ./rules/shot { Shot }
 import ./ui/seeds { Seeds }
 
 with test_tabs, Seeds = CountedSeeds {}
@@ -67,4 +70,78 @@ test "an upright phone has the question, the picture and the button one above an
   boxes = ["#prompt", "#picture", main_button].map(part => tab.bounding_box(css(part)))
   expect boxes.all(box => box.x == 14.0 and box.width == 362.0) and out_of_view(tab, screen) == ""
   for i in 1..3 { expect boxes[i].y > boxes[i - 1].y + boxes[i - 1].height }
+}
+
+test "any sideways phone has a large picture, the longest question and the button, and room to swipe" {
+  set_time_limit(10m)
+  tab = open_game(seed: 77, screen: Screen { width: 667, height: 320, is_touch: true })
+  if each(false, true) {
+    practice(tab, shape: :prism, thing: "straw", liquid: "water over mint cordial")
+  }
+
+  for width in [667, 740, 844, 900, 901, 932, 1024] {
+    for height in [320, 360, 390, 430, 480] {
+      tab.resize(width, height)
+      picture = tab.bounding_box(css("#picture"))
+      expect out_of_view(tab, Screen { width, height }) == ""
+      expect picture.height >= 240.0 and F64(width) - (picture.x + picture.width) >= 200.0
+      expect not tab.overflows_horizontally(css("html"))
+    }
+  }
+}
+
+// Every way that a scene comes to show.
+type Opening = next_round | new_flight | start_over | other_tab | drill | next_scene | going_back
+
+// The last step is taken from the foot of the page.
+fn open_scene_by(opening: Opening, screen: Screen) -> BrowserTab {
+  played = if opening == :new_flight { 7 } else { 1 }
+  shots = List.filled(played, Shot { shape: :tank, miss_mm: 20, correction: 0 })
+  tab = open_game(shots: shots, seed: 77, screen: screen)
+  if opening is :next_scene | :going_back { practice(tab) }
+  if opening is :next_round | :new_flight | :next_scene {
+    mark(tab, middle)
+    drain(tab)
+  }
+
+  tab.scroll_by(css("#gauge-prism"), 0, 2000)
+  match opening {
+    :next_round | :next_scene => tab.press("enter")
+    :new_flight => for _ in 0..2 { tab.press("enter") }
+    :start_over => for button in ["Start over", "Clear my score"] { tab.click(button) }
+    :other_tab => tab.store(:local, "scorebook", `{"seed":1,"shots":[]}`)
+    :drill => practice(tab)
+    :going_back => tab.press_in("Back to my flight", "enter")
+  }
+
+  wait(50ms)
+  tab
+}
+
+test "however a scene comes to show, it opens in view" {
+  set_time_limit(10m)
+  screen = Screen { width: 667, height: 320, is_touch: true }
+  tab = open_scene_by(Opening.all[each(0..7)], screen)
+  expect tab.is_disabled("Lock in and drain") and out_of_view(tab, screen) == ""
+}
+
+// A browser gives the picture a touch that only comes near it.
+test "no swipe that starts outside the picture moves the mark, and nor does the wheel" {
+  set_time_limit(10m)
+  (width, height) = each((844, 390), (390, 600))
+  tab = open_game(seed: 77, screen: Screen { width, height, is_touch: true })
+  tap_at(tab, middle)
+  for gap in [2.0, 5.0, 8.0, 12.0] {
+    for is_left in [true, false] {
+      box = tab.bounding_box(css("#picture"))
+      x = if is_left { box.x - gap } else { box.x + box.width + gap }
+      (high, low) = (box.y + 100.0, box.y + 160.0)
+      swipe(tab, x, low, high)
+      swipe(tab, x, high, low)
+      expect is_drawn_at(tab, ".crosshair", middle)
+    }
+  }
+
+  tab.scroll_by(css("#marks"), 0, 100)
+  expect tab.bounding_box(css("html")).y < 0.0 and is_drawn_at(tab, ".crosshair", middle)
 }
