@@ -58,3 +58,12 @@ button.primary { border-color: transparent; background: var(--truth); color: #23
   .page { padding-inline: 14px }
   main { grid-template-columns: minmax(0, 1fr) }
 }
+
+/* A phone that's held sideways needs its height for the picture, and has the panels under that. */
+@media (orientation: landscape) and (max-height: 480px) {
+  .page { padding-inline: 14px }
+  .masthead { column-gap: 12px; margin-bottom: 6px; padding: 8px 0 }
+  h1 { font-size: 1.1rem }
+  main { grid-template-columns: minmax(0, 1fr); gap: 12px }
+  aside { grid-template-columns: repeat(2, minmax(0, 1fr)); align-items: start }
+}

@@ -37,7 +37,7 @@ text {
   from { scale: 4; opacity: 0 }
 }
 
-@media (max-width: 600px) {
+@media (max-width: 600px), (orientation: landscape) and (max-height: 480px) {
   g { stroke-width: 5 }
   text { font-size: 28px }
 }

@@ -46,3 +46,18 @@ footer button + p { flex: 1 1 9rem }
   .refill select { min-height: 44px }
   footer button + p { font-size: 0.85rem; line-height: 16px }
 }
+
+/* On a phone that's held sideways, the rest goes beside the picture, where a swipe can scroll. */
+@media (orientation: landscape) and (max-height: 480px) {
+  .stage { grid-template: repeat(6, auto) 1fr / min(60%, (100svh - 62px) * 4 / 3) minmax(0, 1fr); gap: 8px 16px }
+  #board { grid-area: 1 / 1 / -1; align-self: start }
+  header { display: contents }
+  h2 { font-size: 1.2rem }
+  .prompt { min-height: 4.4rem; align-content: start }
+  header button,
+  .alert { order: 0 }
+  footer button,
+  .refill select { min-height: 44px }
+  footer p { font-size: 0.85rem }
+  footer button + p { flex-basis: 100% }
+}

@@ -12,6 +12,12 @@ import ./practice
 import ./words
 
 pub view Stage(round: Round) {
+  task follow_round {
+    restart on game.stage
+
+    if game.stage == :aiming { bring_into_view() }
+  }
+
   <section class="stage">
     <Prompt round={round}/>
     if game.is_refused and not practice.is_on { <Refusal/> }
@@ -24,6 +30,12 @@ pub view Stage(round: Round) {
       <p class="reflection">"The glass also mirrors it. You can't aim from a reflection."</p>
     }
   </section>
+}
+
+// Scrolls no further than it has to. The words come last, so they win if there's no room for both.
+fn bring_into_view() {
+  Window.scroll_into_view("board")
+  Window.scroll_into_view("prompt")
 }
 
 view Prompt(round: Round) {
@@ -92,8 +104,9 @@ view Board(round: Round) {
   var holder: Int? = none
   live hint_key = if practice.is_on { " H shows the way." } else { "" }
 
+  // A browser also sends it a touch that only comes near, such as a swipe along its edge.
   fn grab(event: PointerEvent) {
-    if event.button != 0 { return }
+    if event.button != 0 or not spot_under(event).is_in_picture() { return }
     @holder = event.id
     game.choose_image_at(spot_under(event))
     follow(event)
