@@ -145,3 +145,17 @@ test "no swipe that starts outside the picture moves the mark, and nor does the 
   tab.scroll_by(css("#marks"), 0, 100)
   expect tab.bounding_box(css("html")).y < 0.0 and is_drawn_at(tab, ".crosshair", middle)
 }
+
+test "in a short window, the verdict and the next question stay in view with the picture" {
+  set_time_limit(10m)
+  (width, height) = each((853, 600), (768, 500))
+  screen = Screen { width, height }
+  tab = open_game(seed: 77, screen: screen)
+  mark(tab, Spot { x: 342, y: 300 })
+  drain(tab)
+  expect prompt(tab) == ["You corrected too little", "Off by 26 mm, for 0 points."]
+  expect out_of_view(tab, screen) == ""
+  tab.click("Next round")
+  wait(50ms)
+  expect tab.has_text(css("#prompt"), "a tank of water") and out_of_view(tab, screen) == ""
+}
