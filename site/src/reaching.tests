@@ -159,3 +159,35 @@ test "in a short window, the verdict and the next question stay in view with the
   wait(50ms)
   expect tab.has_text(css("#prompt"), "a tank of water") and out_of_view(tab, screen) == ""
 }
+
+// They're on both sides of each width and height at which the layout changes.
+const windows = [
+  (320, 480), (600, 481), (601, 481), (480, 320), (900, 480), (900, 481), (900, 700), (901, 481),
+  (1280, 540), (1920, 600),
+]
+
+test "in any window, however it's scrolled, locking in leaves the verdict and the picture in view" {
+  set_time_limit(10m)
+  is_by_key = each(false, true)
+  tab = open_game(seed: 77)
+  for (width, height) in windows {
+    tab.resize(width, height)
+    tab.store(:local, "scorebook", `{"seed":77,"shots":[]}`)
+    wait(50ms)
+    tab.press_in(css("#board"), "left")
+    tab.scroll_by(css("#gauge-prism"), 0, 2000)
+    if is_by_key { tab.press("enter") } else { tab.click("Lock in and drain") }
+    expect tab.is_visible("Draining…") and out_of_view(tab, Screen { width, height }) == ""
+  }
+}
+
+test "in any window, the longest verdict leaves room for the picture and the button" {
+  set_time_limit(10m)
+  (width, height) = each((320, 480), (601, 481), (901, 481), (667, 320))
+  screen = Screen { width, height, is_touch: true }
+  tab = open_game(seed: 77, screen: screen)
+  mark(tab, Spot { x: 353, y: 310 })
+  mark(tab, Spot { x: 420, y: 372 })
+  drain(tab)
+  expect prompt(tab)[0] == "About the right amount, but wide" and out_of_view(tab, screen) == ""
+}
