@@ -18,7 +18,7 @@ Should **Refill with** offer liquids that a flight wouldn't deal? The ticket say
 2. Choose **Lock in and drain**, or press Enter.
 3. See the light from the side or from above, pour the liquid back, or point anywhere in the picture to trace that spot's light. The arrow keys move that spot too.
 
-Each round and each drill's scene opens with the question and the whole picture in view, wherever the page was scrolled to. On a sideways screen that's 480 pixels high or less, the words and buttons go beside the picture, where a swipe scrolls the page. Down to 667 by 320, **Lock in and drain** is in view too, and the picture is at least 240 pixels high. A touch that starts in the picture moves the mark, and one that starts outside never does.
+Each round and each drill's scene opens with the question and the whole picture in view, wherever the page was scrolled to, and locking in brings the verdict and its button into view with the picture. In a short window the picture shrinks to leave room for them. On a sideways screen that's 480 pixels high or less, the words and buttons go beside the picture, where a swipe scrolls the page. Down to 667 by 320, **Lock in and drain** is in view too, and the picture is at least 240 pixels high. A touch that starts in the picture moves the mark, and one that starts outside never does.
 
 A round is worth 100 points, less 5 for each millimeter between your mark and the target's middle, which for a straw is the middle of its red tip. That's measured across the picture at the target's distance, so you never have to guess depth. Eight rounds make a flight.
 

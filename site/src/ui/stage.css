@@ -9,8 +9,13 @@ header button { flex: none; min-width: 11.5rem; min-height: 44px; font-weight: 6
 .alert { display: flex; flex-wrap: wrap; align-items: center; gap: 8px 16px }
 .alert p { flex: 1 1 16rem; color: inherit }
 
+/* It leaves room in the window for the words and the button, even if a verdict adds a line. */
 #board {
+  --room: 176px;
   position: relative;
+  justify-self: center;
+  width: min(100%, (100svh - var(--room)) * 4 / 3);
+  scroll-margin-bottom: 32px;
   aspect-ratio: 4 / 3;
   overflow: hidden;
   border-radius: 14px;
@@ -36,6 +41,7 @@ footer button + p { flex: 1 1 9rem }
 
 /* On a phone the button goes under the picture, in reach of a thumb. */
 @media (max-width: 600px) {
+  #board { --room: 216px }
   header { display: contents }
   h2 { font-size: 1.3rem }
   .prompt { min-height: 4.4rem; align-content: end }
@@ -50,11 +56,11 @@ footer button + p { flex: 1 1 9rem }
 /* On a phone that's held sideways, the rest goes beside the picture, where a swipe can scroll. */
 @media (orientation: landscape) and (max-height: 480px) {
   .stage { grid-template: repeat(6, auto) 1fr / min(60%, (100svh - 62px) * 4 / 3) minmax(0, 1fr); gap: 8px 16px }
-  #board { grid-area: 1 / 1 / -1; align-self: start }
+  #board { grid-area: 1 / 1 / -1; align-self: start; width: 100%; scroll-margin-bottom: 0 }
   header { display: contents }
   h2 { font-size: 1.2rem }
   .prompt { min-height: 4.4rem; align-content: start }
-  header button,
+  header button { order: 0; min-width: 0 }
   .alert { order: 0 }
   footer button,
   .refill select { min-height: 44px }

@@ -15,7 +15,9 @@ pub view Stage(round: Round) {
   task follow_round {
     restart on game.stage
 
-    if game.stage == :aiming { bring_into_view() }
+    // On an upright phone, the button that goes on is under the picture.
+    if game.stage == :draining { Window.scroll_into_view("go-on") }
+    if game.stage is :aiming | :draining { bring_into_view() }
   }
 
   <section class="stage">
@@ -72,7 +74,7 @@ view Prompt(round: Round) {
       }
     </div>
     if round.mark is :final(_) {
-      <button class="primary" disabled={game.stage != :revealed} on.click={press()}>
+      <button id="go-on" class="primary" disabled={game.stage != :revealed} on.click={press()}>
         {@way_on}
         <Icon name={icons.arrow_right}/>
       </button>
