@@ -191,3 +191,24 @@ test "in any window, the longest verdict leaves room for the picture and the but
   drain(tab)
   expect prompt(tab)[0] == "About the right amount, but wide" and out_of_view(tab, screen) == ""
 }
+
+const right_of_middle = Spot { x: 401, y: 300 }
+
+test "the arrow keys work as soon as the page opens, and after starting over" {
+  set_time_limit(10m)
+  (width, height) = each((1280, 800), (853, 600))
+  screen = Screen { width, height }
+  tab = open_game(seed: 77, screen: screen)
+  tab.press("right")
+  expect is_drawn_at(tab, ".crosshair", right_of_middle) and out_of_view(tab, screen) == ""
+  tab.press("enter")
+  wait(4s)
+  expect prompt(tab)[1] == "Off by 30 mm, for 0 points."
+
+  tab.click("Start over")
+  tab.click("Clear my score")
+  wait(50ms)
+  expect tab.count(css(".crosshair")) == 0
+  tab.press("right")
+  expect is_drawn_at(tab, ".crosshair", right_of_middle) and out_of_view(tab, screen) == ""
+}
