@@ -11,6 +11,7 @@ import ./ui/seeds { Seeds }
 with test_tabs, Seeds = CountedSeeds {}
 
 const main_button = ".stage header button"
+const right_of_middle = Spot { x: 401, y: 300 }
 
 // Layout is in fractions of a pixel and scrolling isn't, so half a pixel may be lost.
 fn is_in_view(tab: BrowserTab, screen: Screen, selector: Str) -> Bool {
@@ -104,6 +105,7 @@ fn open_scene_by(opening: Opening, screen: Screen) -> BrowserTab {
     drain(tab)
   }
 
+  if opening == :other_tab { tab.click("Above") }
   tab.scroll_by(css("#gauge-prism"), 0, 2000)
   match opening {
     :next_round | :next_scene => tab.press("enter")
@@ -118,11 +120,13 @@ fn open_scene_by(opening: Opening, screen: Screen) -> BrowserTab {
   tab
 }
 
-test "however a scene comes to show, it opens in view" {
+test "however a scene comes to show, it opens in view, and the arrow keys work at once" {
   set_time_limit(10m)
   screen = Screen { width: 667, height: 320, is_touch: true }
   tab = open_scene_by(Opening.all[each(0..7)], screen)
   expect tab.is_disabled("Lock in and drain") and out_of_view(tab, screen) == ""
+  tab.press("right")
+  expect is_drawn_at(tab, ".crosshair", right_of_middle) and out_of_view(tab, screen) == ""
 }
 
 // A browser gives the picture a touch that only comes near it.
@@ -192,8 +196,6 @@ test "in any window, the longest verdict leaves room for the picture and the but
   expect prompt(tab)[0] == "About the right amount, but wide" and out_of_view(tab, screen) == ""
 }
 
-const right_of_middle = Spot { x: 401, y: 300 }
-
 test "the arrow keys work as soon as the page opens, and after starting over" {
   set_time_limit(10m)
   (width, height) = each((1280, 800), (853, 600))
@@ -211,4 +213,28 @@ test "the arrow keys work as soon as the page opens, and after starting over" {
   expect tab.count(css(".crosshair")) == 0
   tab.press("right")
   expect is_drawn_at(tab, ".crosshair", right_of_middle) and out_of_view(tab, screen) == ""
+}
+
+test "a dialog or a menu keeps its keys when another tab moves the flight on, and so does the slider" {
+  set_time_limit(10m)
+  tab = open_game(seed: 77)
+  tab.click(css("#gauge-tank button"))
+  tab.store(:local, "scorebook", `{"seed":1,"shots":[]}`)
+  wait(50ms)
+  tab.press("down")
+  expect tab.value("Thing") == "cherry" and tab.count(css(".crosshair")) == 0
+  tab.click("Cancel")
+
+  practice(tab)
+  tab.focus("Refill with")
+  tab.store(:local, "scorebook", `{"seed":77,"shots":[]}`)
+  wait(50ms)
+  for _ in 0..2 { tab.press("up") }
+  expect tab.value("Refill with") == "curacao" and tab.count(css(".crosshair")) == 0
+
+  mark(tab, middle)
+  drain(tab)
+  tab.focus("Pour it back")
+  for _ in 0..2 { tab.press("right") }
+  expect tab.value("Pour it back") == "2" and tab.is_focused("Pour it back")
 }
