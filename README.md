@@ -14,7 +14,7 @@ Should **Refill with** offer liquids that a flight wouldn't deal? The ticket say
 
 ## How to play
 
-1. Click, tap or drag in the picture to place your mark. The arrow keys move it a pixel at a time, and go further when held or with Shift.
+1. Click, tap or drag in the picture to place your mark. The arrow keys move it a pixel at a time, and go further when held or with Shift. The picture takes the keys as each scene shows, unless a dialog is open.
 2. Choose **Lock in and drain**, or press Enter.
 3. See the light from the side or from above, pour the liquid back, or point anywhere in the picture to trace that spot's light. The arrow keys move that spot too.
 

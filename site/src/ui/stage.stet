@@ -56,8 +56,15 @@ view Prompt(round: Round) {
     Window.focus("board")
   }
 
+  // Leaving a drill by keyboard puts the focus here, where Enter can't lock a mark in.
+  fn pass_on_arrows(event: KeyEvent) {
+    if not event.key.starts_with("Arrow") { return }
+    press_key(event)
+    Window.focus("board")
+  }
+
   <header>
-    <div id="prompt" class="prompt" role="status" tabindex="-1">
+    <div id="prompt" class="prompt" role="status" tabindex="-1" on.keydown={pass_on_arrows(event)}>
       if game.stage == :draining {
         <h2>"Draining…"</h2>
         <p>"The {round.puzzle.scene.target.thing.label} stays put. Only its image moves."</p>
@@ -127,7 +134,7 @@ view Board(round: Round) {
     id="board"
     class.aiming={game.stage == :aiming}
     tabindex="0"
-    autofocus={practice.is_on}
+    autofocus={game.stage == :aiming}
     role="application"
     aria-label={
       if round.mark is :final(_) {
