@@ -43,7 +43,7 @@ test "a scene that's refilled before it's marked is judged in that liquid, and t
 
   next_scene(tab)
   expect prompt(tab)[1] == "One coin lies in a tank of honey." and tab.value(menu) == "honey"
-  expect offered(tab) == "blue syrup, rose syrup, honey"
+  expect offered(tab) == "blue syrup, rose syrup, honey, water over blue syrup"
 }
 
 test "the menu lists all nine liquids, and grays out those that would make this scene unfair" {

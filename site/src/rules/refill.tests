@@ -36,3 +36,11 @@ test "a liquid that would leave nothing to correct isn't fit, and some scenes ta
     == [:mint, :curacao, :rose, :honey, :water_on_mint]
   expect fit_drinks(deal_practice(choice, 1, 3).scene) == Drink.all
 }
+
+// In water over mint cordial, the fifth scene shows two coins that touch. One is 9 mm from the
+// truth.
+test "a refill is checked against each of two images that touch" {
+  set_time_limit(2m)
+  scene = deal_practice(Choice { shape: :tank, thing: :coin, drink: :honey }, 1, 4).scene
+  expect fit_drinks(scene) == [:mint, :curacao, :rose, :honey]
+}

@@ -104,10 +104,11 @@ test "the longest names fit a phone's summary, and the last scene's refill isn't
   tab.resize(340, 700)
   practice(tab)
   drinks: List<Drink> = [
-    :water_on_mint, :curacao, :water_on_mint, :water_on_curacao, :water_on_mint, :water_on_rose,
+    :water_on_mint, :curacao, :water_on_mint, :water_on_curacao, :mint, :water_on_rose,
   ]
   _ = play(tab, 1, drinks, List.filled(6, 200), 6)
-  expect column(tab, 2)[4..] == ["water over mint cordial", "water over rose syrup"]
+  expect column(tab, 2)[2..]
+    == ["water over mint cordial", "water over blue syrup", "mint cordial", "water over rose syrup"]
   check_summary_fits(tab)
 
   tab.click("Again")
