@@ -8,10 +8,6 @@ A game about refraction. A straw, a cherry, a coin or a marble is in or behind a
 
 It's written in Stet, whose pages are experimental. It has only been tried in Chromium.
 
-## An open question
-
-Should **Refill with** offer liquids that a flight wouldn't deal? The ticket says that it "offers others", and not which. A drill's scenes have to pass a flight's checks, and about a third of refills don't, so those are grayed out. Some would hide the target altogether. Others only leave its image under 14 mm from the truth, which rules out water in three of the six scenes of the ticket's drill. Those could be allowed, if a drill may ask an easier question than a flight.
-
 ## How to play
 
 1. Click, tap or drag in the picture to place your mark. The arrow keys move it a pixel at a time, and go further when held or with Shift. The picture takes the keys as each scene shows, unless a dialog is open.
@@ -56,7 +52,8 @@ Each gauge's **Practice** button asks for a thing and a liquid, and starts a *dr
 Until a drill's mark is final, the **Refill with** menu under the picture shows the scene's liquid, and lists the nine that **Practice** has. Flights have no such menu.
 
 - Picking one refills the vessel to the same level, with water over a syrup taking the upper half. Nothing else in the scene moves. The picture, the diagram, the words and the sentence about reflections follow.
-- A liquid is grayed out if the scene wouldn't be fit to deal in it, as when the target would be hidden, smeared, or too near where it seems. In a few scenes, that's all of the others. They're tried just after the scene appears, and are all gray for that moment.
+- A liquid is grayed out if the scene wouldn't be fit to deal in it, as when the target would be hidden, smeared, or too near where it seems. That's because a drill's marks are judged as a flight's are. In a few scenes, all of the others are gray. They're tried just after the scene appears, and are all gray for that moment.
+- A teacher who wants to compare water with a syrup does best to start with water. It shifts things least, so it's often grayed out in a scene that was dealt for a syrup.
 - The mark stays where it is, and isn't final. The choice of image is dropped. Picking the liquid that's already there changes nothing.
 - Refilling isn't a hint. A hint that was taken stays, and its line starts from the image that's now aimed from.
 - The mark is judged and explained in the liquid that's there when it's locked in, and **Pour it back** pours that one. **Next scene** and **Again** use the liquid that the drill began with.
@@ -64,7 +61,7 @@ Until a drill's mark is final, the **Refill with** menu under the picture shows 
 
 ## The rules that it keeps
 
-`stet prove` checks the proofs. They cover the game's rules. That a click or a key reaches the right rule, and that the page then shows its answer, is only tested. That goes for every verdict, ring and figure on the screen. Most proofs also say nothing about code that crashes or never ends. REVIEWS.md lists the known bugs.
+`stet prove` checks the proofs. They cover the game's rules. That a click or a key reaches the right rule, and that the page then shows its answer, is only tested. That goes for every verdict, ring and figure on the screen. Most proofs also say nothing about code that crashes or never ends. REVIEWS.md lists what reviews have found, and what's still open.
 
 ### The picture and the explanatory rays use the same refraction calculation
 
@@ -103,6 +100,12 @@ Both get their paths from `trace` in light/optics.stet. The compiler checks that
 - **Proved:** the image never changes the points.
 - **Only tested:** finding the images, telling apart those that touch, where a joined one is ringed, and listing the largest first. The proofs above are about the images that were found. A test looks at 72 rounds a pixel at a time, for a view that has no ring or has two. The ring is drawn from the image and the mark alone, so it gives away nothing of the truth.
 
+### Scrolling never moves your mark, and locking in never scrolls the verdict away
+
+- **Only tested:** in Chromium, with an emulated touch screen and no real phone. The tests swipe from 2 to 12 pixels beside the picture and turn the wheel over it. They lock in by pointer and by key in ten sizes of window, and look at 35 sizes of sideways screen.
+- **Only tested:** that a scene opens in view and takes the arrow keys, in each of the ways that one can come to show, and that a dialog, the menu and the slider keep their keys.
+- **Not kept:** that every swipe beside the picture scrolls. The browser gives the picture one that starts within a few pixels of it, and then nothing moves at all.
+
 ### No failed save lets a revealed round take a second mark
 
 - **Only tested:** in Chromium, with storage that fills up before a mark, a first mark or a start over, and then a reload or a second tab.
@@ -124,7 +127,7 @@ Both get their paths from `trace` in light/optics.stet. The compiler checks that
 ### Practice leaves the flight alone
 
 - **Proved:** a flight's mark is never locked in while a drill is on. Marking, choosing an image, draining and pouring back in a drill leave the flight's round as it was. The compiler checks that only locking in a flight's mark adds to the score or reveals its round, and that a drill doesn't use the flights' dealer.
-- **Only tested:** that a drill's scenes differ from each other and from a flight's, even with the same seed, and that a seed deals the flights that it always has.
+- **Only tested:** that a drill's scenes differ from each other and from a flight's, even with the same seed, and that one seed's flights stay as they've been dealt.
 - **Only tested:** that going back shows the round as it was, or moves on with another tab, that "Start over" is off, and that drills go on with storage full.
 
 ### A drill is what you chose, and a hinted mark never counts

@@ -1,5 +1,7 @@
 # Reviews
 
+Bugs 1, 2 and 3 are fixed, and so are locking in that scrolled the verdict away and the arrow keys on opening. The owner has decided that water stays grayed out where it fails a scene's checks. The other questions are still open. Some of the seeds below now deal other scenes.
+
 ## 2027-01-08, of dbc18b0
 
 Two bugs. Neither loses a score or gives wrong points.
