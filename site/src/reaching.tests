@@ -146,7 +146,12 @@ test "no swipe that starts outside the picture moves the mark, and nor does the 
     }
   }
 
-  tab.scroll_by(css("#marks"), 0, 100)
+  // The wheel turns once with the mouse's button still down, and once after it's let go.
+  tab.point_at(css("#marks"), middle.x, middle.y)
+  tab.pointer_down()
+  tab.scroll_by(css("#marks"), 0, 40)
+  tab.pointer_up()
+  tab.scroll_by(css("#marks"), 0, 40)
   expect tab.bounding_box(css("html")).y < 0.0 and is_drawn_at(tab, ".crosshair", middle)
 }
 
