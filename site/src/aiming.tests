@@ -1,15 +1,14 @@
 // Which image a mark is judged from, in rounds that have several.
 import test_tabs { css, wait }
 
+import ./known {
+  among_the_three, corrected, high_tip, largest_image, low_tip, middling_image, past_truth,
+  puzzle_for, smallest_image, wide_of_cherry,
+}
 import ./light/camera { Spot }
-import ./playing { drag_mark, drain, is_drawn_at, mark, open_game, open_round, prompt, puzzle_for }
+import ./playing { drag_mark, drain, is_drawn_at, mark, open_game, open_round, prompt }
 
 with test_tabs
-
-// The first round of seed 77 shows the straw's tip twice, on opposite sides of the truth.
-const low_tip = Spot { x: 342, y: 418 }
-const high_tip = Spot { x: 353, y: 310 }
-const past_truth = Spot { x: 362, y: 352 }
 
 test "a mark that is dragged from an image to well past the truth is too much" {
   set_time_limit(2m)
@@ -65,7 +64,7 @@ test "a press on a second image replaces the choice, and the next round starts w
   tab.click("Next round")
   wait(50ms)
   mark(tab, Spot { x: 270, y: 430 })
-  expect is_drawn_at(tab, ".ring.aiming-from", Spot { x: 298, y: 404 })
+  expect is_drawn_at(tab, ".ring.aiming-from", smallest_image)
 }
 
 test "whichever image a player starts from, they are told how far they went from that one" {
@@ -77,7 +76,7 @@ test "whichever image a player starts from, they are told how far they went from
   unplayed = tab.stored(:local, "scorebook")
   expect puzzle.images.size > 1
   for image in puzzle.images {
-    drag_mark(tab, image, image.moved((truth.x - image.x) * 1.5, (truth.y - image.y) * 1.5))
+    drag_mark(tab, image, corrected(image, truth, 150))
     tab.click("Lock in and drain")
     expect is_drawn_at(tab, ".ring.seemed", image)
     expect tab.has_text(css(".story"), "You allowed for 150% of that.")
@@ -86,24 +85,18 @@ test "whichever image a player starts from, they are told how far they went from
   }
 }
 
-// The second round shows its target three times.
-const largest = Spot { x: 402, y: 406 }
-const middling = Spot { x: 367, y: 326 }
-const smallest = Spot { x: 298, y: 404 }
-const among_them = Spot { x: 350, y: 356 }
-
 test "the button and N go round the images, until the mark is final" {
   set_time_limit(2m)
   tab = open_round(1, seed: 77)
-  mark(tab, among_them)
-  expect is_drawn_at(tab, ".ring.aiming-from", middling)
+  mark(tab, among_the_three)
+  expect is_drawn_at(tab, ".ring.aiming-from", middling_image)
   tab.click("Other image")
-  expect is_drawn_at(tab, ".ring.aiming-from", smallest)
+  expect is_drawn_at(tab, ".ring.aiming-from", smallest_image)
   for (key, image) in [
-    ("n", largest),
-    ("n", middling),
-    ("ctrl+n", middling),
-    ("shift+n", smallest),
+    ("n", largest_image),
+    ("n", middling_image),
+    ("ctrl+n", middling_image),
+    ("shift+n", smallest_image),
   ] {
     tab.press(key)
     expect is_drawn_at(tab, ".ring.aiming-from", image)
@@ -112,8 +105,8 @@ test "the button and N go round the images, until the mark is final" {
   tab.press("n")
   drain(tab)
   tab.press("n")
-  mark(tab, middling)
-  expect is_drawn_at(tab, ".ring.seemed", largest) and not tab.is_visible("Other image")
+  mark(tab, middling_image)
+  expect is_drawn_at(tab, ".ring.seemed", largest_image) and not tab.is_visible("Other image")
   expect prompt(tab) == ["You corrected too much", "Off by 10 mm, for 50 points."]
   expect tab.texts(css("#gauge-tank .reading")) == ["149%, too much"]
 }
@@ -121,26 +114,26 @@ test "the button and N go round the images, until the mark is final" {
 test "the arrow keys can take the mark onto another image, and the choice stays" {
   set_time_limit(2m)
   tab = open_round(1, seed: 77)
-  mark(tab, among_them)
+  mark(tab, among_the_three)
   tab.click("Other image")
   for key in ["shift+right", "shift+up"] + ["left"].repeat(3) + ["up"].repeat(10) { tab.press(key) }
-  expect is_drawn_at(tab, ".crosshair", middling)
-  expect is_drawn_at(tab, ".ring.aiming-from", smallest)
+  expect is_drawn_at(tab, ".crosshair", middling_image)
+  expect is_drawn_at(tab, ".ring.aiming-from", smallest_image)
 }
 
 test "Enter on the button chooses again and again, and never locks the mark in" {
   set_time_limit(2m)
   tab = open_round(1, seed: 77)
-  mark(tab, among_them)
+  mark(tab, among_the_three)
   tab.press_in("Other image", "enter")
   tab.press("enter")
-  expect is_drawn_at(tab, ".ring.aiming-from", largest)
+  expect is_drawn_at(tab, ".ring.aiming-from", largest_image)
 }
 
 test "a round with one image has no ring to aim from, and no other image to choose" {
   set_time_limit(2m)
   tab = open_round(2, seed: 77)
-  mark(tab, Spot { x: 385, y: 385 })
+  mark(tab, wide_of_cherry)
   tab.press("n")
   expect tab.count(css("#marks > *")) == 1 and tab.count(css(".crosshair")) == 1
   expect not tab.is_visible("Other image")
@@ -152,7 +145,7 @@ test "a round that shows a reflection says so, until the mark is final" {
   (number, is_mirrored) = each((0, true), (1, true), (2, false), (3, false))
   tab = open_round(number, seed: 77)
   expect tab.is_visible(note) == is_mirrored
-  mark(tab, among_them)
+  mark(tab, among_the_three)
   expect tab.is_visible(note) == is_mirrored
   tab.click("Lock in and drain")
   expect not tab.is_visible(note)
@@ -175,7 +168,8 @@ test "a coin that the rim crosses is one image, with one verdict" {
   expect tab.has_text(css(".story"), "You allowed for {percent}% of that.")
 }
 
-// In round 8 of seed 12, the tip that's seen through the water touches the one through the syrup.
+// In the eighth round of seed 12, the tip that's seen through the water touches the one through the
+// syrup.
 const upper_tip = Spot { x: 389, y: 397 }
 const lower_tip = Spot { x: 396, y: 420 }
 

@@ -1,7 +1,8 @@
 import test_tabs { BrowserTab, css, open_blank_tab, wait }
 
+import ./known { first_image, first_truth }
 import ./light/camera { Spot }
-import ./playing { drain, first_image, first_truth, is_drawn_at, mark, open_game, prompt }
+import ./playing { drain, is_drawn_at, mark, open_game, prompt }
 
 with test_tabs
 

@@ -4,18 +4,8 @@ import test_tabs { BrowserTab, css, open_blank_tab, wait }
 
 import ./light/camera { Spot }
 import ./light/vessel { Shape }
-import ./rules/choice { Choice }
-import ./rules/deal { Ticket }
-import ./rules/puzzle { Puzzle }
 import ./rules/shot { Shot }
 import ./ui/seeds { Seeds }
-
-// In the first round the eye is at (0.598, 22.690, 26.620), looking down by 32.5°, and the straw's
-// tip is at (-2.099, 1.150, -0.902). That's 34.79 cm ahead, where a pixel covers 0.3865 mm.
-pub const first_truth = Spot { x: 330, y: 387 }
-pub const first_image = Spot { x: 296, y: 417 }
-
-pub fn puzzle_for(number: Size, seed: Int = 1) -> Puzzle { deal.deal(Ticket { seed, number }) }
 
 pub data Screen { width: Int, height: Int, is_touch: Bool = false }
 
@@ -82,8 +72,6 @@ pub CountedSeeds is Seeds {
     @count
   }
 }
-
-pub const coin_in_honey = Choice { shape: :tank, thing: :coin, drink: :honey }
 
 pub fn practice(tab: BrowserTab, shape: Shape = :tank, thing: Str = "coin", liquid: Str = "honey") {
   tab.click(css("#gauge-{shape.name} button"))

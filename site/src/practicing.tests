@@ -1,19 +1,17 @@
 // Starting a drill, playing it, and going back to the flight.
 import test_tabs { css, open_tab, wait }
 
+import ./known { coin_in_honey, low_tip, past_truth }
 import ./light/camera { Spot, middle }
 import ./light/vessel { Shape }
 import ./playing {
-  CountedSeeds, coin_in_honey, drain, end_of_way, go_back, is_drawn_at, mark, next_scene, open_game,
-  open_round, practice, progress, prompt, readings,
+  CountedSeeds, drain, end_of_way, go_back, is_drawn_at, mark, next_scene, open_game, open_round,
+  practice, progress, prompt, readings,
 }
 import ./rules/deal { deal_practice }
 import ./ui/seeds { Seeds }
 
 with test_tabs, Seeds = CountedSeeds {}
-
-const low_tip = Spot { x: 342, y: 418 }
-const past_truth = Spot { x: 362, y: 352 }
 
 test "a drill leaves the score alone, and going back returns the mark and its image" {
   set_time_limit(10m)

@@ -1,6 +1,7 @@
 // What's in view on each size of screen, and what scrolling and the keys do there.
 import test_tabs { BrowserTab, css, wait }
 
+import ./known { high_tip, near_first_coin }
 import ./light/camera { Spot, middle }
 import ./playing {
   CountedSeeds, Screen, drain, is_drawn_at, mark, open_game, practice, prompt, refill_with,
@@ -47,15 +48,14 @@ test "a drill can be played on a phone that's held sideways" {
   tab = open_game(seed: 77, screen: screen)
   practice(tab)
   expect out_of_view(tab, screen) == ""
-  spot = Spot { x: 285, y: 375 }
-  tap_at(tab, spot)
+  tap_at(tab, near_first_coin)
 
   picture = tab.bounding_box(css("#picture"))
   (beside, low) = (picture.x + picture.width + 60.0, F64(height) - 20.0)
   for _ in 0..4 { swipe(tab, beside, low, 20) }
   expect is_in_view(tab, screen, "#gauge-prism")
   for _ in 0..4 { swipe(tab, beside, 20, low) }
-  expect out_of_view(tab, screen) == "" and is_drawn_at(tab, ".crosshair", spot)
+  expect out_of_view(tab, screen) == "" and is_drawn_at(tab, ".crosshair", near_first_coin)
 
   refill_with(tab, "mint cordial")
   tab.tap("Lock in and drain")
@@ -195,7 +195,7 @@ test "in any window, the longest verdict leaves room for the picture and the but
   (width, height) = each((320, 480), (601, 481), (901, 481), (667, 320))
   screen = Screen { width, height, is_touch: true }
   tab = open_game(seed: 77, screen: screen)
-  mark(tab, Spot { x: 353, y: 310 })
+  mark(tab, high_tip)
   mark(tab, Spot { x: 420, y: 372 })
   drain(tab)
   expect prompt(tab)[0] == "About the right amount, but wide" and out_of_view(tab, screen) == ""

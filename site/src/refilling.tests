@@ -2,11 +2,14 @@
 import test_tabs { BrowserTab, css, wait }
 
 import ./diagram/projection { Projection, Vantage, diagram_width }
+import ./known {
+  above_fourth_coin, coin_in_honey, fourth_coin, near_first_coin, top_image_in_water,
+}
 import ./light/camera { Spot, middle }
 import ./light/space { up }
 import ./playing {
-  CountedSeeds, coin_in_honey, drain, end_of_way, is_drawn_at, mark, next_scene, open_game,
-  practice, progress, prompt, refill_with,
+  CountedSeeds, drain, end_of_way, is_drawn_at, mark, next_scene, open_game, practice, progress,
+  prompt, refill_with,
 }
 import ./rules/choice { Drink }
 import ./rules/deal { deal_practice }
@@ -31,7 +34,7 @@ test "a scene that's refilled before it's marked is judged in that liquid, and t
   expect progress(tab) == ["Practice 1 of 6"] and tab.count(css("#marks > *")) == 0
   expect tab.has_text(css(".story"), "1.38 times slower in mint cordial")
 
-  mark(tab, Spot { x: 285, y: 375 })
+  mark(tab, near_first_coin)
   expect is_drawn_at(tab, ".aiming-from", Spot { x: 273, y: 392 })
   tab.click("Lock in and drain")
   expect not tab.is_visible(menu)
@@ -118,9 +121,6 @@ fn fourth_in(drink: Drink) -> Puzzle {
     else panic("all nine are fit")
 }
 
-const truth = Spot { x: 435, y: 390 }
-const near_truth = Spot { x: 435, y: 380 }
-
 test "a mark is judged and explained in the last refill, and that's what is poured back" {
   set_time_limit(20m)
   (liquids, drink, headline, shift, percent) = each(
@@ -129,12 +129,12 @@ test "a mark is judged and explained in the last refill, and that's what is pour
     (["water", "honey"], :honey, "Nicely corrected", 30, 86),
   )
   tab = open_fourth_scene()
-  mark(tab, near_truth)
+  mark(tab, above_fourth_coin)
 
   // No time passes between the last pick and locking in.
   for liquid in liquids { tab.type(menu, liquid) }
   drain(tab)
-  expect prompt(tab) == [headline, "Off by 4 mm."] and is_drawn_at(tab, ".ring.truth", truth)
+  expect prompt(tab) == [headline, "Off by 4 mm."] and is_drawn_at(tab, ".ring.truth", fourth_coin)
   expect tab.has_text(css(".story"), "from {drink.name} into air")
   expect tab.has_text(css(".story"), "seemed {shift} mm higher. You allowed for {percent}% of")
 
@@ -146,16 +146,17 @@ test "a mark is judged and explained in the last refill, and that's what is pour
 test "a refill keeps the mark and a hint, and drops the choice of image unless nothing changed" {
   set_time_limit(20m)
   note = "The glass also mirrors it. You can't aim from a reflection."
-  (side_image, top_image) = (Spot { x: 501, y: 433 }, Spot { x: 435, y: 333 })
+  side_image = Spot { x: 501, y: 433 }
   tab = open_fourth_scene()
   mark(tab, side_image)
-  mark(tab, near_truth)
+  mark(tab, above_fourth_coin)
   refill_with(tab, "honey")
   expect is_drawn_at(tab, ".aiming-from", side_image) and not tab.is_visible(note)
 
   tab.click(menu)
   refill_with(tab, "water")
-  expect is_drawn_at(tab, ".crosshair", near_truth) and is_drawn_at(tab, ".aiming-from", top_image)
+  expect is_drawn_at(tab, ".crosshair", above_fourth_coin)
+    and is_drawn_at(tab, ".aiming-from", top_image_in_water)
   expect tab.is_visible(note) and tab.count(css(".way, .ring.seemed, .ring.truth")) == 0
   tab.press("n")
   expect is_drawn_at(tab, ".aiming-from", Spot { x: 490, y: 426 })
@@ -165,13 +166,13 @@ test "a refill keeps the mark and a hint, and drops the choice of image unless n
   expect end_of_way(tab, 1) == Spot { x: 435, y: 321 } and not tab.is_visible(note)
   refill_with(tab, "water")
   end = end_of_way(tab, 2)
-  expect end_of_way(tab, 1) == top_image
-  expect (top_image.distance_to(truth) + truth.distance_to(end)).is_near(
-    top_image.distance_to(end),
+  expect end_of_way(tab, 1) == top_image_in_water
+  expect (top_image_in_water.distance_to(fourth_coin) + fourth_coin.distance_to(end)).is_near(
+    top_image_in_water.distance_to(end),
     0.01,
   )
 
-  mark(tab, truth)
+  mark(tab, fourth_coin)
   drain(tab)
   expect prompt(tab)[1] == "Off by 0 mm, with a hint."
 }

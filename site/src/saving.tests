@@ -1,15 +1,15 @@
 // What happens when the score can't be saved.
 import test_tabs { BrowserTab, css, open_tab, wait }
 
+import ./known { first_truth, low_tip, past_truth, puzzle_for }
 import ./light/camera { Spot }
 import ./playing {
-  drain, first_truth, go_back, is_drawn_at, mark, open_first_visit, open_round, open_game, practice,
-  progress, prompt, puzzle_for,
+  drain, go_back, is_drawn_at, mark, open_first_visit, open_game, open_round, practice, progress,
+  prompt,
 }
 
 with test_tabs
 
-const tip = Spot { x: 342, y: 418 }
 const no_marks = `{"seed":77,"shots":[]}`
 
 fn gives_nothing_away(tab: BrowserTab) -> Bool {
@@ -25,10 +25,10 @@ test "a mark that can't be saved isn't final, until there's room for it" {
   for is_reloaded in [false, true] {
     if is_reloaded { tab.reload() }
     wait(50ms)
-    mark(tab, tip)
+    mark(tab, low_tip)
     always(() => gives_nothing_away(tab), () => drain(tab))
     expect tab.has_text(css(".stage [role=alert]"), "couldn't be saved")
-    expect is_drawn_at(tab, ".crosshair", tip) and tab.stored(:local, "scorebook") == no_marks
+    expect is_drawn_at(tab, ".crosshair", low_tip) and tab.stored(:local, "scorebook") == no_marks
   }
 
   tab.set_storage_full(false)
@@ -45,7 +45,7 @@ fn is_refused(tab: BrowserTab) -> Bool {
 }
 
 fn lock_in(tab: BrowserTab) {
-  mark(tab, tip)
+  mark(tab, low_tip)
   tab.click("Lock in and drain")
 }
 
@@ -61,7 +61,7 @@ test "a refused mark keeps its image, and can still be moved" {
   tab.set_storage_full(true)
   lock_in(tab)
   expect is_refused(tab)
-  mark(tab, Spot { x: 362, y: 352 })
+  mark(tab, past_truth)
   tab.set_storage_full(false)
   tab.press("enter")
   expect tab.stored(:local, "scorebook")
@@ -143,20 +143,20 @@ test "playing without saving keeps a score of its own, even once there's room, u
 
   tab.reload()
   wait(50ms)
-  mark(tab, tip.moved(5, 5))
-  expect is_drawn_at(tab, ".ring.aiming-from", tip) and not tab.is_visible("Not saved")
+  mark(tab, low_tip.moved(5, 5))
+  expect is_drawn_at(tab, ".ring.aiming-from", low_tip) and not tab.is_visible("Not saved")
 }
 
 test "other tabs don't disturb a game that isn't being saved, and it doesn't disturb them" {
   set_time_limit(3m)
   tab = open_without_saving()
   tab.set_storage_full(false)
-  mark(tab, tip)
+  mark(tab, low_tip)
   other = open_tab("/")
   wait(50ms)
   lock_in(other)
   wait(50ms)
-  expect progress(tab) == ["Round 1 of 8", "0 points"] and is_drawn_at(tab, ".crosshair", tip)
+  expect progress(tab) == ["Round 1 of 8", "0 points"] and is_drawn_at(tab, ".crosshair", low_tip)
 
   saved = tab.stored(:local, "scorebook")
   tab.click("Lock in and drain")
@@ -213,18 +213,18 @@ test "drills go on with storage full, and going back returns the refused mark, o
   tab.set_storage_full(true)
   lock_in(tab)
   practice(tab)
-  mark(tab, tip)
+  mark(tab, low_tip)
   always(() => not tab.has_text(css("body"), "be saved"), () => drain(tab))
   expect tab.is_enabled("Next scene")
   go_back(tab)
-  expect is_refused(tab) and gives_nothing_away(tab) and is_drawn_at(tab, ".crosshair", tip)
+  expect is_refused(tab) and gives_nothing_away(tab) and is_drawn_at(tab, ".crosshair", low_tip)
 
   tab.click("Play without saving")
   wait(50ms)
   points = play(tab)
   verdict = prompt(tab)
   practice(tab)
-  mark(tab, tip)
+  mark(tab, low_tip)
   drain(tab)
   go_back(tab)
   expect prompt(tab) == verdict and tab.is_visible("Not saved") and tab.count(css(".dot")) == 1
@@ -238,8 +238,8 @@ test "a reload ends a drill, whether or not the game is being saved" {
   lock_in(tab)
   tab.reload()
   wait(50ms)
-  mark(tab, tip.moved(5, 5))
-  expect gives_nothing_away(tab) and is_drawn_at(tab, ".ring.aiming-from", tip)
+  mark(tab, low_tip.moved(5, 5))
+  expect gives_nothing_away(tab) and is_drawn_at(tab, ".ring.aiming-from", low_tip)
   expect tab.stored(:local, "scorebook") == no_marks
 }
 

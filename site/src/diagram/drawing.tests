@@ -1,8 +1,9 @@
 import test_tabs { css, wait }
 
+import ../known { puzzle_for, wide_of_cherry }
 import ../light/target { Thing }
 import ../light/vessel { Shape }
-import ../playing { drain, mark, open_round, puzzle_for }
+import ../playing { drain, mark, open_round }
 import ../rules/choice { Choice, Drink, is_offered }
 import ../rules/deal { deal_practice }
 import ../rules/refill { refilled }
@@ -31,7 +32,7 @@ fn locked_in(puzzle: Puzzle, mark: Spot) -> Round {
 test "the diagram labels its scale and the eye, and no bend until the mark is final" {
   puzzle = puzzle_for(2, seed: 77)
   expect writing_on(Round(puzzle), Vantage {}).map(label => label.text) == ["5 cm", "you"]
-  expect writing_on(locked_in(puzzle, Spot { x: 385, y: 385 }), Vantage {}).size == 4
+  expect writing_on(locked_in(puzzle, wide_of_cherry), Vantage {}).size == 4
 }
 
 fn angles_on(round: Round, vantage: Vantage) -> List<Writing> {
@@ -39,7 +40,7 @@ fn angles_on(round: Round, vantage: Vantage) -> List<Writing> {
 }
 
 test "a cherry's light is bent by 14° on its way into a tumbler, and again on its way out" {
-  round = locked_in(puzzle_for(2, seed: 77), Spot { x: 385, y: 385 })
+  round = locked_in(puzzle_for(2, seed: 77), wide_of_cherry)
   expect angles_on(round, close_from_above).map(label => label.text) == ["14°", "14°"]
 }
 
@@ -93,7 +94,7 @@ fn illegible(labels: [Writing]) -> List<Text> {
 const cherry_labels = [vec2(278.0, 158.0), vec2(60.0, 192.0), vec2(14.0, 172.0)]
 
 test "the way to the eye doesn't hide the angle of a bend that is beside it" {
-  labels = writing_on(locked_in(puzzle_for(2, seed: 77), Spot { x: 385, y: 385 }), close_from_above)
+  labels = writing_on(locked_in(puzzle_for(2, seed: 77), wide_of_cherry), close_from_above)
   expect labels.map(label => label.text) == ["5 cm", "14°", "14°", "to your eye"]
   expect illegible(labels) == []
   for i, place in cherry_labels { expect (labels[i + 1].at - place).length() < 1.0 }
@@ -102,7 +103,7 @@ test "the way to the eye doesn't hide the angle of a bend that is beside it" {
 test "the canvas has both angles and the way to the eye where they were laid out" with test_tabs {
   set_time_limit(2m)
   tab = open_round(2, seed: 77)
-  mark(tab, Spot { x: 385, y: 385 })
+  mark(tab, wide_of_cherry)
   drain(tab)
   wait(2s)
   scale = tab.bounding_box(css("#diagram")).width / diagram_width

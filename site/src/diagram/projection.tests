@@ -1,6 +1,6 @@
+import ../known { puzzle_for }
 import ../light/samples { coin_in_tank }
 import ../light/vessel { Shape }
-import ../rules/deal { Ticket }
 
 test "from the side up is up, from above the player's right is down, and further is always right" {
   expect Projection { tilt: 0 }.point(vec(1, 2, -3)) == vec2(3.0, -2.0)
@@ -17,7 +17,7 @@ test "the wide view holds the eye and the vessel, at any tilt" {
 
 test "every view holds a dealt target" {
   set_time_limit(2m)
-  scene = deal.deal(Ticket { seed: 77, number: each(0..32) }).scene
+  scene = puzzle_for(each(0..32), seed: 77).scene
   for (tilt, zoom) in [(0.0, 0.0), (0.0, 1.0), (1.0, 0.0), (1.0, 1.0)] {
     point = Projection.of(scene, Vantage { tilt, zoom }).point(scene.target.center)
     expect 20.0 < point.x < diagram_width - 20.0 and 20.0 < point.y < diagram_height - 20.0

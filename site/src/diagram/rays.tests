@@ -1,7 +1,7 @@
+import ../known { puzzle_for }
 import ../light/camera { middle }
 import ../light/samples { coin_in_tank }
 import ../light/space { vec }
-import ../rules/deal { Ticket }
 import ../rules/images { find_sightings, light_at }
 
 fn is_near(a: Vec, b: Vec) -> Bool { (a - b).length() < 0.01 }
@@ -20,7 +20,7 @@ test "the coin's light runs from its top to the eye, with one bend of 12.9° at 
 
 test "wherever a dealt target shows, the bends that are named account for its light's whole turn" {
   set_time_limit(2m)
-  scene = deal.deal(Ticket { seed: 77, number: each(0..32) }).scene
+  scene = puzzle_for(each(0..32), seed: 77).scene
   for spot in find_sightings(scene) {
     path = light_at(scene, spot)
     turn = degrees_between(path.legs[0].ray.direction, path.last().ray.direction)

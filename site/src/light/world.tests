@@ -1,6 +1,6 @@
 // Checks traced light against a plain model of the glassware. The model calls none of the tracer's
 // geometry and has its own measurements, so that a slip in either shows up as a difference.
-import ../rules/deal { Ticket }
+import ../known { puzzle_for }
 import ./camera { Spot }
 import ./optics { Leg, trace }
 import ./space { up, vec }
@@ -102,7 +102,7 @@ fn check_path(scene: Scene, fill: F64, legs: [Leg]) {
 
 test "in each round of a flight, at any level, light goes where a plain model says" {
   set_time_limit(2m)
-  puzzle = deal.deal(Ticket { seed: 77, number: each(0..8) })
+  puzzle = puzzle_for(each(0..8), seed: 77)
   scene = puzzle.scene
   grid = List.filled_by(60 * 45, i => Spot { x: F64(i % 60) * 13.5, y: F64(i / 60) * 13.5 })
   for fill in [1.0, 0.37, 0.0] {

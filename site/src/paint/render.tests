@@ -1,8 +1,8 @@
+import ../known { puzzle_for }
 import ../light/camera { middle }
 import ../light/samples { coin_in_tank }
 import ../light/space { vec }
 import ../light/target { Thing }
-import ../rules/deal { Ticket }
 import ../rules/images { light_at }
 
 // Reads a draft's pixel at a spot in the picture's lower right quarter.
@@ -55,7 +55,7 @@ fn is_painted_near(scene: Scene, fill: F64, spot: Spot) -> Bool {
 
 test "a dealt target keeps its own color at each image, and at the answer once it's drained" {
   set_time_limit(2m)
-  puzzle = deal.deal(Ticket { seed: 77, number: each(0..64) })
+  puzzle = puzzle_for(each(0..64), seed: 77)
   for image in puzzle.images { expect is_painted_near(puzzle.scene, 1, image) }
   expect is_painted_near(puzzle.scene, 0, puzzle.truth())
 }

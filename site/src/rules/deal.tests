@@ -121,8 +121,9 @@ test "a round is said to show a reflection only if that's more than a sliver" {
     == [true, true, false, false, true, true, true, false]
 }
 
-// These were read from the program as it was before it had drills.
-test "a seed deals the flights that it always has" {
+// These were read from the program, so they show only that nothing has changed. Other seeds' scenes
+// have changed whenever the checks on a scene did.
+test "the second flight of seed 77 keeps its liquids, its things and its answers" {
   set_time_limit(2m)
   rounds = List.filled_by(8, place => deal(Ticket { seed: 77, number: 8 + place }))
   expect rounds.map(puzzle => {

@@ -1,6 +1,5 @@
+import ../known { above_fourth_coin, coin_in_honey, top_image_in_water }
 import ./shot { Correction }
-
-const coin_in_honey = Choice { shape: :tank, thing: :coin, drink: :honey }
 
 test "a drill is six different scenes, each of which takes one final mark" {
   var drill = Drill(coin_in_honey, 5)
@@ -56,7 +55,7 @@ test "the way runs from each image, through the truth, and well on to the pictur
   }
 }
 
-// The ticket's drill, at its fourth scene, which is fit to play in every drink.
+// This scene is fit to play in every drink.
 fn fourth_scene() -> Drill {
   var drill = Drill(coin_in_honey, 1)
   for _ in 0..3 {
@@ -68,15 +67,13 @@ fn fourth_scene() -> Drill {
   drill
 }
 
-const under_truth = Spot { x: 435, y: 380 }
-
 test "a mark is judged in the last refill, which is final with it and lasts for that scene alone" {
   (refills, drink, correction) =
     each((List<Drink>(), Drink.honey, 86), ([:water], :water, 83), ([:water, :honey], :honey, 86))
   var drill = fourth_scene()
-  drill.make(:place(under_truth))
+  drill.make(:place(above_fourth_coin))
   for refill in refills { drill.refill(refill) }
-  expect drill.round.mark == :placed(under_truth) and drill.commit()
+  expect drill.round.mark == :placed(above_fourth_coin) and drill.commit()
   expect drill.attempts[3]
     == Attempt { shot: Shot { shape: :tank, miss_mm: 4, correction }, drink, is_hinted: false }
 
@@ -91,11 +88,11 @@ test "a refill drops the choice of image, even one that the new liquid has too f
   var drill = fourth_scene()
   drill.refill(:water_on_honey)
   drill.make(:choose_at(drill.round.puzzle.images[3]))
-  drill.make(:place(under_truth))
+  drill.make(:place(above_fourth_coin))
   drill.refill(:water_on_honey)
   expect drill.round.choice == 3
   drill.refill(:water)
-  expect drill.round.aim()?.image == Spot { x: 435, y: 333 }
+  expect drill.round.aim()?.image == top_image_in_water
 }
 
 test "a refill that would make the scene unfit changes nothing" {

@@ -1,5 +1,5 @@
+import ../known { puzzle_for }
 import ../light/samples
-import ./deal { Ticket }
 
 fn listed(spots: [Spot]) -> Text {
   spots.map(spot => "({spot.x.to_fixed(0)}, {spot.y.to_fixed(0)})").join(" ")
@@ -9,22 +9,19 @@ fn images_found(scene: Scene) -> Text {
   listed(find_images(scene).filter(image => not image.is_reflection).map(image => image.spot))
 }
 
-// Rounds are counted from one here, as they are on the page.
-fn images_in(seed: Int, round: Size) -> Text {
-  listed(deal.deal(Ticket { seed, number: round - 1 }).images)
-}
+fn images_in(number: Size, seed: Int) -> Text { listed(puzzle_for(number, seed: seed).images) }
 
 test "a view that a rim or a corner cuts in two or three is one image, as large as all its pieces" {
   set_time_limit(2m)
-  expect images_in(52, 2) == "(393, 412) (355, 295) (303, 407)"
-  expect images_in(114, 4) == "(358, 371) (386, 261)"
+  expect images_in(1, seed: 52) == "(393, 412) (355, 295) (303, 407)"
+  expect images_in(3, seed: 114) == "(358, 371) (386, 261)"
   expect images_found(samples.marble_in_three_pieces()) == "(378, 318) (437, 411) (335, 386)"
 }
 
-// These were read from the program as it was before it counted images by their middles.
-test "a flight whose images were already counted rightly keeps its scenes and its images" {
+// These were read from the program, so they show only that nothing has changed.
+test "the first flight of seed 77 keeps its scenes and its images" {
   set_time_limit(2m)
-  expect List.filled_by(8, place => images_in(77, place + 1)) == [
+  expect List.filled_by(8, number => images_in(number, seed: 77)) == [
     "(342, 418) (353, 310)",
     "(402, 406) (367, 326) (298, 404)",
     "(452, 322)",
@@ -38,19 +35,19 @@ test "a flight whose images were already counted rightly keeps its scenes and it
 
 test "a scene isn't dealt if one of two tips that touch is too near the truth" {
   set_time_limit(2m)
-  puzzle = deal.deal(Ticket { seed: 18, number: 7 })
+  puzzle = puzzle_for(7, seed: 18)
   expect not light_at(puzzle.scene, Spot { x: 427, y: 380 }).reaches_target()
 }
 
 test "a sliver that touches an image isn't another, and nor is the far end of a stretched one" {
   set_time_limit(2m)
-  expect images_in(2, 8) == "(515, 366) (476, 284)"
-  expect images_in(11, 4) == "(460, 396) (424, 251)"
+  expect images_in(7, seed: 2) == "(515, 366) (476, 284)"
+  expect images_in(3, seed: 11) == "(460, 396) (424, 251)"
 }
 
 test "a tip is ringed at its own middle, even if a sliver that touches it is better aimed" {
   set_time_limit(2m)
-  expect images_in(6, 8) == "(368, 405) (410, 324) (485, 392)"
+  expect images_in(7, seed: 6) == "(368, 405) (410, 324) (485, 392)"
 }
 
 test "views that touch at a corner are two images, though their light passes through the same things" {
@@ -85,7 +82,7 @@ fn view_around(scene: Scene, first: Pixel) -> Set<Pixel> {
 test "in any dealt round, every view that plainly shows the target's middle has a ring of its own" {
   set_time_limit(2m)
   seed = each(0..24)
-  puzzle = deal.deal(Ticket { seed, number: each(seed % 6, 6, 7) })
+  puzzle = puzzle_for(each(seed % 6, 6, 7), seed: seed)
   (scene, center) = (puzzle.scene, puzzle.scene.target.center)
   rings = puzzle.images.map(image => (image.x.to_int_clamped(), image.y.to_int_clamped()))
   var looked_at = Set<Pixel>()

@@ -1,3 +1,4 @@
+import ../known { coin_in_honey }
 import ../light/samples { coin_in_tank }
 import ../light/vessel { Layer }
 import ./choice { Choice }
@@ -31,16 +32,15 @@ test "a liquid that would hide the cherry altogether isn't fit" {
 // syrup, and water over the other two shows the coin where it really is.
 test "a liquid that would leave nothing to correct isn't fit, and some scenes take all nine" {
   set_time_limit(2m)
-  choice = Choice { shape: :tank, thing: :coin, drink: :honey }
-  expect fit_drinks(deal_practice(choice, 1, 0).scene)
+  expect fit_drinks(deal_practice(coin_in_honey, 1, 0).scene)
     == [:mint, :curacao, :rose, :honey, :water_on_mint]
-  expect fit_drinks(deal_practice(choice, 1, 3).scene) == Drink.all
+  expect fit_drinks(deal_practice(coin_in_honey, 1, 3).scene) == Drink.all
 }
 
 // In water over mint cordial, the fifth scene shows two coins that touch. One is 9 mm from the
 // truth.
 test "a refill is checked against each of two images that touch" {
   set_time_limit(2m)
-  scene = deal_practice(Choice { shape: :tank, thing: :coin, drink: :honey }, 1, 4).scene
+  scene = deal_practice(coin_in_honey, 1, 4).scene
   expect fit_drinks(scene) == [:mint, :curacao, :rose, :honey]
 }

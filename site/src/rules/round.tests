@@ -1,6 +1,8 @@
+import ../known {
+  among_the_three, corrected, largest_image, middling_image, puzzle_for, smallest_image,
+}
 import ../light/camera { middle }
 import ../light/samples { coin_in_tank }
-import ./deal { Ticket }
 
 fn new_round() -> Round {
   Round(Puzzle.of(coin_in_tank()) else panic("the coin is in view"))
@@ -52,27 +54,28 @@ test "a choice outlasts a press on nothing, gives way to another, and is final w
 
 test "in any dealt round, a mark is judged by how far it went from the image that was pressed" {
   set_time_limit(2m)
-  puzzle = deal.deal(Ticket { seed: 77, number: each(0..32) })
+  puzzle = puzzle_for(each(0..32), seed: 77)
   truth = puzzle.truth()
   for image in puzzle.images {
     for percent in [0, 50, 100, 150, 200] {
-      share = F64(percent) / 100.0
       var round = Round(puzzle)
       round.choose_at(image)
-      round.place(image.moved((truth.x - image.x) * share, (truth.y - image.y) * share))
+      round.place(corrected(image, truth, percent))
       expect round.commit()?.correction == percent
     }
   }
 }
 
 test "the next image is the next smaller, from the nearest or the chosen one, and wraps round" {
-  var round = Round(deal.deal(Ticket { seed: 77, number: 1 }))
+  var round = Round(puzzle_for(1, seed: 77))
   round.choose_next()
-  round.place(Spot { x: 350, y: 356 })
-  for (x, y, correction) in [(367.0, 326.0, 65), (298.0, 404.0, 88), (402.0, 406.0, 149)].repeat(
-    2
-  ) {
-    expect round.aim()?.image == Spot { x, y }
+  round.place(among_the_three)
+  for (image, correction) in [
+    (middling_image, 65),
+    (smallest_image, 88),
+    (largest_image, 149),
+  ].repeat(2) {
+    expect round.aim()?.image == image
     var locked = copy round
     expect locked.commit() == Shot { shape: :tank, miss_mm: 10, correction }
     locked.choose_next()

@@ -1,7 +1,7 @@
+import ../known { puzzle_for }
 import ../light/optics { trace }
 import ../light/samples { coin_in_tank }
 import ../light/world { World }
-import ./deal { Ticket }
 import ./images { light_at }
 
 fn from_nearest(puzzle: Puzzle, mark: Spot) -> Shot {
@@ -36,7 +36,7 @@ test "a wild mark counts as 0% or 200%" {
 
 test "in any dealt round the truth is perfect, and a mark on an image allows for nothing" {
   set_time_limit(2m)
-  puzzle = deal.deal(Ticket { seed: 77, number: each(0..32) })
+  puzzle = puzzle_for(each(0..32), seed: 77)
   expect from_nearest(puzzle, puzzle.truth())
     == Shot { shape: puzzle.scene.vessel.shape, miss_mm: 0, correction: 100 }
   for image in puzzle.images {
@@ -60,7 +60,7 @@ test "a player who marks the target where it looks is told of correcting too lit
 // This looks at every seventh pixel for itself, and doesn't rely on the search for images.
 test "in any dealt round, marking what shows of the target is too little, on all but a speck of it" {
   set_time_limit(2m)
-  puzzle = deal.deal(Ticket { seed: 77, number: each(0..64) })
+  puzzle = puzzle_for(each(0..64), seed: 77)
   world = World.of(puzzle.scene, 1)
   var misjudged_pixels = 0
   for pixel in 0..800 * 600 by 7 {
@@ -75,7 +75,7 @@ test "in any dealt round, marking what shows of the target is too little, on all
 // The claim on Puzzle only has the answer somewhere on the drained target, which may be 11 mm out.
 test "in any dealt round, the drained target's middle shows within 2 mm of the scored point" {
   set_time_limit(2m)
-  puzzle = deal.deal(Ticket { seed: 77, number: each(0..64) })
+  puzzle = puzzle_for(each(0..64), seed: 77)
   center = puzzle.scene.target.center
   nearby = List.filled_by(121, i => puzzle.truth().moved(F64(i % 11 - 5), F64(i / 11 - 5)))
   expect nearby.any(spot => {

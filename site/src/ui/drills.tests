@@ -1,8 +1,9 @@
 import test_tabs { BrowserTab, css, wait }
 
+import ../known { coin_in_honey, corrected }
 import ../playing {
-  CountedSeeds, coin_in_honey, drag_mark, drain, is_drawn_at, next_scene, open_game, practice,
-  progress, prompt, refill_with,
+  CountedSeeds, drag_mark, drain, is_drawn_at, next_scene, open_game, practice, progress, prompt,
+  refill_with,
 }
 import ../rules/deal { deal_practice }
 import ../rules/puzzle { Puzzle }
@@ -28,8 +29,8 @@ fn play(tab: BrowserTab, seed: Int, drinks: [Drink], corrections: [Int], hints: 
     scene = refilled(deal_practice(coin_in_honey, seed, place).scene, drinks[place])
     puzzle = Puzzle.of(scene) else panic("the drink is on offer")
     if drinks[place] != :honey { refill_with(tab, words.name_of_drink(drinks[place].liquids)) }
-    (image, truth, share) = (puzzle.images[0], puzzle.truth(), F64(percent) / 100.0)
-    drag_mark(tab, image, image.moved((truth.x - image.x) * share, (truth.y - image.y) * share))
+    (image, truth) = (puzzle.images[0], puzzle.truth())
+    drag_mark(tab, image, corrected(image, truth, percent))
     if place < hints { tab.press("h") }
     drain(tab)
     expect is_drawn_at(tab, ".ring.truth", truth)

@@ -1,11 +1,10 @@
 import test_tabs { BrowserTab, TestColor, css, wait }
 
 import ../diagram/projection { Projection }
+import ../known { first_image, first_truth, puzzle_for }
 import ../light/camera { Spot }
 import ../light/space { Vec, vec }
-import ../playing {
-  drag_mark, drain, first_image, first_truth, is_drawn_at, mark, open_game, open_round, puzzle_for,
-}
+import ../playing { drag_mark, drain, is_drawn_at, mark, open_game, open_round }
 
 // The first round's light leaves the straw's tip, and crosses the glass at (-2.74, 4.00, 4.27).
 const tip = vec(-2.1, 1.15, -1.1)

@@ -1,8 +1,9 @@
 import test_tabs { BrowserTab, css, wait }
 
+import ../known { puzzle_for }
 import ../light/camera { Spot }
 import ../light/vessel { Shape }
-import ../playing { drain, go_back, mark, open_game, progress, prompt, puzzle_for, readings }
+import ../playing { drain, go_back, mark, open_game, progress, prompt, readings }
 import ../rules/shot { Correction, Shot }
 
 // These are worth 90, 50, 0, 75, 25, 95 and 60 points.

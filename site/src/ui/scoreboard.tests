@@ -1,6 +1,7 @@
 import test_tabs { BrowserTab, css, open_tab, wait }
 
-import ../playing { drain, first_image, first_truth, mark, open_first_visit, open_game, readings }
+import ../known { first_image, first_truth }
+import ../playing { mark, open_first_visit, open_game, readings }
 import ../rules/shot { Shot }
 
 with test_tabs

@@ -1,7 +1,8 @@
 import test_tabs { BrowserTab, TestColor, css, wait }
 
+import ../known { first_truth, puzzle_for }
 import ../light/camera { middle }
-import ../playing { drain, first_truth, is_drawn_at, mark, open_game, open_round, puzzle_for }
+import ../playing { drain, is_drawn_at, mark, open_game, open_round }
 import ../rules/shot { Aim, Shot }
 
 // The page's words, and a cut down the diagram, which any light to the eye has to cross.
