@@ -6,7 +6,10 @@ import ./known {
   puzzle_for, smallest_image, wide_of_cherry,
 }
 import ./light/camera { Spot }
-import ./playing { drag_mark, drain, is_drawn_at, mark, open_game, open_round, prompt }
+import ./playing {
+  drag_mark, drain, is_drawn_at, mark, next_round, open_game, open_round, point_at, prompt,
+  reflection_note, save_elsewhere, saved_score,
+}
 
 with test_tabs
 
@@ -33,7 +36,7 @@ test "until an image is chosen, the nearest is ringed and joined to the mark, an
   // Dragging over an image doesn't choose it.
   tab.point_at(css("#marks"), 342, 468)
   tab.pointer_down()
-  tab.point_at(css("#marks"), low_tip.x, low_tip.y)
+  point_at(tab, low_tip)
   tab.point_at(css("#marks"), 342, 378)
   tab.pointer_up()
   expect is_drawn_at(tab, ".ring.aiming-from", low_tip)
@@ -61,8 +64,7 @@ test "a press on a second image replaces the choice, and the next round starts w
   expect prompt(tab) == ["You corrected too little", "Off by 22 mm, for 0 points."]
   expect tab.texts(css("#gauge-tumbler .reading")) == ["0%, too little"]
 
-  tab.click("Next round")
-  wait(50ms)
+  next_round(tab)
   mark(tab, Spot { x: 270, y: 430 })
   expect is_drawn_at(tab, ".ring.aiming-from", smallest_image)
 }
@@ -73,15 +75,14 @@ test "whichever image a player starts from, they are told how far they went from
   puzzle = puzzle_for(number, seed: 77)
   truth = puzzle.truth()
   tab = open_round(number, seed: 77)
-  unplayed = tab.stored(:local, "scorebook")
+  unplayed = saved_score(tab)
   expect puzzle.images.size > 1
   for image in puzzle.images {
     drag_mark(tab, image, corrected(image, truth, 150))
     tab.click("Lock in and drain")
     expect is_drawn_at(tab, ".ring.seemed", image)
     expect tab.has_text(css(".story"), "You allowed for 150% of that.")
-    tab.store(:local, "scorebook", unplayed)
-    wait(50ms)
+    save_elsewhere(tab, unplayed)
   }
 }
 
@@ -141,14 +142,13 @@ test "a round with one image has no ring to aim from, and no other image to choo
 
 test "a round that shows a reflection says so, until the mark is final" {
   set_time_limit(2m)
-  note = "The glass also mirrors it. You can't aim from a reflection."
   (number, is_mirrored) = each((0, true), (1, true), (2, false), (3, false))
   tab = open_round(number, seed: 77)
-  expect tab.is_visible(note) == is_mirrored
+  expect tab.is_visible(reflection_note) == is_mirrored
   mark(tab, among_the_three)
-  expect tab.is_visible(note) == is_mirrored
+  expect tab.is_visible(reflection_note) == is_mirrored
   tab.click("Lock in and drain")
-  expect not tab.is_visible(note)
+  expect not tab.is_visible(reflection_note)
 }
 
 test "a coin that the rim crosses is one image, with one verdict" {

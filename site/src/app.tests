@@ -2,7 +2,7 @@ import test_tabs { BrowserTab, css, open_blank_tab, wait }
 
 import ./known { first_image, first_truth }
 import ./light/camera { Spot }
-import ./playing { drain, is_drawn_at, mark, open_game, prompt }
+import ./playing { drain, is_drawn_at, mark, narrow_screen, open_game, prompt }
 
 with test_tabs
 
@@ -93,8 +93,7 @@ test "a round can be played from the keyboard, and the next starts clean" {
 
 test "the page fits a phone, where a second finger takes over the mark from the first" {
   set_time_limit(2m)
-  tab = open_game()
-  tab.resize(340, 700)
+  tab = open_game(screen: narrow_screen)
   tab.finger_down(css("#marks"), 100, 100)
   tab.finger_down(css("#marks"), 400, 200, finger: 2)
   tab.finger_move(css("#marks"), 200, 300)

@@ -5,8 +5,9 @@ import ./known { coin_in_honey, low_tip, past_truth }
 import ./light/camera { Spot, middle }
 import ./light/vessel { Shape }
 import ./playing {
-  CountedSeeds, drain, end_of_way, go_back, is_drawn_at, mark, next_scene, open_game, open_round,
-  practice, progress, prompt, readings,
+  CountedSeeds, drain, end_of_way, go_back, is_drawn_at, lock_in, mark, narrow_screen, next_round,
+  next_scene, nine_liquids, no_marks, open_game, open_other_tab, open_round, practice, progress,
+  prompt, readings, save_elsewhere, saved_score,
 }
 import ./rules/deal { deal_practice }
 import ./ui/seeds { Seeds }
@@ -38,7 +39,7 @@ test "a drill leaves the score alone, and going back returns the mark and its im
   expect is_drawn_at(tab, ".crosshair", past_truth) and is_drawn_at(tab, ".aiming-from", low_tip)
   expect tab.count(css(".ring.seemed, .ring.truth, .legend .path, .level")) == 0
   expect readings(tab) == List.filled(4, "not yet tried")
-  expect tab.stored(:local, "scorebook") == `{"seed":77,"shots":[]}`
+  expect saved_score(tab) == no_marks(77)
   tab.press_in(css("#board"), "h")
   expect tab.count(css(".way")) == 0 and not tab.is_visible("Show the way")
   drain(tab)
@@ -52,7 +53,7 @@ test "going back to a finished round returns its verdict and level, and gives no
   mark(tab, past_truth)
   drain(tab)
   tab.type("Pour it back", "40")
-  saved = tab.stored(:local, "scorebook")
+  saved = saved_score(tab)
   expect tab.is_enabled("Start over")
 
   practice(tab, shape: :bowl)
@@ -68,9 +69,8 @@ test "going back to a finished round returns its verdict and level, and gives no
   expect progress(tab) == ["Round 1 of 8", "60 points"]
   expect prompt(tab)[1] == "Off by 8 mm, for 60 points." and tab.value("Pour it back") == "40"
   mark(tab, middle)
-  expect is_drawn_at(tab, ".crosshair", past_truth) and tab.stored(:local, "scorebook") == saved
-  tab.click("Next round")
-  wait(50ms)
+  expect is_drawn_at(tab, ".crosshair", past_truth) and saved_score(tab) == saved
+  next_round(tab)
   expect progress(tab) == ["Round 2 of 8", "60 points"]
 }
 
@@ -89,9 +89,7 @@ test "each gauge offers its own things and nine liquids, and canceling changes n
     tab.click(css("#gauge-{shape.name} button"))
     expect tab.is_visible("Practice the {shape.name}")
     expect tab.texts(css("label:nth-child(1) option")).join(" ") == things
-    expect tab.texts(css("label:nth-child(2) option")).join(", ")
-      == "water, mint cordial, blue syrup, rose syrup, honey, water over mint cordial, "
-        + "water over blue syrup, water over rose syrup, water over honey"
+    expect tab.texts(css("label:nth-child(2) option")).join(", ") == nine_liquids
     if shape == :tank { tab.press("escape") } else { tab.click("Cancel") }
     expect tab.screen() == before and is_drawn_at(tab, ".crosshair", past_truth)
   }
@@ -102,8 +100,7 @@ test "nobody can start or leave a drill while a vessel drains" {
   tab = open_game(seed: 77)
   for is_drill in [false, true] {
     if is_drill { practice(tab) }
-    mark(tab, middle)
-    tab.click("Lock in and drain")
+    lock_in(tab, middle)
     expect tab.count(css("[id^=gauge] button:disabled")) == 4
     if is_drill { expect tab.is_disabled("Back to my flight") }
     wait(4s)
@@ -177,10 +174,8 @@ test "another tab's mark doesn't disturb a drill, and going back moves on with i
   mark(tab, low_tip)
   practice(tab)
   mark(tab, middle)
-  other = open_tab("/")
-  wait(50ms)
-  mark(other, past_truth)
-  other.click("Lock in and drain")
+  other = open_other_tab()
+  lock_in(other, past_truth)
   wait(50ms)
   other.close()
   expect progress(tab) == ["Practice 1 of 6"] and is_drawn_at(tab, ".crosshair", middle)
@@ -196,24 +191,21 @@ test "a drill drains to the end while the saved score is cleared, and going back
   tab = open_round(1, seed: 77)
   mark(tab, middle)
   practice(tab)
-  mark(tab, middle)
-  tab.click("Lock in and drain")
+  lock_in(tab, middle)
   wait(1s)
-  tab.store(:local, "scorebook", none)
-  wait(50ms)
+  save_elsewhere(tab, none)
   expect tab.is_visible("Draining…")
   wait(3s)
   expect tab.value("Pour it back") == "0" and progress(tab) == ["Practice 1 of 6"]
 
   go_back(tab)
   expect progress(tab) == ["Round 1 of 8", "0 points"] and tab.count(css("#marks > *")) == 0
-  expect tab.stored(:local, "scorebook") is none
+  expect saved_score(tab) is none
 }
 
 test "a drill can be started, hinted and left by touch, on a phone" {
   set_time_limit(10m)
-  tab = open_game(seed: 77)
-  tab.resize(340, 700)
+  tab = open_game(seed: 77, screen: narrow_screen)
   tab.tap(css("#gauge-tank button"))
   tab.type("Thing", "coin")
   tab.type("Liquid", "honey")
@@ -223,7 +215,7 @@ test "a drill can be started, hinted and left by touch, on a phone" {
   // The gauges are far down the page, and the drill has to come into view.
   for part in [".progress", "#prompt", "#board"] {
     box = tab.bounding_box(css(part))
-    expect box.y >= 0.0 and box.y + box.height <= 700.0
+    expect box.y >= 0.0 and box.y + box.height <= F64(narrow_screen.height)
   }
 
   tab.tap(css("#marks"))

@@ -4,7 +4,9 @@ import test_tabs { BrowserTab, css, wait }
 import ./known { high_tip, near_first_coin }
 import ./light/camera { Spot, middle }
 import ./playing {
-  CountedSeeds, Screen, drain, is_drawn_at, mark, open_game, practice, prompt, refill_with,
+  CountedSeeds, Screen, drain, is_drawn_at, mark, next_round, no_marks, open_game, point_at,
+  practice, prompt, refill_with, resize, save_elsewhere, sideways_phone, start_over, tap_at,
+  upright_phone,
 }
 import ./rules/shot { Shot }
 import ./ui/seeds { Seeds }
@@ -26,11 +28,6 @@ fn is_in_view(tab: BrowserTab, screen: Screen, selector: Str) -> Bool {
 // Which of the question or verdict, the picture and the main button can't be seen in full.
 fn out_of_view(tab: BrowserTab, screen: Screen) -> Text {
   ["#prompt", "#picture", main_button].filter(part => not is_in_view(tab, screen, part)).join(", ")
-}
-
-fn tap_at(tab: BrowserTab, spot: Spot) {
-  tab.finger_down(css("#marks"), spot.x, spot.y)
-  tab.finger_up()
 }
 
 // Drags a finger up or down the screen, wherever the page has been scrolled to.
@@ -66,25 +63,26 @@ test "a drill can be played on a phone that's held sideways" {
 
 test "an upright phone has the question, the picture and the button one above another" {
   set_time_limit(2m)
-  screen = Screen { width: 390, height: 800, is_touch: true }
-  tab = open_game(seed: 77, screen: screen)
+  tab = open_game(seed: 77, screen: upright_phone)
   boxes = ["#prompt", "#picture", main_button].map(part => tab.bounding_box(css(part)))
-  expect boxes.all(box => box.x == 14.0 and box.width == 362.0) and out_of_view(tab, screen) == ""
+  expect boxes.all(box => box.x == 14.0 and box.width == 362.0)
+    and out_of_view(tab, upright_phone) == ""
   for i in 1..3 { expect boxes[i].y > boxes[i - 1].y + boxes[i - 1].height }
 }
 
 test "any sideways phone has a large picture, the longest question and the button, and room to swipe" {
   set_time_limit(10m)
-  tab = open_game(seed: 77, screen: Screen { width: 667, height: 320, is_touch: true })
+  tab = open_game(seed: 77, screen: sideways_phone)
   if each(false, true) {
     practice(tab, shape: :prism, thing: "straw", liquid: "water over mint cordial")
   }
 
   for width in [667, 740, 844, 900, 901, 932, 1024] {
     for height in [320, 360, 390, 430, 480] {
-      tab.resize(width, height)
+      screen = Screen { ..sideways_phone, width, height }
+      resize(tab, screen)
       picture = tab.bounding_box(css("#picture"))
-      expect out_of_view(tab, Screen { width, height }) == ""
+      expect out_of_view(tab, screen) == ""
       expect picture.height >= 240.0 and F64(width) - (picture.x + picture.width) >= 200.0
       expect not tab.overflows_horizontally(css("html"))
     }
@@ -110,8 +108,8 @@ fn open_scene_by(opening: Opening, screen: Screen) -> BrowserTab {
   match opening {
     :next_round | :next_scene => tab.press("enter")
     :new_flight => for _ in 0..2 { tab.press("enter") }
-    :start_over => for button in ["Start over", "Clear my score"] { tab.click(button) }
-    :other_tab => tab.store(:local, "scorebook", `{"seed":1,"shots":[]}`)
+    :start_over => start_over(tab)
+    :other_tab => save_elsewhere(tab, no_marks(1))
     :drill => practice(tab)
     :going_back => tab.press_in("Back to my flight", "enter")
   }
@@ -122,11 +120,10 @@ fn open_scene_by(opening: Opening, screen: Screen) -> BrowserTab {
 
 test "however a scene comes to show, it opens in view, and the arrow keys work at once" {
   set_time_limit(10m)
-  screen = Screen { width: 667, height: 320, is_touch: true }
-  tab = open_scene_by(Opening.all[each(0..7)], screen)
-  expect tab.is_disabled("Lock in and drain") and out_of_view(tab, screen) == ""
+  tab = open_scene_by(Opening.all[each(0..7)], sideways_phone)
+  expect tab.is_disabled("Lock in and drain") and out_of_view(tab, sideways_phone) == ""
   tab.press("right")
-  expect is_drawn_at(tab, ".crosshair", right_of_middle) and out_of_view(tab, screen) == ""
+  expect is_drawn_at(tab, ".crosshair", right_of_middle) and out_of_view(tab, sideways_phone) == ""
 }
 
 // A browser gives the picture a touch that only comes near it.
@@ -147,7 +144,7 @@ test "no swipe that starts outside the picture moves the mark, and nor does the 
   }
 
   // The wheel turns once with the mouse's button still down, and once after it's let go.
-  tab.point_at(css("#marks"), middle.x, middle.y)
+  point_at(tab, middle)
   tab.pointer_down()
   tab.scroll_by(css("#marks"), 0, 40)
   tab.pointer_up()
@@ -164,8 +161,7 @@ test "in a short window, the verdict and the next question stay in view with the
   drain(tab)
   expect prompt(tab) == ["You corrected too little", "Off by 26 mm, for 0 points."]
   expect out_of_view(tab, screen) == ""
-  tab.click("Next round")
-  wait(50ms)
+  next_round(tab)
   expect tab.has_text(css("#prompt"), "a tank of water") and out_of_view(tab, screen) == ""
 }
 
@@ -180,13 +176,13 @@ test "in any window, however it's scrolled, locking in leaves the verdict and th
   is_by_key = each(false, true)
   tab = open_game(seed: 77)
   for (width, height) in windows {
-    tab.resize(width, height)
-    tab.store(:local, "scorebook", `{"seed":77,"shots":[]}`)
-    wait(50ms)
+    screen = Screen { width, height }
+    resize(tab, screen)
+    save_elsewhere(tab, no_marks(77))
     tab.press_in(css("#board"), "left")
     tab.scroll_by(css("#gauge-prism"), 0, 2000)
     if is_by_key { tab.press("enter") } else { tab.click("Lock in and drain") }
-    expect tab.is_visible("Draining…") and out_of_view(tab, Screen { width, height }) == ""
+    expect tab.is_visible("Draining…") and out_of_view(tab, screen) == ""
   }
 }
 
@@ -212,9 +208,7 @@ test "the arrow keys work as soon as the page opens, and after starting over" {
   wait(4s)
   expect prompt(tab)[1] == "Off by 30 mm, for 0 points."
 
-  tab.click("Start over")
-  tab.click("Clear my score")
-  wait(50ms)
+  start_over(tab)
   expect tab.count(css(".crosshair")) == 0
   tab.press("right")
   expect is_drawn_at(tab, ".crosshair", right_of_middle) and out_of_view(tab, screen) == ""
@@ -224,16 +218,14 @@ test "a dialog or a menu keeps its keys when another tab moves the flight on, an
   set_time_limit(10m)
   tab = open_game(seed: 77)
   tab.click(css("#gauge-tank button"))
-  tab.store(:local, "scorebook", `{"seed":1,"shots":[]}`)
-  wait(50ms)
+  save_elsewhere(tab, no_marks(1))
   tab.press("down")
   expect tab.value("Thing") == "cherry" and tab.count(css(".crosshair")) == 0
   tab.click("Cancel")
 
   practice(tab)
   tab.focus("Refill with")
-  tab.store(:local, "scorebook", `{"seed":77,"shots":[]}`)
-  wait(50ms)
+  save_elsewhere(tab, no_marks(77))
   for _ in 0..2 { tab.press("up") }
   expect tab.value("Refill with") == "curacao" and tab.count(css(".crosshair")) == 0
 

@@ -8,8 +8,8 @@ import ./known {
 import ./light/camera { Spot, middle }
 import ./light/space { up }
 import ./playing {
-  CountedSeeds, drain, end_of_way, is_drawn_at, mark, next_scene, open_game, practice, progress,
-  prompt, refill_with,
+  CountedSeeds, drain, end_of_way, is_drawn_at, mark, narrow_screen, next_scene, nine_liquids,
+  no_marks, open_game, practice, progress, prompt, refill_with, reflection_note, saved_score,
 }
 import ./rules/choice { Drink }
 import ./rules/deal { deal_practice }
@@ -53,9 +53,7 @@ test "the menu lists all nine liquids, and grays out those that would make this 
   set_time_limit(10m)
   tab = open_game(seed: 77)
   practice(tab)
-  expect tab.texts(css("#refill option")).join(", ")
-    == "water, mint cordial, blue syrup, rose syrup, honey, water over mint cordial, "
-      + "water over blue syrup, water over rose syrup, water over honey"
+  expect tab.texts(css("#refill option")).join(", ") == nine_liquids
   expect offered(tab) == "mint cordial, blue syrup, rose syrup, honey, water over mint cordial"
   expect tab.is_visible("A grayed liquid would make this scene unfair.")
 
@@ -84,18 +82,19 @@ test "a scene can be refilled by keyboard alone, and the flight is left as it wa
   wait(50ms)
   expect tab.screen() == before and is_drawn_at(tab, ".crosshair", middle)
   expect prompt(tab)[1] == "Its one red tip is in a tumbler of water."
-  expect tab.stored(:local, "scorebook") == `{"seed":77,"shots":[]}`
+  expect saved_score(tab) == no_marks(77)
 }
 
 test "on a phone, a refill leaves the picture where it is, and hands the keys back to it" {
   set_time_limit(10m)
-  tab = open_game(seed: 77)
-  tab.resize(340, 700)
+  tab = open_game(seed: 77, screen: narrow_screen)
   practice(tab)
   tab.tap(css("#marks"))
   board = tab.bounding_box(css("#board"))
   box = tab.bounding_box(menu)
-  expect box.y >= board.y + board.height and box.y + box.height <= 700.0 and box.height >= 44.0
+  expect box.y >= board.y + board.height
+    and box.y + box.height <= F64(narrow_screen.height)
+    and box.height >= 44.0
 
   tab.tap(menu)
   refill_with(tab, "water over mint cordial")
@@ -145,25 +144,24 @@ test "a mark is judged and explained in the last refill, and that's what is pour
 
 test "a refill keeps the mark and a hint, and drops the choice of image unless nothing changed" {
   set_time_limit(20m)
-  note = "The glass also mirrors it. You can't aim from a reflection."
   side_image = Spot { x: 501, y: 433 }
   tab = open_fourth_scene()
   mark(tab, side_image)
   mark(tab, above_fourth_coin)
   refill_with(tab, "honey")
-  expect is_drawn_at(tab, ".aiming-from", side_image) and not tab.is_visible(note)
+  expect is_drawn_at(tab, ".aiming-from", side_image) and not tab.is_visible(reflection_note)
 
   tab.click(menu)
   refill_with(tab, "water")
   expect is_drawn_at(tab, ".crosshair", above_fourth_coin)
     and is_drawn_at(tab, ".aiming-from", top_image_in_water)
-  expect tab.is_visible(note) and tab.count(css(".way, .ring.seemed, .ring.truth")) == 0
+  expect tab.is_visible(reflection_note) and tab.count(css(".way, .ring.seemed, .ring.truth")) == 0
   tab.press("n")
   expect is_drawn_at(tab, ".aiming-from", Spot { x: 490, y: 426 })
 
   refill_with(tab, "honey")
   tab.press("h")
-  expect end_of_way(tab, 1) == Spot { x: 435, y: 321 } and not tab.is_visible(note)
+  expect end_of_way(tab, 1) == Spot { x: 435, y: 321 } and not tab.is_visible(reflection_note)
   refill_with(tab, "water")
   end = end_of_way(tab, 2)
   expect end_of_way(tab, 1) == top_image_in_water

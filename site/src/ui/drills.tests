@@ -2,8 +2,8 @@ import test_tabs { BrowserTab, css, wait }
 
 import ../known { coin_in_honey, corrected }
 import ../playing {
-  CountedSeeds, drag_mark, drain, is_drawn_at, next_scene, open_game, practice, progress, prompt,
-  refill_with,
+  CountedSeeds, drag_mark, drain, is_drawn_at, narrow_screen, next_scene, open_game, practice,
+  progress, prompt, refill_with, resize,
 }
 import ../rules/deal { deal_practice }
 import ../rules/puzzle { Puzzle }
@@ -68,7 +68,7 @@ test "the summary lists all six marks, averages those without a hint, and offers
   tab.press("enter")
   wait(50ms)
   expect tab.is_focused(css("#board"))
-  tab.resize(340, 700)
+  resize(tab, narrow_screen)
   _ = play(tab, 2, all_honey, [0, 0, 0, 0, 0, 0], 6)
   expect tab.texts(css("#averages"))
     == ["In practice: no marks without a hint. In flights: 68%, too little."]
@@ -82,8 +82,7 @@ test "the summary lists all six marks, averages those without a hint, and offers
 
 test "the summary gives each mark's liquid, averages refilled scenes too, and fits a phone" {
   set_time_limit(20m)
-  tab = open_game(seed: 77)
-  tab.resize(340, 700)
+  tab = open_game(seed: 77, screen: narrow_screen)
   practice(tab)
   drinks: List<Drink> = [:mint, :honey, :honey, :water, :honey, :honey]
   _ = play(tab, 1, drinks, [60, 80, 95, 103, 100, 70], 0)
@@ -101,8 +100,7 @@ test "the summary gives each mark's liquid, averages refilled scenes too, and fi
 
 test "the longest names fit a phone's summary, and the last scene's refill isn't played again" {
   set_time_limit(20m)
-  tab = open_game(seed: 77)
-  tab.resize(340, 700)
+  tab = open_game(seed: 77, screen: narrow_screen)
   practice(tab)
   drinks: List<Drink> = [
     :water_on_mint, :curacao, :water_on_mint, :water_on_curacao, :mint, :water_on_rose,

@@ -4,7 +4,7 @@ import ../diagram/projection { Projection }
 import ../known { first_image, first_truth, puzzle_for }
 import ../light/camera { Spot }
 import ../light/space { Vec, vec }
-import ../playing { drag_mark, drain, is_drawn_at, mark, open_game, open_round }
+import ../playing { drag_mark, drain, is_drawn_at, mark, open_game, open_round, point_at }
 
 // The first round's light leaves the straw's tip, and crosses the glass at (-2.74, 4.00, 4.27).
 const tip = vec(-2.1, 1.15, -1.1)
@@ -70,13 +70,13 @@ test "the pointer's light goes straight through the empty glass, and bends once 
   tab.click("Side")
   tab.click("Close-up")
   wait(2s)
-  tab.point_at(css("#marks"), first_image.x, first_image.y)
+  point_at(tab, first_image)
   expect tab.is_visible("Pointer")
   expect is_green(color_at(tab, Vantage {}, unbent_part))
   expect color_at(tab, Vantage {}, bent_part) == gold
 
   tab.type("Pour it back", "100")
-  tab.point_at(css("#marks"), first_image.x, first_image.y)
+  point_at(tab, first_image)
   expect is_green(color_at(tab, Vantage {}, bent_part))
   expect not is_green(color_at(tab, Vantage {}, unbent_part))
 }

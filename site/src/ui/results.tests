@@ -20,10 +20,10 @@ const seven_shots: List<Shot> = [
 test "the eighth round ends a flight, whose results add up, and another follows" with test_tabs {
   set_time_limit(2m)
   tab = open_game(shots: seven_shots)
-  expect tab.texts(css("#round-number, #total")) == ["Round 8 of 8", "395 points"]
+  expect progress(tab) == ["Round 8 of 8", "395 points"]
   mark(tab, puzzle_for(7).truth())
   drain(tab)
-  expect tab.texts(css("#round-number, #total")) == ["Round 8 of 8", "495 points"]
+  expect progress(tab) == ["Round 8 of 8", "495 points"]
 
   tab.click("See results")
   expect tab.is_visible("You have the eye of a kingfisher")
@@ -38,7 +38,7 @@ test "the eighth round ends a flight, whose results add up, and another follows"
   tab.click("See results")
   tab.click("Pour 8 more")
   wait(50ms)
-  expect tab.texts(css("#round-number, #total")) == ["Round 1 of 8", "0 points"]
+  expect progress(tab) == ["Round 1 of 8", "0 points"]
   expect tab.count(css("#summary")) == 0 and tab.count(css(".dot")) == 8
 }
 

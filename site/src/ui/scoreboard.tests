@@ -1,7 +1,10 @@
 import test_tabs { BrowserTab, css, open_tab, wait }
 
 import ../known { first_image, first_truth }
-import ../playing { mark, open_first_visit, open_game, readings }
+import ../playing {
+  lock_in, mark, next_round, open_first_visit, open_game, open_other_tab, readings, reload,
+  reveal_scene, save_elsewhere, saved_score, start_over,
+}
 import ../rules/shot { Shot }
 
 with test_tabs
@@ -32,9 +35,7 @@ test "each vessel's gauge shows its own marks, until the player starts over" {
   tab.click("Start over")
   tab.click("Cancel")
   expect tab.count(css(".dot")) == 4
-  tab.click("Start over")
-  tab.click("Clear my score")
-  wait(50ms)
+  start_over(tab)
   expect readings(tab).all(reading => reading == "not yet tried")
   expect tab.is_visible("Where does the straw really end?")
 }
@@ -42,12 +43,10 @@ test "each vessel's gauge shows its own marks, until the player starts over" {
 test "reloading in the middle of draining keeps the mark, and gives no second try" {
   set_time_limit(2m)
   tab = open_game()
-  mark(tab, first_image)
-  tab.click("Lock in and drain")
+  lock_in(tab, first_image)
   wait(1s)
   expect readings(tab)[0] == "not yet tried"
-  tab.reload()
-  wait(50ms)
+  reload(tab)
   expect readings(tab)[0] == "0%, too little"
   expect tab.has_text(css(".prompt"), "a tank of water")
 }
@@ -55,8 +54,7 @@ test "reloading in the middle of draining keeps the mark, and gives no second tr
 test "two tabs that have both marked the same round get one final mark between them" {
   set_time_limit(2m)
   first = open_game()
-  second = open_tab("/")
-  wait(50ms)
+  second = open_other_tab()
   mark(first, first_image)
   mark(second, first_truth)
   first.click("Lock in and drain")
@@ -69,10 +67,8 @@ test "two tabs that have both marked the same round get one final mark between t
 test "starting over in the middle of draining gives a clean first round" {
   set_time_limit(2m)
   tab = open_game(shots: [Shot { shape: :tumbler, miss_mm: 9, correction: 40 }])
-  mark(tab, first_image)
-  tab.click("Lock in and drain")
-  tab.click("Start over")
-  tab.click("Clear my score")
+  lock_in(tab, first_image)
+  start_over(tab)
   wait(4s)
   expect tab.is_visible("Where does the straw really end?")
   expect tab.count(css(".dot")) == 0 and tab.count(css("#marks > *")) == 0
@@ -81,10 +77,8 @@ test "starting over in the middle of draining gives a clean first round" {
 test "a tab that is left alone moves on when another plays its round" {
   set_time_limit(2m)
   first = open_game()
-  second = open_tab("/")
-  wait(50ms)
-  mark(first, first_image)
-  first.click("Lock in and drain")
+  second = open_other_tab()
+  lock_in(first, first_image)
   wait(50ms)
   expect second.is_visible("Round 2 of 8") and second.has_text(css(".prompt"), "a tank of water")
 }
@@ -104,36 +98,27 @@ test "a tab that missed another's final mark neither saves nor judges a second o
     },
   )
 
-  expect tab.stored(:local, "scorebook") == played
+  expect saved_score(tab) == played
   expect readings(tab)[0] == "0%, too little" and tab.is_visible("Round 2 of 8")
-}
-
-// Makes a final mark, and returns where the target seemed to be, which tells scenes apart.
-fn lock_in(tab: BrowserTab) -> Text {
-  mark(tab, first_image)
-  tab.click("Lock in and drain")
-  tab.attribute(css(".ring.seemed"), "transform") else panic("the mark was taken")
 }
 
 test "clearing the browser's data doesn't bring back a round that has had its final mark" {
   set_time_limit(2m)
   tab = open_first_visit()
-  played = lock_in(tab)
-  tab.store(:local, "scorebook", none)
-  wait(50ms)
-  expect lock_in(tab) != played
+  played = reveal_scene(tab, first_image)
+  save_elsewhere(tab, none)
+  expect reveal_scene(tab, first_image) != played
 }
 
 test "a first visit keeps its score from round to round, even if nothing can be saved" {
   set_time_limit(2m)
   tab = open_first_visit()
   tab.set_storage_full(true)
-  _ = lock_in(tab)
+  _ = reveal_scene(tab, first_image)
   wait(4s)
   expect tab.is_visible("Your changes couldn't be saved on this device.")
-  tab.click("Next round")
-  wait(50ms)
-  _ = lock_in(tab)
+  next_round(tab)
+  _ = reveal_scene(tab, first_image)
   expect tab.is_visible("Round 2 of 8") and tab.count(css(".dot")) == 1
 }
 
@@ -142,22 +127,20 @@ type Loss = cleared | started_over
 test "however the score is lost, and however often, no scene takes a second final mark" {
   set_time_limit(2m)
   tab = open_first_visit()
-  var played = Set.of([lock_in(tab)])
+  var played = Set.of([reveal_scene(tab, first_image)])
   for loss in each(
     [Loss.cleared, :cleared, :cleared],
     [Loss.started_over, :started_over, :cleared],
   ) {
     match loss {
-      :cleared => tab.store(:local, "scorebook", none)
+      :cleared => save_elsewhere(tab, none)
       :started_over => {
         wait(4s)
-        tab.click("Start over")
-        tab.click("Clear my score")
+        start_over(tab)
       }
     }
 
-    wait(50ms)
-    scene = lock_in(tab)
+    scene = reveal_scene(tab, first_image)
     expect not played.has(scene)
     played.add(scene)
   }
