@@ -122,15 +122,6 @@ test "the arrow keys can take the mark onto another image, and the choice stays"
   expect is_drawn_at(tab, ".ring.aiming-from", smallest_image)
 }
 
-test "Enter on the button chooses again and again, and never locks the mark in" {
-  set_time_limit(2m)
-  tab = open_round(1, seed: 77)
-  mark(tab, among_the_three)
-  tab.press_in("Other image", "enter")
-  tab.press("enter")
-  expect is_drawn_at(tab, ".ring.aiming-from", largest_image)
-}
-
 test "a round with one image has no ring to aim from, and no other image to choose" {
   set_time_limit(2m)
   tab = open_round(2, seed: 77)

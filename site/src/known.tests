@@ -7,6 +7,9 @@ import ./rules/puzzle { Puzzle }
 
 pub fn puzzle_for(number: Size, seed: Int = 1) -> Puzzle { deal.deal(Ticket { seed, number }) }
 
+// Where the right arrow puts a scene's first mark.
+pub const right_of_middle = Spot { x: 401, y: 300 }
+
 // The spot that's this much of the way from an image to the truth.
 pub fn corrected(image: Spot, truth: Spot, percent: Int) -> Spot {
   share = F64(percent) / 100.0

@@ -2,11 +2,13 @@
 import json
 import test_tabs { BrowserTab, css, open_blank_tab, open_tab, wait }
 
+import ./known { low_tip }
 import ./light/camera { Spot }
 import ./light/vessel { Shape }
 import ./rules/shot { Shot }
 import ./ui/seeds { Seeds }
 
+pub const refill_menu = "Refill with"
 pub const reflection_note = "The glass also mirrors it. You can't aim from a reflection."
 
 pub const nine_liquids =
@@ -136,6 +138,15 @@ pub fn play_without_saving(tab: BrowserTab) {
   wait(50ms)
 }
 
+pub fn open_without_saving() -> BrowserTab {
+  tab = open_game(seed: 77)
+  tab.set_storage_full(true)
+  lock_in(tab, low_tip)
+  expect not tab.is_visible("Not saved")
+  play_without_saving(tab)
+  tab
+}
+
 pub fn is_drawn_at(tab: BrowserTab, selector: Str, spot: Spot) -> Bool {
   tab.attribute(css(selector), "transform")
     == "translate({spot.x.to_fixed(0)} {spot.y.to_fixed(0)})"
@@ -166,7 +177,7 @@ pub fn practice(tab: BrowserTab, shape: Shape = :tank, thing: Str = "coin", liqu
 }
 
 pub fn refill_with(tab: BrowserTab, liquid: Str) {
-  tab.type("Refill with", liquid)
+  tab.type(refill_menu, liquid)
   wait(50ms)
 }
 
@@ -194,3 +205,19 @@ pub fn progress(tab: BrowserTab) -> List<Text> {
 }
 
 pub fn readings(tab: BrowserTab) -> List<Text> { tab.texts(css(".reading")) }
+
+pub const main_button = ".stage header button"
+
+// Layout is in fractions of a pixel and scrolling isn't, so half a pixel may be lost.
+pub fn is_in_view(tab: BrowserTab, screen: Screen, selector: Str) -> Bool {
+  box = tab.bounding_box(css(selector))
+  box.x >= 0.0
+    and box.y >= -0.5
+    and box.x + box.width <= F64(screen.width)
+    and box.y + box.height <= F64(screen.height) + 0.5
+}
+
+// Which of the question or verdict, the picture and the main button can't be seen in full.
+pub fn out_of_view(tab: BrowserTab, screen: Screen) -> Text {
+  ["#prompt", "#picture", main_button].filter(part => not is_in_view(tab, screen, part)).join(", ")
+}

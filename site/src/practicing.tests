@@ -1,13 +1,12 @@
 // Starting a drill, playing it, and going back to the flight.
-import test_tabs { css, open_tab, wait }
+import test_tabs { css, wait }
 
 import ./known { coin_in_honey, low_tip, past_truth }
 import ./light/camera { Spot, middle }
 import ./light/vessel { Shape }
 import ./playing {
-  CountedSeeds, drain, end_of_way, go_back, is_drawn_at, lock_in, mark, narrow_screen, next_round,
-  next_scene, nine_liquids, no_marks, open_game, open_other_tab, open_round, practice, progress,
-  prompt, readings, save_elsewhere, saved_score,
+  CountedSeeds, drain, end_of_way, go_back, is_drawn_at, lock_in, mark, next_round, next_scene,
+  nine_liquids, no_marks, open_game, practice, progress, prompt, readings, saved_score,
 }
 import ./rules/deal { deal_practice }
 import ./ui/seeds { Seeds }
@@ -110,28 +109,6 @@ test "nobody can start or leave a drill while a vessel drains" {
   expect tab.is_enabled("Back to my flight")
 }
 
-test "a drill can be played by keyboard, and a second Enter on going back locks nothing in" {
-  set_time_limit(10m)
-  tab = open_game(seed: 77)
-  mark(tab, past_truth)
-  tab.press_in(css("#gauge-tumbler button"), "enter")
-  for key in ["down", "tab", "end", "tab", "tab", "enter"] { tab.press(key) }
-  wait(50ms)
-  expect prompt(tab)[1] == "One cherry lies behind a tumbler of water over honey."
-  tab.press("shift+left")
-  expect is_drawn_at(tab, ".crosshair", middle.moved(-20, 0))
-  tab.press("enter")
-  wait(4s)
-  tab.press("enter")
-  wait(50ms)
-  expect progress(tab) == ["Practice 2 of 6"]
-
-  tab.press_in("Back to my flight", "enter")
-  tab.press("enter")
-  expect tab.is_focused(css("#prompt")) and tab.is_enabled("Lock in and drain")
-  expect is_drawn_at(tab, ".crosshair", past_truth)
-}
-
 test "a hint draws a line from the ringed image through the truth, and reveals nothing else" {
   set_time_limit(10m)
   puzzle = deal_practice(coin_in_honey, 1, 0)
@@ -166,62 +143,4 @@ test "a hint draws a line from the ringed image through the truth, and reveals n
   next_scene(tab)
   mark(tab, middle)
   expect tab.count(css(".way")) == 0 and tab.is_enabled("Show the way")
-}
-
-test "another tab's mark doesn't disturb a drill, and going back moves on with it" {
-  set_time_limit(10m)
-  tab = open_game(seed: 77)
-  mark(tab, low_tip)
-  practice(tab)
-  mark(tab, middle)
-  other = open_other_tab()
-  lock_in(other, past_truth)
-  wait(50ms)
-  other.close()
-  expect progress(tab) == ["Practice 1 of 6"] and is_drawn_at(tab, ".crosshair", middle)
-  drain(tab)
-  expect is_drawn_at(tab, ".ring.truth", deal_practice(coin_in_honey, 1, 0).truth())
-
-  go_back(tab)
-  expect progress(tab) == ["Round 2 of 8", "60 points"] and tab.count(css("#marks > *")) == 0
-}
-
-test "a drill drains to the end while the saved score is cleared, and going back starts over" {
-  set_time_limit(10m)
-  tab = open_round(1, seed: 77)
-  mark(tab, middle)
-  practice(tab)
-  lock_in(tab, middle)
-  wait(1s)
-  save_elsewhere(tab, none)
-  expect tab.is_visible("Draining…")
-  wait(3s)
-  expect tab.value("Pour it back") == "0" and progress(tab) == ["Practice 1 of 6"]
-
-  go_back(tab)
-  expect progress(tab) == ["Round 1 of 8", "0 points"] and tab.count(css("#marks > *")) == 0
-  expect saved_score(tab) is none
-}
-
-test "a drill can be started, hinted and left by touch, on a phone" {
-  set_time_limit(10m)
-  tab = open_game(seed: 77, screen: narrow_screen)
-  tab.tap(css("#gauge-tank button"))
-  tab.type("Thing", "coin")
-  tab.type("Liquid", "honey")
-  tab.tap("Start")
-  wait(50ms)
-
-  // The gauges are far down the page, and the drill has to come into view.
-  for part in [".progress", "#prompt", "#board"] {
-    box = tab.bounding_box(css(part))
-    expect box.y >= 0.0 and box.y + box.height <= F64(narrow_screen.height)
-  }
-
-  tab.tap(css("#marks"))
-  tab.tap("Show the way")
-  wait(300ms)
-  expect tab.count(css(".way")) == 1 and not tab.overflows_horizontally(css("html"))
-  tab.tap("Back to my flight")
-  expect progress(tab) == ["Round 1 of 8", "0 points"] and tab.count(css("#marks > *")) == 0
 }

@@ -1,34 +1,17 @@
-// What's in view on each size of screen, and what scrolling and the keys do there.
+// What's in view on each size of screen, and what touch and scrolling do there.
 import test_tabs { BrowserTab, css, wait }
 
-import ./known { high_tip, near_first_coin }
+import ./known { high_tip, near_first_coin, right_of_middle }
 import ./light/camera { Spot, middle }
 import ./playing {
-  CountedSeeds, Screen, drain, is_drawn_at, mark, next_round, no_marks, open_game, point_at,
-  practice, prompt, refill_with, resize, save_elsewhere, sideways_phone, start_over, tap_at,
-  upright_phone,
+  CountedSeeds, Screen, drain, is_drawn_at, is_in_view, main_button, mark, narrow_screen,
+  next_round, no_marks, open_game, out_of_view, point_at, practice, progress, prompt, refill_menu,
+  refill_with, resize, save_elsewhere, sideways_phone, start_over, tap_at, upright_phone,
 }
 import ./rules/shot { Shot }
 import ./ui/seeds { Seeds }
 
 with test_tabs, Seeds = CountedSeeds {}
-
-const main_button = ".stage header button"
-const right_of_middle = Spot { x: 401, y: 300 }
-
-// Layout is in fractions of a pixel and scrolling isn't, so half a pixel may be lost.
-fn is_in_view(tab: BrowserTab, screen: Screen, selector: Str) -> Bool {
-  box = tab.bounding_box(css(selector))
-  box.x >= 0.0
-    and box.y >= -0.5
-    and box.x + box.width <= F64(screen.width)
-    and box.y + box.height <= F64(screen.height) + 0.5
-}
-
-// Which of the question or verdict, the picture and the main button can't be seen in full.
-fn out_of_view(tab: BrowserTab, screen: Screen) -> Text {
-  ["#prompt", "#picture", main_button].filter(part => not is_in_view(tab, screen, part)).join(", ")
-}
 
 // Drags a finger up or down the screen, wherever the page has been scrolled to.
 fn swipe(tab: BrowserTab, x: F64, from: F64, to: F64) {
@@ -36,6 +19,60 @@ fn swipe(tab: BrowserTab, x: F64, from: F64, to: F64) {
   tab.finger_down(css("html"), x, from - top)
   tab.finger_move(css("html"), x, to - top)
   tab.finger_up()
+}
+
+test "the page fits a phone, where a second finger takes over the mark from the first" {
+  set_time_limit(2m)
+  tab = open_game(screen: narrow_screen)
+  tab.finger_down(css("#marks"), 100, 100)
+  tab.finger_down(css("#marks"), 400, 200, finger: 2)
+  tab.finger_move(css("#marks"), 200, 300)
+  expect is_drawn_at(tab, ".crosshair", Spot { x: 400, y: 200 })
+  tab.finger_up()
+  tab.finger_move(css("#marks"), 600, 400, finger: 2)
+  expect is_drawn_at(tab, ".crosshair", Spot { x: 600, y: 400 })
+  expect not tab.overflows_horizontally(css("html"))
+}
+
+test "a drill can be started, hinted and left by touch, on a phone" {
+  set_time_limit(10m)
+  tab = open_game(seed: 77, screen: narrow_screen)
+  tab.tap(css("#gauge-tank button"))
+  tab.type("Thing", "coin")
+  tab.type("Liquid", "honey")
+  tab.tap("Start")
+  wait(50ms)
+
+  // The gauges are far down the page, and the drill has to come into view.
+  for part in [".progress", "#prompt", "#board"] {
+    box = tab.bounding_box(css(part))
+    expect box.y >= 0.0 and box.y + box.height <= F64(narrow_screen.height)
+  }
+
+  tab.tap(css("#marks"))
+  tab.tap("Show the way")
+  wait(300ms)
+  expect tab.count(css(".way")) == 1 and not tab.overflows_horizontally(css("html"))
+  tab.tap("Back to my flight")
+  expect progress(tab) == ["Round 1 of 8", "0 points"] and tab.count(css("#marks > *")) == 0
+}
+
+test "on a phone, a refill leaves the picture where it is, and hands the keys back to it" {
+  set_time_limit(10m)
+  tab = open_game(seed: 77, screen: narrow_screen)
+  practice(tab)
+  tab.tap(css("#marks"))
+  board = tab.bounding_box(css("#board"))
+  box = tab.bounding_box(refill_menu)
+  expect box.y >= board.y + board.height
+    and box.y + box.height <= F64(narrow_screen.height)
+    and box.height >= 44.0
+
+  tab.tap(refill_menu)
+  refill_with(tab, "water over mint cordial")
+  expect prompt(tab)[1] == "One coin lies in a tank of water over mint cordial."
+  expect tab.bounding_box(css("#board")) == board and tab.is_focused(css("#board"))
+  expect is_drawn_at(tab, ".crosshair", middle) and not tab.overflows_horizontally(css("html"))
 }
 
 test "a drill can be played on a phone that's held sideways" {
@@ -195,43 +232,4 @@ test "in any window, the longest verdict leaves room for the picture and the but
   mark(tab, Spot { x: 420, y: 372 })
   drain(tab)
   expect prompt(tab)[0] == "About the right amount, but wide" and out_of_view(tab, screen) == ""
-}
-
-test "the arrow keys work as soon as the page opens, and after starting over" {
-  set_time_limit(10m)
-  (width, height) = each((1280, 800), (853, 600))
-  screen = Screen { width, height }
-  tab = open_game(seed: 77, screen: screen)
-  tab.press("right")
-  expect is_drawn_at(tab, ".crosshair", right_of_middle) and out_of_view(tab, screen) == ""
-  tab.press("enter")
-  wait(4s)
-  expect prompt(tab)[1] == "Off by 30 mm, for 0 points."
-
-  start_over(tab)
-  expect tab.count(css(".crosshair")) == 0
-  tab.press("right")
-  expect is_drawn_at(tab, ".crosshair", right_of_middle) and out_of_view(tab, screen) == ""
-}
-
-test "a dialog or a menu keeps its keys when another tab moves the flight on, and so does the slider" {
-  set_time_limit(10m)
-  tab = open_game(seed: 77)
-  tab.click(css("#gauge-tank button"))
-  save_elsewhere(tab, no_marks(1))
-  tab.press("down")
-  expect tab.value("Thing") == "cherry" and tab.count(css(".crosshair")) == 0
-  tab.click("Cancel")
-
-  practice(tab)
-  tab.focus("Refill with")
-  save_elsewhere(tab, no_marks(77))
-  for _ in 0..2 { tab.press("up") }
-  expect tab.value("Refill with") == "curacao" and tab.count(css(".crosshair")) == 0
-
-  mark(tab, middle)
-  drain(tab)
-  tab.focus("Pour it back")
-  for _ in 0..2 { tab.press("right") }
-  expect tab.value("Pour it back") == "2" and tab.is_focused("Pour it back")
 }

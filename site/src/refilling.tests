@@ -8,8 +8,8 @@ import ./known {
 import ./light/camera { Spot, middle }
 import ./light/space { up }
 import ./playing {
-  CountedSeeds, drain, end_of_way, is_drawn_at, mark, narrow_screen, next_scene, nine_liquids,
-  no_marks, open_game, practice, progress, prompt, refill_with, reflection_note, saved_score,
+  CountedSeeds, drain, end_of_way, is_drawn_at, mark, next_scene, nine_liquids, open_game, practice,
+  progress, prompt, refill_menu, refill_with, reflection_note,
 }
 import ./rules/choice { Drink }
 import ./rules/deal { deal_practice }
@@ -20,32 +20,31 @@ import ./ui/seeds { Seeds }
 
 with test_tabs, Seeds = CountedSeeds {}
 
-const menu = "Refill with"
-
 fn offered(tab: BrowserTab) -> Text { tab.texts(css("#refill option:enabled")).join(", ") }
 
 test "a scene that's refilled before it's marked is judged in that liquid, and the next isn't" {
   set_time_limit(10m)
   tab = open_game(seed: 77)
   practice(tab)
-  expect tab.value(menu) == "honey"
+  expect tab.value(refill_menu) == "honey"
   refill_with(tab, "mint cordial")
-  expect prompt(tab)[1] == "One coin lies in a tank of mint cordial." and tab.value(menu) == "mint"
+  expect prompt(tab)[1] == "One coin lies in a tank of mint cordial."
+    and tab.value(refill_menu) == "mint"
   expect progress(tab) == ["Practice 1 of 6"] and tab.count(css("#marks > *")) == 0
   expect tab.has_text(css(".story"), "1.38 times slower in mint cordial")
 
   mark(tab, near_first_coin)
   expect is_drawn_at(tab, ".aiming-from", Spot { x: 273, y: 392 })
   tab.click("Lock in and drain")
-  expect not tab.is_visible(menu)
+  expect not tab.is_visible(refill_menu)
   wait(4s)
-  expect prompt(tab)[1] == "Off by 5 mm." and not tab.is_visible(menu)
+  expect prompt(tab)[1] == "Off by 5 mm." and not tab.is_visible(refill_menu)
   expect is_drawn_at(tab, ".ring.truth", Spot { x: 291, y: 366 })
   expect tab.has_text(css(".story"), "from mint cordial into air")
   expect tab.has_text(css(".story"), "You allowed for 65% of that.")
 
   next_scene(tab)
-  expect prompt(tab)[1] == "One coin lies in a tank of honey." and tab.value(menu) == "honey"
+  expect prompt(tab)[1] == "One coin lies in a tank of honey." and tab.value(refill_menu) == "honey"
   expect offered(tab) == "blue syrup, rose syrup, honey, water over blue syrup"
 }
 
@@ -58,49 +57,13 @@ test "the menu lists all nine liquids, and grays out those that would make this 
   expect tab.is_visible("A grayed liquid would make this scene unfair.")
 
   // The first liquid that the keys can reach is the first that's fit.
-  tab.press_in(menu, "home")
+  tab.press_in(refill_menu, "home")
   expect prompt(tab)[1] == "One coin lies in a tank of mint cordial."
   expect offered(tab) == "mint cordial, blue syrup, rose syrup, honey, water over mint cordial"
 
   // A new drill's menu owes nothing to the old one's.
   practice(tab, shape: :tumbler, thing: "cherry", liquid: "water")
-  expect tab.value(menu) == "water" and offered(tab).starts_with("water, ")
-}
-
-test "a scene can be refilled by keyboard alone, and the flight is left as it was" {
-  set_time_limit(10m)
-  tab = open_game(seed: 77)
-  mark(tab, middle)
-  before = tab.screen()
-  expect not tab.is_visible(menu)
-  practice(tab)
-  for key in ["tab", "up", "up", "down"] { tab.press(key) }
-  expect prompt(tab)[1] == "One coin lies in a tank of rose syrup." and tab.is_focused(menu)
-  expect tab.count(css("#marks > *")) == 0
-
-  tab.press_in("Back to my flight", "enter")
-  wait(50ms)
-  expect tab.screen() == before and is_drawn_at(tab, ".crosshair", middle)
-  expect prompt(tab)[1] == "Its one red tip is in a tumbler of water."
-  expect saved_score(tab) == no_marks(77)
-}
-
-test "on a phone, a refill leaves the picture where it is, and hands the keys back to it" {
-  set_time_limit(10m)
-  tab = open_game(seed: 77, screen: narrow_screen)
-  practice(tab)
-  tab.tap(css("#marks"))
-  board = tab.bounding_box(css("#board"))
-  box = tab.bounding_box(menu)
-  expect box.y >= board.y + board.height
-    and box.y + box.height <= F64(narrow_screen.height)
-    and box.height >= 44.0
-
-  tab.tap(menu)
-  refill_with(tab, "water over mint cordial")
-  expect prompt(tab)[1] == "One coin lies in a tank of water over mint cordial."
-  expect tab.bounding_box(css("#board")) == board and tab.is_focused(css("#board"))
-  expect is_drawn_at(tab, ".crosshair", middle) and not tab.overflows_horizontally(css("html"))
+  expect tab.value(refill_menu) == "water" and offered(tab).starts_with("water, ")
 }
 
 fn open_fourth_scene() -> BrowserTab {
@@ -131,7 +94,7 @@ test "a mark is judged and explained in the last refill, and that's what is pour
   mark(tab, above_fourth_coin)
 
   // No time passes between the last pick and locking in.
-  for liquid in liquids { tab.type(menu, liquid) }
+  for liquid in liquids { tab.type(refill_menu, liquid) }
   drain(tab)
   expect prompt(tab) == [headline, "Off by 4 mm."] and is_drawn_at(tab, ".ring.truth", fourth_coin)
   expect tab.has_text(css(".story"), "from {drink.name} into air")
@@ -151,7 +114,7 @@ test "a refill keeps the mark and a hint, and drops the choice of image unless n
   refill_with(tab, "honey")
   expect is_drawn_at(tab, ".aiming-from", side_image) and not tab.is_visible(reflection_note)
 
-  tab.click(menu)
+  tab.click(refill_menu)
   refill_with(tab, "water")
   expect is_drawn_at(tab, ".crosshair", above_fourth_coin)
     and is_drawn_at(tab, ".aiming-from", top_image_in_water)

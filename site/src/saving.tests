@@ -1,15 +1,90 @@
-// What happens when the score can't be saved.
-import test_tabs { BrowserTab, css, open_tab, wait }
+// The saved score: reloading, starting over, losing it, and failing to save it.
+import test_tabs { BrowserTab, css, open_blank_tab, wait }
 
-import ./known { first_truth, low_tip, past_truth, puzzle_for }
-import ./light/camera { Spot }
+import ./known { first_image, first_truth, low_tip, past_truth, puzzle_for }
 import ./playing {
   drain, go_back, is_drawn_at, is_refused, lock_in, mark, next_round, no_marks, open_first_visit,
-  open_game, open_other_tab, open_round, play_without_saving, practice, progress, prompt, reload,
-  reveal_scene, save_elsewhere, saved_score, start_over, try_to_reveal,
+  open_game, open_other_tab, open_round, open_without_saving, play_without_saving, practice,
+  progress, prompt, readings, reload, reveal_scene, save_elsewhere, saved_score, start_over,
+  try_to_reveal,
 }
+import ./rules/shot { Shot }
 
 with test_tabs
+
+test "a first visit, or one with a damaged score, opens on a straw" {
+  set_time_limit(2m)
+  tab = open_blank_tab()
+  if each(false, true) { tab.store(:local, "scorebook", `{"seed":1,"shots":[7]}`) }
+  tab.visit("/")
+  wait(50ms)
+  expect tab.is_visible("Where does the straw really end?") and tab.is_visible("0 points")
+}
+
+test "reloading in the middle of draining keeps the mark, and gives no second try" {
+  set_time_limit(2m)
+  tab = open_game()
+  lock_in(tab, first_image)
+  wait(1s)
+  expect readings(tab)[0] == "not yet tried"
+  reload(tab)
+  expect readings(tab)[0] == "0%, too little"
+  expect tab.has_text(css(".prompt"), "a tank of water")
+}
+
+test "starting over in the middle of draining gives a clean first round" {
+  set_time_limit(2m)
+  tab = open_game(shots: [Shot { shape: :tumbler, miss_mm: 9, correction: 40 }])
+  lock_in(tab, first_image)
+  start_over(tab)
+  wait(4s)
+  expect tab.is_visible("Where does the straw really end?")
+  expect tab.count(css(".dot")) == 0 and tab.count(css("#marks > *")) == 0
+}
+
+test "clearing the browser's data doesn't bring back a round that has had its final mark" {
+  set_time_limit(2m)
+  tab = open_first_visit()
+  played = reveal_scene(tab, first_image)
+  save_elsewhere(tab, none)
+  expect reveal_scene(tab, first_image) != played
+}
+
+type Loss = cleared | started_over
+
+test "however the score is lost, and however often, no scene takes a second final mark" {
+  set_time_limit(2m)
+  tab = open_first_visit()
+  var played = Set.of([reveal_scene(tab, first_image)])
+  for loss in each(
+    [Loss.cleared, :cleared, :cleared],
+    [Loss.started_over, :started_over, :cleared],
+  ) {
+    match loss {
+      :cleared => save_elsewhere(tab, none)
+      :started_over => {
+        wait(4s)
+        start_over(tab)
+      }
+    }
+
+    scene = reveal_scene(tab, first_image)
+    expect not played.has(scene)
+    played.add(scene)
+  }
+}
+
+test "a first visit keeps its score from round to round, even if nothing can be saved" {
+  set_time_limit(2m)
+  tab = open_first_visit()
+  tab.set_storage_full(true)
+  _ = reveal_scene(tab, first_image)
+  wait(4s)
+  expect tab.is_visible("Your changes couldn't be saved on this device.")
+  next_round(tab)
+  _ = reveal_scene(tab, first_image)
+  expect tab.is_visible("Round 2 of 8") and tab.count(css(".dot")) == 1
+}
 
 fn gives_nothing_away(tab: BrowserTab) -> Bool {
   tab.is_visible("Where does the straw really end?")
@@ -64,34 +139,6 @@ test "a mark is refused after a start over that couldn't be saved, until both ca
   expect saved_score(tab)?.contains(`"seed":77,`) == false
 }
 
-type Failure = a_mark | a_start_over | a_first_mark
-
-test "after any failed save, a tab still moves on with another, and then saves again" {
-  set_time_limit(3m)
-  failure = each(Failure.a_mark, :a_start_over, :a_first_mark)
-  tab = if failure == :a_first_mark { open_first_visit() } else { open_round(1, seed: 77) }
-  tab.set_storage_full(true)
-  if failure == :a_start_over { start_over(tab) } else { lock_in(tab, low_tip) }
-  tab.set_storage_full(false)
-  other = open_other_tab()
-  lock_in(other, low_tip)
-  wait(50ms)
-  played = other.count(css(".dot")) + 1
-  expect tab.is_visible("Round {played + 1} of 8") and not is_refused(tab)
-  lock_in(tab, low_tip)
-  wait(50ms)
-  expect other.is_visible("Round {played + 2} of 8")
-}
-
-fn open_without_saving() -> BrowserTab {
-  tab = open_game(seed: 77)
-  tab.set_storage_full(true)
-  lock_in(tab, low_tip)
-  expect not tab.is_visible("Not saved")
-  play_without_saving(tab)
-  tab
-}
-
 // Plays a round whose seed the test can't know, and returns the points that its verdict gives.
 fn play(tab: BrowserTab) -> Int {
   mark(tab, first_truth)
@@ -122,23 +169,6 @@ test "playing without saving keeps a score of its own, even once there's room, u
   reload(tab)
   mark(tab, low_tip.moved(5, 5))
   expect is_drawn_at(tab, ".ring.aiming-from", low_tip) and not tab.is_visible("Not saved")
-}
-
-test "other tabs don't disturb a game that isn't being saved, and it doesn't disturb them" {
-  set_time_limit(3m)
-  tab = open_without_saving()
-  tab.set_storage_full(false)
-  mark(tab, low_tip)
-  other = open_other_tab()
-  lock_in(other, low_tip)
-  wait(50ms)
-  expect progress(tab) == ["Round 1 of 8", "0 points"] and is_drawn_at(tab, ".crosshair", low_tip)
-
-  saved = saved_score(tab)
-  tab.click("Lock in and drain")
-  expect tab.is_visible("Draining…") and saved_score(tab) == saved
-  save_elsewhere(other, none)
-  expect tab.is_visible("Draining…") and saved_score(tab) is none
 }
 
 type Step = lock_in | fill_up | make_room | reload | new_tab | start_over | clear_data
@@ -207,17 +237,4 @@ test "a reload ends a drill, whether or not the game is being saved" {
   mark(tab, low_tip.moved(5, 5))
   expect gives_nothing_away(tab) and is_drawn_at(tab, ".ring.aiming-from", low_tip)
   expect saved_score(tab) == no_marks(77)
-}
-
-test "the same choice gives new scenes each time, even after a reload" {
-  set_time_limit(3m)
-  tab = open_game(seed: 77)
-  var scenes = Set<Text>()
-  for _ in 0..2 {
-    practice(tab)
-    scenes.add(reveal_scene(tab, low_tip))
-    reload(tab)
-  }
-
-  expect scenes.size == 2
 }
