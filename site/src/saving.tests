@@ -1,7 +1,7 @@
 // The saved score: reloading, starting over, losing it, and failing to save it.
 import test_tabs { BrowserTab, css, open_blank_tab, wait }
 
-import ./known { first_image, first_truth, low_tip, past_truth, puzzle_for }
+import ./known { first_image, first_truth, low_tip, past_truth, puzzle_for, right_of_middle }
 import ./playing {
   drain, go_back, is_drawn_at, is_refused, lock_in, mark, next_round, no_marks, open_first_visit,
   open_game, open_other_tab, open_round, open_without_saving, play_without_saving, practice,
@@ -169,6 +169,18 @@ test "playing without saving keeps a score of its own, even once there's room, u
   reload(tab)
   mark(tab, low_tip.moved(5, 5))
   expect is_drawn_at(tab, ".ring.aiming-from", low_tip) and not tab.is_visible("Not saved")
+}
+
+test "playing without saving takes the keys at once, and starting over says what it would clear" {
+  set_time_limit(3m)
+  tab = open_without_saving()
+  tab.press("right")
+  expect is_drawn_at(tab, ".crosshair", right_of_middle)
+  drain(tab)
+  tab.click("Start over")
+  expect tab.is_visible(
+    "This clears the marks and points that aren't saved. Your saved score stays as it is."
+  )
 }
 
 type Step = lock_in | fill_up | make_room | reload | new_tab | start_over | clear_data

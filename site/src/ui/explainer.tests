@@ -1,10 +1,13 @@
 import test_tabs { BrowserTab, TestColor, css, wait }
 
 import ../diagram/projection { Projection }
-import ../known { first_image, first_truth, puzzle_for }
-import ../light/camera { Spot }
+import ../known { first_image, first_truth, low_tip, puzzle_for }
+import ../light/camera { Spot, middle }
 import ../light/space { Vec, vec }
-import ../playing { drag_mark, drain, is_drawn_at, mark, open_game, open_round, point_at }
+import ../playing {
+  drag_mark, drain, is_drawn_at, mark, open_game, open_round, point_at, prompt, readings, tap_at,
+  upright_phone,
+}
 
 // The first round's light leaves the straw's tip, and crosses the glass at (-2.74, 4.00, 4.27).
 const tip = vec(-2.1, 1.15, -1.1)
@@ -95,6 +98,47 @@ test "once the vessel has drained, the arrow keys trace light, starting from the
   expect is_green(color_at(tab, Vantage {}, unbent_part))
   expect is_drawn_at(tab, ".crosshair", first_image.moved(-20, 0))
   expect is_drawn_at(tab, "#marks .probe", first_image)
+}
+
+test "a wild mark counts as double, and the mouse's light goes when it leaves the picture"
+    with test_tabs {
+  set_time_limit(2m)
+  tab = open_game(seed: 77)
+  mark(tab, low_tip)
+  mark(tab, Spot { x: 400, y: 250 })
+  drain(tab)
+  expect prompt(tab)[1] == "Off by 46 mm, for 0 points." and readings(tab)[0] == "200%, too much"
+  expect tab.has_text(css(".story"), "You allowed for at least twice that.")
+
+  point_at(tab, middle)
+  expect tab.has_text(css(".legend"), "Pointer")
+  tab.hover("Next round")
+  expect not tab.has_text(css(".legend"), "Pointer")
+}
+
+test "a finger's light stays once it has lifted, and the mark stays too" with test_tabs {
+  set_time_limit(2m)
+  tab = open_game(seed: 77, screen: upright_phone)
+  tap_at(tab, low_tip)
+  tab.tap("Lock in and drain")
+  wait(4s)
+  tap_at(tab, middle)
+  wait(1s)
+  expect tab.has_text(css(".legend"), "Pointer") and is_drawn_at(tab, "#marks .probe", middle)
+  expect is_drawn_at(tab, ".crosshair", low_tip)
+}
+
+test "until the mark is final, the words say how this vessel shifts this thing" with test_tabs {
+  set_time_limit(3m)
+  (number, opening) = each(
+    (0, "A round wall is a lens, which tends to push things out toward the sides."),
+    (1, "Each flat face can show its own image, shifted toward that face."),
+    (2, "A round glass is a lens, which can show what's behind it on the wrong side."),
+    (3, "A bowl's curved wall magnifies, and its flat surface lifts things up."),
+    (4, "The more a face slants away from you, the further it shifts what's inside."),
+    (13, "Light that crosses two parallel walls keeps its direction, but steps aside."),
+  )
+  expect open_round(number, seed: 77).texts(css(".story"))[0].starts_with(opening)
 }
 
 // One of the three images of the second round's coin. `wet_part` is on its light's way through the

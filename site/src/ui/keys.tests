@@ -1,10 +1,13 @@
 import test_tabs { BrowserTab, TestColor, css, wait }
 
-import ../known { among_the_three, first_truth, largest_image, past_truth, right_of_middle }
+import ../known {
+  among_the_three, first_truth, high_tip, largest_image, low_tip, near_first_coin, past_truth,
+  right_of_middle,
+}
 import ../light/camera { Spot, middle }
 import ../playing {
   CountedSeeds, Screen, drain, is_drawn_at, mark, no_marks, open_game, open_round, out_of_view,
-  practice, progress, prompt, refill_menu, save_elsewhere, saved_score, start_over,
+  point_at, practice, progress, prompt, refill_menu, save_elsewhere, saved_score, start_over,
 }
 import ./seeds { Seeds }
 
@@ -165,4 +168,49 @@ test "a dialog or a menu keeps its keys when another tab moves the flight on, an
   tab.focus("Pour it back")
   for _ in 0..2 { tab.press("right") }
   expect tab.value("Pour it back") == "2" and tab.is_focused("Pour it back")
+}
+
+test "the right button, a browser's shortcuts and the repeats of a held N or Enter do nothing" {
+  set_time_limit(3m)
+  tab = open_game(seed: 77)
+  mark(tab, low_tip)
+  point_at(tab, high_tip)
+  tab.right_click(css("#marks"))
+  for key in ["alt+right", "ctrl+enter"] { tab.press(key) }
+  expect is_drawn_at(tab, ".crosshair", low_tip) and is_drawn_at(tab, ".aiming-from", low_tip)
+  expect tab.is_enabled("Lock in and drain")
+
+  tab.key_down("n")
+  tab.key_repeat("n")
+  tab.key_up("n")
+  expect is_drawn_at(tab, ".aiming-from", high_tip)
+
+  tab.key_down("enter")
+  for _ in 0..6 {
+    wait(1s)
+    tab.key_repeat("enter")
+  }
+
+  tab.key_up("enter")
+  wait(50ms)
+  expect progress(tab)[0] == "Round 1 of 8"
+  expect prompt(tab) == ["You corrected too much", "Off by 16 mm, for 20 points."]
+  tab.press("enter")
+  wait(50ms)
+  expect progress(tab)[0] == "Round 2 of 8"
+}
+
+test "Enter on the hint leaves the keys with it, and an arrow works at once after going back" {
+  set_time_limit(10m)
+  tab = open_game(seed: 77)
+  practice(tab)
+  mark(tab, near_first_coin)
+  tab.press_in("Show the way", "enter")
+  tab.press("enter")
+  expect tab.count(css(".way")) == 1 and tab.is_focused("Show the way")
+  expect tab.is_enabled("Lock in and drain")
+
+  tab.press_in("Back to my flight", "enter")
+  tab.press("down")
+  expect is_drawn_at(tab, ".crosshair", middle.moved(0, 1)) and tab.is_focused(css("#board"))
 }

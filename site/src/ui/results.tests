@@ -3,7 +3,7 @@ import test_tabs { BrowserTab, css, wait }
 import ../known { puzzle_for }
 import ../light/camera { Spot }
 import ../light/vessel { Shape }
-import ../playing { drain, go_back, mark, open_game, progress, prompt, readings }
+import ../playing { drain, go_back, mark, open_game, progress, prompt, readings, reload }
 import ../rules/shot { Correction, Shot }
 
 // These are worth 90, 50, 0, 75, 25, 95 and 60 points.
@@ -40,6 +40,25 @@ test "the eighth round ends a flight, whose results add up, and another follows"
   wait(50ms)
   expect progress(tab) == ["Round 1 of 8", "0 points"]
   expect tab.count(css("#summary")) == 0 and tab.count(css(".dot")) == 8
+}
+
+test "a second flight is compared with the first, and a reload goes on to a third" with test_tabs {
+  set_time_limit(3m)
+  shots = List.filled(8, Shot { shape: :tank, miss_mm: 10, correction: 100 })
+    + List.filled(7, Shot { shape: :tank, miss_mm: 9, correction: 100 })
+  tab = open_game(shots: shots, seed: 77)
+  mark(tab, Spot { x: 390, y: 396 })
+  drain(tab)
+  expect prompt(tab) == ["Right on it!", "Off by 0 mm, for 100 points."]
+
+  tab.click("See results")
+  expect tab.texts(css(".results p, .results h2")) == [
+    "Tasting flight 2",
+    "You have the eye of a kingfisher",
+    "485 of 800 points. That beats your best of 400.",
+  ]
+  reload(tab)
+  expect progress(tab) == ["Round 1 of 8", "0 points"] and tab.count(css("dialog")) == 0
 }
 
 // Finishes a flight of seed 77, whose eighth mark is 130% on the prism, and opens its results.
