@@ -14,6 +14,7 @@ import ./ui/explainer { Explainer }
 import ./ui/game
 import ./ui/practice
 import ./ui/results { Progress, Results }
+import ./ui/saving
 import ./ui/scoreboard { Scoreboard }
 import ./ui/seeds { RandomSeeds, Seeds }
 import ./ui/stage { Stage }
@@ -30,16 +31,17 @@ claim never uses optics.refract except [optics.trace]
 // score or clears it.
 claim never uses Round.new except [game.next_round, Drill.new, Drill.next]
 claim never uses Round.commit except [game.commit_mark, Drill.commit]
-claim never uses Scorebook.record except [game.commit_mark]
+claim never uses Scorebook.record except [saving.enter]
+claim never uses saving.enter except [game.commit_mark]
 claim never uses game.show_outcome except [game.commit_mark]
 
 claim never uses Storage.set except [
-  game.commit_mark,
-  game.ask_to_start_over,
-  game.rejoin_other_tabs,
+  saving.enter,
+  saving.ask_to_start_over,
+  saving.rejoin_other_tabs,
 ]
 
-claim never uses game.ask_to_start_over except [Scoreboard]
+claim never uses saving.ask_to_start_over except [Scoreboard]
 
 // A flight's rounds are dealt for the flight alone, so no drill can show one.
 claim never uses deal.deal except [game.next_round]

@@ -1,28 +1,15 @@
 // The flight's state, and everything that the player can do to the round that shows.
-import json
-import storage
 import worker
-import widgets/dialog
 
 import ../light/camera { Spot, middle }
 import ../rules/deal { Ticket }
 import ../rules/flight { Flight }
 import ../rules/round { Move, Round }
-import ../rules/scorebook { Scorebook }
 import ../rules/shot { Shot }
 import ./practice
+import ./saving
 
 const drain_ms = 3000.0
-
-// This stands in while nothing is saved. None of its rounds has ever been played.
-var blank_book = new_book()
-live book = storage.slot("scorebook", @blank_book, on.outside_change: follow_other_tabs())
-live other_tabs = storage.watch("scorebook", on.outside_change: rejoin_other_tabs())
-
-// Once the player has chosen to play without saving, this takes the saved book's place.
-var unsaved_book: Scorebook? = none
-pub live is_saving = @unsaved_book is none
-live score = @unsaved_book else @book.value
 
 pub var ticket = Ticket { seed: 0, number: 0 }
 var flight_round: Round? = none
@@ -56,7 +43,7 @@ pub live stage: Stage = if @is_pouring or @current is none {
 
 // A mark is saved as soon as it's final, but its score isn't shown until the draining is over.
 pub live shots: List<Shot> = {
-  made = @score.shots
+  made = saving.score.shots
   if @stage == :draining and not practice.is_on {
     made[..min(made.size, @ticket.number)]
   } else {
@@ -67,46 +54,9 @@ pub live shots: List<Shot> = {
 pub live flight = Flight.around(@ticket.number, @shots)
 pub var shows_results = false
 
-task begin { next_round() }
+task follow_score {
+  restart on saving.edition
 
-fn new_book() -> Scorebook { Scorebook(Random.below(1_000_000_000)) }
-
-// What a reload would find. The slot's value isn't that, since it keeps what it couldn't save.
-fn saved_book() -> Scorebook? {
-  json.try_decode<Scorebook>(try Storage.get(:local, "scorebook"))
-}
-
-fn follow_other_tabs() {
-  if @is_saving { next_round() }
-}
-
-// A slot with unsaved changes ignores other tabs, and would refuse every mark once one has saved.
-fn rejoin_other_tabs() {
-  if not @is_saving or not @book.has_failed { return }
-  @book.set(saved_book() else return)
-  next_round()
-}
-
-// The scenes are new, or this would be a rehearsal for the saved score's rounds.
-pub fn play_without_saving() {
-  @unsaved_book = new_book()
-  next_round()
-}
-
-pub fn ask_to_start_over() {
-  is_sure = await dialog.confirm(
-    "Start over?",
-    detail: if @is_saving {
-      "This clears all of your marks and points."
-    } else {
-      "This clears the marks and points that aren't saved. Your saved score stays as it is."
-    },
-    accept: "Clear my score",
-    is_destructive: true,
-  )
-
-  if not is_sure { return }
-  if @is_saving { @book.set(new_book()) } else { @unsaved_book = new_book() }
   next_round()
 }
 
@@ -116,7 +66,7 @@ pub action next_round() {
   if not practice.is_on { drain.stop() }
   close_results()
   @is_refused = false
-  next = @score.next_ticket()
+  next = saving.score.next_ticket()
   puzzle = await worker.run(() => deal.deal(next)) else deal.deal(next)
   @ticket = next
   @flight_round = Round(puzzle)
@@ -164,9 +114,6 @@ pub fn go_on() {
 
 pub fn close_results() { @shows_results = false }
 
-// A round is stale if another tab has played it unheard.
-type Entry = taken | stale | refused
-
 // This works on a copy of the round, so nothing shows until the book has taken the mark.
 fn commit_mark() {
   // Practice never adds to the score, and never reveals the flight's round.
@@ -174,29 +121,13 @@ fn commit_mark() {
 
   var round = @flight_round else return
   shot = round.commit() else return
-  entry = enter(@ticket, shot)
+  entry = saving.enter(@ticket, shot)
   @is_refused = entry == :refused
   match entry {
     :taken => show_outcome(round, shot)
     :stale => next_round()
     :refused => {}
   }
-}
-
-fn enter(played: Ticket, shot: Shot) -> Entry {
-  if edit @unsaved_book is some(unsaved) {
-    return if unsaved.record(played, shot) { :taken } else { :stale }
-  }
-
-  unplayed = copy @book.value
-  is_recorded = @book.change(it => it.record(played, shot))
-  @blank_book = new_book()
-  if not is_recorded { return :stale }
-
-  // With no saved score, a reload deals new scenes, so this round can't come back.
-  if not @book.has_failed or saved_book() is none { return :taken }
-  @book.change(it => it = copy unplayed)
-  :refused
 }
 
 fn show_outcome(take round: Round, shot: Shot) {

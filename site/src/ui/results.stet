@@ -7,6 +7,7 @@ import ../rules/habit { weakest_shape }
 import ../rules/shot { lean_of }
 import ./game
 import ./practice
+import ./saving
 import ./scoreboard { ShapeIcon }
 
 pub view Progress(flight: Flight) {
@@ -22,7 +23,7 @@ pub view Progress(flight: Flight) {
       }
     </ol>
     <strong id="total">"{flight.total()} points"</strong>
-    if not game.is_saving { <span class="badge warning">"Not saved"</span> }
+    if not saving.is_saving { <span class="badge warning">"Not saved"</span> }
   </div>
 }
 

@@ -6,6 +6,7 @@ import ../rules/habit { Habit, habit_with, remembered_marks }
 import ../rules/shot { lean_of }
 import ./game
 import ./practice
+import ./saving
 import ./words
 
 pub view Scoreboard() {
@@ -15,7 +16,7 @@ pub view Scoreboard() {
       <button
         class="ghost small"
         disabled={game.shots.is_empty() or practice.is_on}
-        on.click={await game.ask_to_start_over()}
+        on.click={await saving.ask_to_start_over()}
       >
         "Start over"
       </button>

@@ -9,6 +9,7 @@ import ./game
 import ./marks { AimingFrom, Answer, Crosshair, Hint, Probe }
 import ./picture { Picture }
 import ./practice
+import ./saving
 import ./words
 
 pub view Stage(round: Round) {
@@ -95,7 +96,7 @@ view Prompt(round: Round) {
 
 view Refusal() {
   fn press() {
-    game.play_without_saving()
+    saving.play_without_saving()
     Window.focus("board")
   }
 
