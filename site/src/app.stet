@@ -11,6 +11,7 @@ import ./rules/round { Round }
 import ./rules/scorebook { Scorebook }
 import ./ui/drills { Chooser, DrillProgress, Summary }
 import ./ui/explainer { Explainer }
+import ./ui/flights
 import ./ui/game
 import ./ui/practice
 import ./ui/results { Progress, Results }
@@ -29,11 +30,11 @@ claim never uses optics.refract except [optics.trace]
 
 // Nothing else opens a round, makes a mark final, scores it, shows its outcome, writes the saved
 // score or clears it.
-claim never uses Round.new except [game.next_round, Drill.new, Drill.next]
-claim never uses Round.commit except [game.commit_mark, Drill.commit]
+claim never uses Round.new except [flights.deal_next, Drill.new, Drill.next]
+claim never uses Round.commit except [flights.commit_mark, Drill.commit]
 claim never uses Scorebook.record except [saving.enter]
-claim never uses saving.enter except [game.commit_mark]
-claim never uses game.show_outcome except [game.commit_mark]
+claim never uses saving.enter except [flights.commit_mark]
+claim never uses flights.show_outcome except [flights.commit_mark]
 
 claim never uses Storage.set except [
   saving.enter,
@@ -43,8 +44,13 @@ claim never uses Storage.set except [
 
 claim never uses saving.ask_to_start_over except [Scoreboard]
 
+// Apart from its own draining, a flight's round is only played through the switch in game.stet,
+// whose claims keep drills away from it.
+claim never uses flights.commit_mark except [game.lock_in_flight]
+claim never uses flights.make except [game.make, flights.drain]
+
 // A flight's rounds are dealt for the flight alone, so no drill can show one.
-claim never uses deal.deal except [game.next_round]
+claim never uses deal.deal except [flights.deal_next]
 
 // Only a drill's round can be refilled.
 claim never uses Round.refill except [Drill.refill]
@@ -56,25 +62,30 @@ view Page() {
   <div class="page dark">
     <header class="masthead">
       <h1>"Where the Straw " <em>"Really"</em> " Ends"</h1>
-      if practice.is_on {
+      if game.mode == :drill {
         <DrillProgress/>
-      } else if game.current is not none {
-        <Progress flight={game.flight}/>
+      } else if game.round is not none {
+        <Progress flight={flights.current}/>
       }
     </header>
-    <main key={practice.is_on}>
-      if game.current is some(round) {
+    // Going back to the flight can swap one round for another with no change of phase. The key
+    // makes the views start afresh even then, so the round scrolls into view, the picture takes the
+    // keys, and neither canvas goes on showing the drill's scene.
+    <main key={game.mode}>
+      if game.round is some(round) {
         <Stage round={round}/>
         <aside>
           <Explainer round={round}/>
           <Scoreboard/>
         </aside>
       } else {
-        <p class="muted">"Pouring the first {if practice.is_on { "scene" } else { "round" }}…"</p>
+        <p class="muted">
+          "Pouring the first {if game.mode == :drill { "scene" } else { "round" }}…"
+        </p>
       }
     </main>
-    if game.shows_results { <Results flight={game.flight}/> }
-    if practice.shows_summary and practice.current is some(drill) { <Summary drill={drill}/> }
+    if flights.shows_results { <Results flight={flights.current}/> }
+    if practice.shows_summary and practice.drill is some(drill) { <Summary drill={drill}/> }
     if practice.asked_about is some(shape) { <Chooser shape={shape}/> }
     <dialog.ConfirmDialog/>
   </div>

@@ -8,6 +8,7 @@ import ../light/vessel { Shape }
 import ../rules/choice { Choice, Drink, is_offered }
 import ../rules/drill { Drill, drill_size, unaided_average }
 import ../rules/habit { habit_with }
+import ./flights
 import ./game
 import ./practice
 import ./words
@@ -20,7 +21,7 @@ pub view Chooser(shape: Shape) {
   <dialog.Dialog class="drill" aria-labelledby="chooser-title" on.close={practice.ask_about(none)}>
     <h2 id="chooser-title">"Practice the {shape.name}"</h2>
     <p class="muted">"A drill doesn't count toward your score or gauges."</p>
-    <form on.submit={practice.start(Choice { shape, thing: @thing, drink: @drink })}>
+    <form on.submit={game.start_drill(Choice { shape, thing: @thing, drink: @drink })}>
       <label>
         "Thing"
         <select value={edit @thing}>
@@ -47,7 +48,7 @@ pub view Chooser(shape: Shape) {
 
 pub view DrillProgress() {
   <div class="progress">
-    <span id="scene-number">"Practice {practice.current?.number() else 1} of {drill_size}"</span>
+    <span id="scene-number">"Practice {practice.drill?.number() else 1} of {drill_size}"</span>
     <BackButton/>
   </div>
 }
@@ -76,7 +77,7 @@ pub view Summary(drill: Drill) {
   ]
 
   live table = data_table.table(@rows, row => "{row.scene}", @columns)
-  live habit = habit_with(drill.choice.shape, game.shots)
+  live habit = habit_with(drill.choice.shape, flights.shots)
 
   <dialog.Dialog
     class="drill summary"
@@ -88,7 +89,7 @@ pub view Summary(drill: Drill) {
     <data_table.Table table={@table} label="Your marks" cards={false}/>
     <footer>
       <BackButton/>
-      <button class="primary" autofocus on.click={practice.start(drill.choice)}>"Again"</button>
+      <button class="primary" autofocus on.click={game.start_drill(drill.choice)}>"Again"</button>
     </footer>
   </dialog.Dialog>
 }
@@ -97,9 +98,9 @@ view BackButton() {
   // A click hands the keys to the picture. Enter doesn't, or a second would lock the flight's mark
   // in.
   fn press(event: PointerEvent) {
-    practice.end()
+    game.end_drill()
     Window.focus(if event.click_count > 0 { "board" } else { "prompt" })
   }
 
-  <button disabled={game.stage == :draining} on.click={press(event)}>"Back to my flight"</button>
+  <button disabled={not game.can_switch} on.click={press(event)}>"Back to my flight"</button>
 }

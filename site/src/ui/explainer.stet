@@ -18,11 +18,11 @@ pub view Explainer(round: Round) {
 
   // The diagram turns to whichever view shows the shift best, and then moves in for a closer look.
   task follow_round {
-    restart on game.stage
+    restart on game.phase
 
-    @is_close = game.stage == :revealed
-    if game.stage == :aiming { @is_from_above = false }
-    if game.stage == :draining { @is_from_above = is_shift_sideways(round) }
+    @is_close = game.phase == :revealed
+    if game.phase == :aiming { @is_from_above = false }
+    if game.phase == :draining { @is_from_above = is_shift_sideways(round) }
   }
 
   task swing {
@@ -38,11 +38,11 @@ pub view Explainer(round: Round) {
   }
 
   task redraw {
-    restart on round, @vantage, @width, game.stage, game.probe
+    restart on round, @vantage, @width, game.phase, game.probe
 
     await next_draw()
     context = document.element("canvas#diagram").get_context("2d") else return
-    progress = if game.stage == :draining { 1.0 - round.fill } else { 1.0 }
+    progress = if game.phase == :draining { 1.0 - round.fill } else { 1.0 }
     with Pen = CanvasPen { context } { drawing.draw(round, @vantage, progress, game.probe) }
   }
 

@@ -5,13 +5,13 @@ import ../rules/deal { flight_size }
 import ../rules/flight { Flight, perfect_total }
 import ../rules/habit { weakest_shape }
 import ../rules/shot { lean_of }
-import ./game
+import ./flights
 import ./practice
 import ./saving
 import ./scoreboard { ShapeIcon }
 
 pub view Progress(flight: Flight) {
-  live place = game.ticket.number % flight_size
+  live place = flights.ticket.number % flight_size
 
   <div class="progress">
     <span id="round-number">"Round {@place + 1} of {flight_size}"</span>
@@ -29,11 +29,11 @@ pub view Progress(flight: Flight) {
 
 pub view Results(flight: Flight) {
   fn play_again() {
-    game.next_round()
+    flights.deal_next()
     Window.focus("board")
   }
 
-  <dialog.Dialog class="results" aria-label="Results" on.close={game.close_results()}>
+  <dialog.Dialog class="results" aria-label="Results" on.close={flights.close_results()}>
     <p class="muted">"Tasting flight {flight.number}"</p>
     <h2>{rank_of(flight.total())}</h2>
     <p id="summary">
@@ -50,7 +50,7 @@ pub view Results(flight: Flight) {
       }
     </ol>
     <button class="primary" autofocus on.click={play_again()}>"Pour {flight_size} more"</button>
-    if weakest_shape(game.shots) is some(shape) {
+    if weakest_shape(flights.shots) is some(shape) {
       <button on.click={practice.ask_about(shape)}>"Practice the {shape.name}"</button>
     }
   </dialog.Dialog>

@@ -4,6 +4,7 @@ import icons { Icon }
 import ../light/vessel { Shape }
 import ../rules/habit { Habit, habit_with, remembered_marks }
 import ../rules/shot { lean_of }
+import ./flights
 import ./game
 import ./practice
 import ./saving
@@ -15,7 +16,7 @@ pub view Scoreboard() {
       <h2>"How much you correct"</h2>
       <button
         class="ghost small"
-        disabled={game.shots.is_empty() or practice.is_on}
+        disabled={not game.can_start_over}
         on.click={await saving.ask_to_start_over()}
       >
         "Start over"
@@ -23,7 +24,7 @@ pub view Scoreboard() {
     </header>
     <ul>
       for shape in Shape.all {
-        <Gauge shape={shape} habit={habit_with(shape, game.shots)}/>
+        <Gauge shape={shape} habit={habit_with(shape, flights.shots)}/>
       }
       <li class="scale" aria-hidden="true">
         <div><span>"not at all"</span> <span>"exactly"</span> <span>"double"</span></div>
@@ -54,7 +55,7 @@ view Gauge(shape: Shape, habit: Habit?) {
     <button
       class="small"
       aria-describedby="name-{shape.name}"
-      disabled={game.stage == :draining}
+      disabled={not game.can_switch}
       on.click={practice.ask_about(shape)}
     >
       "Practice"

@@ -14,18 +14,18 @@ import ./words
 
 pub view Stage(round: Round) {
   task follow_round {
-    restart on game.stage
+    restart on game.phase
 
     // On an upright phone, the button that goes on is under the picture.
-    if game.stage == :draining { Window.scroll_into_view("go-on") }
-    if game.stage is :aiming | :draining { bring_into_view() }
+    if game.phase == :draining { Window.scroll_into_view("go-on") }
+    if game.phase is :aiming | :draining { bring_into_view() }
   }
 
   <section class="stage">
     <Prompt round={round}/>
-    if game.is_refused and not practice.is_on { <Refusal/> }
+    if game.is_refused { <Refusal/> }
     <Board round={round}/>
-    if practice.current is some(drill) and round.mark is not :final(_) {
+    if practice.drill is some(drill) and round.mark is not :final(_) {
       <RefillMenu drink={drill.drink}/>
     }
     <Controls round={round}/>
@@ -42,16 +42,6 @@ fn bring_into_view() {
 }
 
 view Prompt(round: Round) {
-  live way_on: Text = if not practice.is_on {
-    if game.flight.is_over() { "See results" } else { "Next round" }
-  } else if practice.is_pouring {
-    "Pouring…"
-  } else if practice.current?.is_over() == true {
-    "See summary"
-  } else {
-    "Next scene"
-  }
-
   fn press() {
     game.go_on()
     Window.focus("board")
@@ -66,12 +56,12 @@ view Prompt(round: Round) {
 
   <header>
     <div id="prompt" class="prompt" role="status" tabindex="-1" on.keydown={pass_on_arrows(event)}>
-      if game.stage == :draining {
+      if game.phase == :draining {
         <h2>"Draining…"</h2>
         <p>"The {round.puzzle.scene.target.thing.label} stays put. Only its image moves."</p>
       } else if game.outcome is some(shot) {
         <h2>{words.headline(shot)}</h2>
-        if practice.current is some(drill) {
+        if practice.drill is some(drill) {
           <p>{words.practice_result_of(shot, drill.is_hinted)}</p>
         } else {
           <p>{words.result_of(shot)}</p>
@@ -82,8 +72,8 @@ view Prompt(round: Round) {
       }
     </div>
     if round.mark is :final(_) {
-      <button id="go-on" class="primary" disabled={game.stage != :revealed} on.click={press()}>
-        {@way_on}
+      <button id="go-on" class="primary" disabled={game.phase != :revealed} on.click={press()}>
+        {game.onward.label}
         <Icon name={icons.arrow_right}/>
       </button>
     } else {
@@ -112,7 +102,7 @@ view Refusal() {
 view Board(round: Round) {
   // The pointer that is dragging the mark.
   var holder: Int? = none
-  live hint_key = if practice.is_on { " H shows the way." } else { "" }
+  live hint_key = if practice.drill is not none { " H shows the way." } else { "" }
 
   // A browser also sends it a touch that only comes near, such as a swipe along its edge.
   fn grab(event: PointerEvent) {
@@ -133,9 +123,9 @@ view Board(round: Round) {
 
   <div
     id="board"
-    class.aiming={game.stage == :aiming}
+    class.aiming={game.phase == :aiming}
     tabindex="0"
-    autofocus={game.stage == :aiming}
+    autofocus={game.phase == :aiming}
     role="application"
     aria-label={
       if round.mark is :final(_) {
@@ -158,10 +148,10 @@ view Board(round: Round) {
       on.pointercancel={let_go(event)}
       on.pointerleave={if not event.touch { game.set_probe(none) }}
     >
-      if practice.current?.way() is some(way) { <Hint way={way}/> }
+      if practice.drill?.way() is some(way) { <Hint way={way}/> }
       if round.aim() is some(aim) {
         if round.mark is :final(_) {
-          <Answer aim={aim} truth={round.puzzle.truth()} shows_truth={game.stage != :draining}/>
+          <Answer aim={aim} truth={round.puzzle.truth()} shows_truth={game.phase != :draining}/>
         } else if round.puzzle.images.size > 1 {
           <AimingFrom aim={aim}/>
         }
@@ -263,7 +253,7 @@ view Controls(round: Round) {
           type="range"
           min="0"
           max="100"
-          disabled={game.stage != :revealed}
+          disabled={game.phase != :revealed}
           value={@percent}
           on.input={game.set_fill(F64(value) / 100.0)}
         />
@@ -278,14 +268,14 @@ view Controls(round: Round) {
       if round.puzzle.images.size > 1 {
         <button on.click={choose_other_image(event)}>"Other image"</button>
       }
-      if practice.current is some(drill) {
+      if practice.drill is some(drill) {
         <button aria-disabled={drill.is_hinted} on.click={show_the_way(event)}>
           "Show the way"
         </button>
       }
       <p>
         "Drag to adjust, then lock it in."
-        if not practice.is_on { " Each millimeter off costs {points_per_mm} of 100 points." }
+        if practice.drill is none { " Each millimeter off costs {points_per_mm} of 100 points." }
       </p>
     }
   </footer>
