@@ -10,6 +10,7 @@ import ../rules/drill { Drill, drill_size, unaided_average }
 import ../rules/habit { habit_with }
 import ./flights
 import ./game
+import ./keys
 import ./practice
 import ./words
 
@@ -95,11 +96,9 @@ pub view Summary(drill: Drill) {
 }
 
 view BackButton() {
-  // A click hands the keys to the picture. Enter doesn't, or a second would lock the flight's mark
-  // in.
   fn press(event: PointerEvent) {
     game.end_drill()
-    Window.focus(if event.click_count > 0 { "board" } else { "prompt" })
+    keys.after_last_click(event)
   }
 
   <button disabled={not game.can_switch} on.click={press(event)}>"Back to my flight"</button>

@@ -2,13 +2,14 @@ import test_tabs { BrowserTab, TestColor, css, wait }
 
 import ../known {
   among_the_three, first_truth, high_tip, largest_image, low_tip, near_first_coin, past_truth,
-  right_of_middle,
+  puzzle_for, right_of_middle,
 }
 import ../light/camera { Spot, middle }
 import ../playing {
   CountedSeeds, Screen, drain, is_drawn_at, mark, no_marks, open_game, open_round, out_of_view,
   point_at, practice, progress, prompt, refill_menu, save_elsewhere, saved_score, start_over,
 }
+import ../rules/shot { Aim, Shot }
 import ./seeds { Seeds }
 
 with test_tabs, Seeds = CountedSeeds {}
@@ -54,6 +55,15 @@ test "the keys can put the mark right on the target" {
   for _ in 0..10 { tab.press("right") }
   for _ in 0..7 { tab.press("down") }
   expect is_drawn_at(tab, ".crosshair", first_truth)
+}
+
+test "in any dealt round, some mark that the keys can reach is worth full points" {
+  set_time_limit(2m)
+  puzzle = puzzle_for(each(0..32))
+  (truth, step) = (puzzle.truth(), step_for(KeyEvent {}))
+  (right, down) = (((truth.x - middle.x) / step).round(), ((truth.y - middle.y) / step).round())
+  aim = Aim.from_nearest(puzzle, middle.moved(right * step, down * step))
+  expect Shot.of(puzzle, aim).points() == 100
 }
 
 // The page's words, and a cut down the diagram, which any light to the eye has to cross.

@@ -6,6 +6,7 @@ import ../rules/flight { Flight, perfect_total }
 import ../rules/habit { weakest_shape }
 import ../rules/shot { lean_of }
 import ./flights
+import ./keys
 import ./practice
 import ./saving
 import ./scoreboard { ShapeIcon }
@@ -30,7 +31,7 @@ pub view Progress(flight: Flight) {
 pub view Results(flight: Flight) {
   fn play_again() {
     flights.deal_next()
-    Window.focus("board")
+    keys.give_to_picture()
   }
 
   <dialog.Dialog class="results" aria-label="Results" on.close={flights.close_results()}>

@@ -29,7 +29,7 @@ header button { flex: none; min-width: 11.5rem; min-height: 44px; font-weight: 6
 #board.aiming { touch-action: none }
 
 .refill { display: flex; flex-wrap: wrap; align-items: center; gap: 2px 14px }
-.refill select { width: auto }
+.refill :global(select) { width: auto }
 .refill p { flex: 1 1 19rem; font-size: 0.875rem }
 
 footer { display: flex; flex-wrap: wrap; align-items: center; gap: 4px 28px; min-height: 32px }
@@ -49,7 +49,7 @@ footer button + p { flex: 1 1 9rem }
   .alert { order: 1 }
   footer { min-height: 48px }
   footer button,
-  .refill select { min-height: 44px }
+  .refill :global(select) { min-height: 44px }
   footer button + p { font-size: 0.85rem; line-height: 16px }
 }
 
@@ -63,7 +63,7 @@ footer button + p { flex: 1 1 9rem }
   header button { order: 0; min-width: 0 }
   .alert { order: 0 }
   footer button,
-  .refill select { min-height: 44px }
+  .refill :global(select) { min-height: 44px }
   footer p { font-size: 0.85rem }
   footer button + p { flex-basis: 100% }
 }

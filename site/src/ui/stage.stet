@@ -6,6 +6,7 @@ import ../rules/choice { Drink }
 import ../rules/round { Round }
 import ../rules/shot { points_per_mm }
 import ./game
+import ./keys
 import ./marks { AimingFrom, Answer, Crosshair, Hint, Probe }
 import ./picture { Picture }
 import ./practice
@@ -44,18 +45,17 @@ fn bring_into_view() {
 view Prompt(round: Round) {
   fn press() {
     game.go_on()
-    Window.focus("board")
-  }
-
-  // Leaving a drill by keyboard puts the focus here, where Enter can't lock a mark in.
-  fn pass_on_arrows(event: KeyEvent) {
-    if not event.key.starts_with("Arrow") { return }
-    press_key(event)
-    Window.focus("board")
+    keys.give_to_picture()
   }
 
   <header>
-    <div id="prompt" class="prompt" role="status" tabindex="-1" on.keydown={pass_on_arrows(event)}>
+    <div
+      id="prompt"
+      class="prompt"
+      role="status"
+      tabindex="-1"
+      on.keydown={keys.press_in_question(event)}
+    >
       if game.phase == :draining {
         <h2>"Draining…"</h2>
         <p>"The {round.puzzle.scene.target.thing.label} stays put. Only its image moves."</p>
@@ -87,7 +87,7 @@ view Prompt(round: Round) {
 view Refusal() {
   fn press() {
     saving.play_without_saving()
-    Window.focus("board")
+    keys.give_to_picture()
   }
 
   <div class="alert warning" role="alert">
@@ -102,7 +102,6 @@ view Refusal() {
 view Board(round: Round) {
   // The pointer that is dragging the mark.
   var holder: Int? = none
-  live hint_key = if practice.drill is not none { " H shows the way." } else { "" }
 
   // A browser also sends it a touch that only comes near, such as a swipe along its edge.
   fn grab(event: PointerEvent) {
@@ -125,18 +124,10 @@ view Board(round: Round) {
     id="board"
     class.aiming={game.phase == :aiming}
     tabindex="0"
-    autofocus={game.phase == :aiming}
+    autofocus={keys.is_pictures_turn}
     role="application"
-    aria-label={
-      if round.mark is :final(_) {
-        "The picture. The arrow keys trace its light, and Enter goes on."
-      } else if round.puzzle.images.size > 1 {
-        "The picture. The arrow keys move your mark, N chooses another image, and Enter locks it in.{@hint_key}"
-      } else {
-        "The picture. The arrow keys move your mark, and Enter locks it in.{@hint_key}"
-      }
-    }
-    on.keydown={press_key(event)}
+    aria-label={keys.description(round, practice.drill is not none)}
+    on.keydown={keys.press_in_picture(event)}
   >
     <Picture scene={round.puzzle.scene} fill={round.fill}/>
     <svg
@@ -167,54 +158,23 @@ fn spot_under(event: PointerEvent) -> Spot {
   Spot { x: event.x * scale, y: event.y * scale }
 }
 
-fn press_key(event: KeyEvent) {
-  if event.alt or event.ctrl or event.meta { return }
-  step = step_for(event)
-  match event.key {
-    "ArrowLeft" => game.nudge(-step, 0)
-    "ArrowRight" => game.nudge(step, 0)
-    "ArrowUp" => game.nudge(0, -step)
-    "ArrowDown" => game.nudge(0, step)
-    "n" | "N" => if not event.repeat { game.choose_next_image() }
-    "h" | "H" => practice.take_hint()
-    "Enter" => if not event.repeat { game.go_on() }
-    else => return
-  }
-
-  event.prevent_default()
-}
-
-// One press moves as finely as a mouse can, and a key that is held goes faster.
-fn step_for(event: KeyEvent) -> F64 {
-  if event.shift { 20.0 } else if event.repeat { 4.0 } else { 1.0 }
-}
-
 view RefillMenu(drink: Drink) {
-  var is_by_pointer = false
   live offered: List<Drink> = practice.refills else [drink]
-
-  // A click hands the keys back to the picture. The arrow keys stay, to go through the liquids.
-  fn pick(picked: Drink) {
-    practice.refill(picked)
-    if @is_by_pointer { Window.focus("board") }
-  }
 
   <div class="refill">
     <label for="refill">"Refill with"</label>
-    <select
+    <keys.Menu
       id="refill"
       aria-describedby="refill-note"
       value={drink}
-      on.pointerdown={@is_by_pointer = true}
-      on.keydown={@is_by_pointer = false}
-      on.change={pick(value)}
+      on.change={practice.refill(value)}
     >
       for option in Drink.all {
         <option value={option.name} disabled={not @offered.has(option)}>
           {words.name_of_drink(option.liquids)}
         </option>
       }
-    </select>
+    </keys.Menu>
     <p id="refill-note">
       if practice.refills is none {
         "Trying the other liquids…"
@@ -230,19 +190,14 @@ view RefillMenu(drink: Drink) {
 view Controls(round: Round) {
   live percent = (round.fill * 100.0).round().to_int_clamped(0, 100)
 
-  // A click hands the keys back to the picture. Enter doesn't, or a second would lock the mark in.
-  fn hand_back_keys(event: PointerEvent) {
-    if event.click_count > 0 { Window.focus("board") }
-  }
-
   fn choose_other_image(event: PointerEvent) {
     game.choose_next_image()
-    hand_back_keys(event)
+    keys.after_click(event)
   }
 
   fn show_the_way(event: PointerEvent) {
     practice.take_hint()
-    hand_back_keys(event)
+    keys.after_click(event)
   }
 
   <footer>
