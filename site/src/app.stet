@@ -73,7 +73,7 @@ view Page() {
     // keys, and neither canvas goes on showing the drill's scene.
     <main key={game.mode}>
       if game.round is some(round) {
-        <Stage round={round}/>
+        <Stage round={round} drill={practice.drill}/>
         <aside>
           <Explainer round={round}/>
           <Scoreboard/>

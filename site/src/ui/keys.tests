@@ -6,8 +6,9 @@ import ../known {
 }
 import ../light/camera { Spot, middle }
 import ../playing {
-  CountedSeeds, Screen, drain, is_drawn_at, mark, no_marks, open_game, open_round, out_of_view,
-  point_at, practice, progress, prompt, refill_menu, save_elsewhere, saved_score, start_over,
+  CountedSeeds, Screen, drain, is_drawn_at, lock_in, mark, no_marks, open_game, open_round,
+  out_of_view, point_at, practice, progress, prompt, refill_menu, save_elsewhere, saved_score,
+  start_over,
 }
 import ../rules/shot { Aim, Shot }
 import ./seeds { Seeds }
@@ -223,4 +224,19 @@ test "Enter on the hint leaves the keys with it, and an arrow works at once afte
   tab.press_in("Back to my flight", "enter")
   tab.press("down")
   expect is_drawn_at(tab, ".crosshair", middle.moved(0, 1)) and tab.is_focused(css("#board"))
+}
+
+test "a screen reader is told of just the keys that work" {
+  set_time_limit(10m)
+  board = css("#board")
+  with_images =
+    "The picture. The arrow keys move your mark, N chooses another image, and Enter locks it in."
+  expect open_game(seed: 77).name_of(board) == with_images
+
+  tab = open_round(2, seed: 77)
+  expect tab.name_of(board) == "The picture. The arrow keys move your mark, and Enter locks it in."
+  practice(tab)
+  expect tab.name_of(board) == "{with_images} H shows the way."
+  lock_in(tab, middle)
+  expect tab.name_of(board) == "The picture. The arrow keys trace its light, and Enter goes on."
 }
