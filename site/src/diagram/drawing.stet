@@ -2,13 +2,12 @@
 import vectors { vec2 }
 
 import ../light/camera { Spot }
-import ../light/optics { LightPath, trace }
+import ../light/optics { LightPath, light_at, trace }
 import ../light/space { Vec, heading, up, vec }
 import ../light/target { Target }
 import ../light/vessel { Layer, Liquid, Vessel, floor_height }
 import ../light/world { Scene }
 import ../paint/colors { thing_hex }
-import ../rules/images { light_at }
 import ../rules/puzzle { Puzzle }
 import ../rules/round { Round }
 import ../rules/shot { Aim }

@@ -1,8 +1,9 @@
 import ../known { puzzle_for }
 import ../light/camera { middle }
+import ../light/optics { light_at }
 import ../light/samples { coin_in_tank }
 import ../light/space { vec }
-import ../rules/images { find_sightings, light_at }
+import ../rules/images { find_sightings }
 
 fn is_near(a: Vec, b: Vec) -> Bool { (a - b).length() < 0.01 }
 

@@ -1,8 +1,9 @@
 // The page's one refraction calculation. The picture, the sunlight, the search for the target and
 // the diagram's rays all come from `trace`, and Snell's law is private to this file.
+import ./camera { Spot }
 import ./hit { Obstacle, first_hit }
 import ./space { Ray, Vec }
-import ./world { Medium, World }
+import ./world { Medium, Scene, World }
 
 // A straight part of a light path. `obstacle` and `normal` describe the surface at its end.
 pub data Leg { ray: Ray, length: F64, medium: Medium, obstacle: Obstacle, normal: Vec }
@@ -34,6 +35,22 @@ pub fn trace(world: World, ray: Ray) -> LightPath {
 
   legs.push(leg)
   LightPath { legs }
+}
+
+// The light that reaches the player from one spot in the picture.
+pub fn light_at(scene: Scene, spot: Spot, fill: F64 = 1.0) -> LightPath {
+  Observer.of(scene, fill: fill).light_at(spot)
+}
+
+// `light_at` builds the scene's solids on every call. This keeps them, for looking at many spots.
+pub type Observer { pub readonly scene: read Scene, world: World }
+
+pub fn Observer.of(scene: Scene, fill: F64 = 1.0) -> Observer {
+  Observer { scene, world: World.of(scene, fill) }
+}
+
+pub fn Observer.light_at(self, spot: Spot) -> LightPath {
+  trace(@world, @scene.camera.line_of_sight(spot))
 }
 
 fn leg_along(world: World, ray: Ray, medium: Medium) -> Leg {

@@ -1,8 +1,7 @@
 // Paints the picture by tracing a line of sight for each pixel. The page runs this as Wasm.
 import ../light/camera { Spot, picture_height, picture_width }
-import ../light/optics { trace }
+import ../light/optics { light_at, trace }
 import ../light/world { Scene, World }
-import ../rules/images { light_at }
 import ./colors { Color, black, screen_level }
 import ./materials { color_of }
 import ./sunlight { Sunlight }

@@ -1,9 +1,9 @@
 import ../known { puzzle_for }
 import ../light/camera { middle }
+import ../light/optics { light_at }
 import ../light/samples { coin_in_tank }
 import ../light/space { vec }
 import ../light/target { Thing }
-import ../rules/images { light_at }
 
 // Reads a draft's pixel at a spot in the picture's lower right quarter.
 fn is_copper(pixels: [u8], spot: Spot) -> Bool {

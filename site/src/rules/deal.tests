@@ -1,7 +1,8 @@
+import ../light/optics { light_at }
 import ../light/space { Ray }
 import ../light/world { World }
 import ./choice { Drink, is_offered }
-import ./images { find_images, find_sightings, light_at }
+import ./images { find_images, find_sightings }
 
 test "a ticket always gives the same puzzle, and another ticket gives another" {
   puzzle = deal(Ticket { seed: 5, number: 0 })

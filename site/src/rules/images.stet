@@ -1,7 +1,7 @@
 // Finds where a target seems to be. Each face of a vessel can show its own image of it.
 import ../light/camera { Spot, picture_height, picture_width }
-import ../light/optics { LightPath, trace }
-import ../light/world { Scene, World }
+import ../light/optics { LightPath, Observer }
+import ../light/world { Scene }
 
 // The picture is searched at one spot in each square of this many pixels a side.
 const cell_size = 3
@@ -22,14 +22,9 @@ data View { cells: List<Cell>, spot: Spot, is_reflection: Bool, shows_reflection
 // more than a sliver.
 pub data Image { spot: Spot, extent: Int, is_reflection: Bool, shows_reflection: Bool }
 
-// The light that reaches the player from one spot in the picture.
-pub fn light_at(scene: Scene, spot: Spot, fill: F64 = 1.0) -> LightPath {
-  trace(World.of(scene, fill), scene.camera.line_of_sight(spot))
-}
-
 // Whether the light at this spot comes from within a millimeter of the target's middle.
-pub fn shows_middle(scene: Scene, spot: Spot) -> Bool {
-  off_middle(scene, light_at(scene, spot)) < 0.1
+pub fn shows_middle(observer: Observer, spot: Spot) -> Bool {
+  off_middle(observer, observer.light_at(spot)) < 0.1
 }
 
 // Every image in the full vessel, with the largest first.
@@ -40,10 +35,11 @@ export fn find_images(scene: Scene) -> List<Image> {
     }
   }
 
-  patches = split_into_patches(cells_showing_target(scene), (_, _) => true)
+  observer = Observer.of(scene)
+  patches = split_into_patches(cells_showing_target(observer), (_, _) => true)
   views =
-    patches.filter(patch => patch.size >= least_cells).flat_map(patch => views_in(scene, patch))
-  joined = join_close(scene, views.filter(view => not view.is_reflection))
+    patches.filter(patch => patch.size >= least_cells).flat_map(patch => views_in(observer, patch))
+  joined = join_close(observer, views.filter(view => not view.is_reflection))
   reflections = views.filter(view => view.is_reflection)
   (joined + reflections).sorted_by(view => -view.cells.size).map(image_of)
 }
@@ -58,11 +54,12 @@ fn image_of(view: View) -> Image {
 }
 
 // A spot for each cell where the target shows, even in a reflection or a sliver.
-export fn find_sightings(scene: Scene) -> List<Spot> { cells_showing_target(scene).map(spot_of) }
+export fn find_sightings(scene: Scene) -> List<Spot> {
+  cells_showing_target(Observer.of(scene)).map(spot_of)
+}
 
 // Tries every fifth cell of each row and column, and spreads out from any that shows the target.
-fn cells_showing_target(scene: Scene) -> List<Cell> {
-  world = World.of(scene, 1)
+fn cells_showing_target(observer: Observer) -> List<Cell> {
   var waiting = List<Cell>()
   for row in 0..picture_height / cell_size {
     for column in row * 2 % 5..picture_width / cell_size by 5 { waiting.push((column, row)) }
@@ -72,7 +69,7 @@ fn cells_showing_target(scene: Scene) -> List<Cell> {
   while waiting.pop() is some(cell) {
     spot = spot_of(cell)
     if cells.has(cell) or not spot.is_in_picture() { continue }
-    if not trace(world, scene.camera.line_of_sight(spot)).reaches_target() { continue }
+    if not observer.light_at(spot).reaches_target() { continue }
     cells.add(cell)
     waiting.extend(block_around(cell))
   }
@@ -114,13 +111,13 @@ fn claim_patch(
 }
 
 // Views that touch are told apart if they each show the middle, and are more than slivers.
-fn views_in(scene: Scene, patch: [Cell]) -> List<View> {
-  whole = view_of(scene, patch)
-  parts = split_by_route(scene, patch)
+fn views_in(observer: Observer, patch: [Cell]) -> List<View> {
+  whole = view_of(observer, patch)
+  parts = split_by_route(observer, patch)
   if parts.size == 1 { return [whole] }
-  large = parts.filter(part => part.size >= least_cells).map(part => view_of(scene, part))
-  clear = large.filter(view => not view.is_reflection and shows_middle(scene, view.spot))
-  var views = join_close(scene, clear)
+  large = parts.filter(part => part.size >= least_cells).map(part => view_of(observer, part))
+  clear = large.filter(view => not view.is_reflection and shows_middle(observer, view.spot))
+  var views = join_close(observer, clear)
 
   // Even a lone view needs its own ring, if the patch's is on a sliver some way off.
   if views.size < 2 and views.all(view => view.spot.distance_to(whole.spot) < least_gap) {
@@ -138,9 +135,8 @@ fn views_in(scene: Scene, patch: [Cell]) -> List<View> {
 
 // A view that a lens only stretches stays in one part, though it may show the middle again at the
 // glass's very edge.
-fn split_by_route(scene: Scene, patch: [Cell]) -> List<List<Cell>> {
-  world = World.of(scene, 1)
-  paths = Map.of(patch, cell => (cell, trace(world, scene.camera.line_of_sight(spot_of(cell)))))
+fn split_by_route(observer: Observer, patch: [Cell]) -> List<List<Cell>> {
+  paths = Map.of(patch, cell => (cell, observer.light_at(spot_of(cell))))
   split_into_patches(patch, (a, b) => is_same_route(paths[a], paths[b]))
 }
 
@@ -158,13 +154,13 @@ fn is_same_route(a: LightPath, b: LightPath) -> Bool {
 
 // A rim or a corner can cut an image into pieces. The piece that shows the middle worst is joined
 // to its neighbor first, so a row of pieces ends up with the ring of the best.
-fn join_close(scene: Scene, take views: List<View>) -> List<View> {
+fn join_close(observer: Observer, take views: List<View>) -> List<View> {
   claim every i, a in result {
     every j, b in result { i == j or a.spot.distance_to(b.spot) >= least_gap }
   }
 
   loop {
-    worst = crowded(views).max_by(i => off_middle(scene, light_at(scene, views[i].spot)))
+    worst = crowded(views).max_by(i => off_middle(observer, observer.light_at(views[i].spot)))
       else return views
     piece = views.remove(worst)
     edit view = views[nearest(views, piece.spot)]
@@ -187,11 +183,11 @@ fn nearest(views: [View], spot: Spot) -> Int {
 }
 
 // An image can run into its own reflection, and then it's the bent part that counts.
-fn view_of(scene: Scene, patch: [Cell]) -> View {
-  (world, spots) = (World.of(scene, 1), patch.map(spot_of))
-  bent = spots.count(spot => not is_mirrored(trace(world, scene.camera.line_of_sight(spot))))
+fn view_of(observer: Observer, patch: [Cell]) -> View {
+  spots = patch.map(spot_of)
+  bent = spots.count(spot => not is_mirrored(observer.light_at(spot)))
   is_reflection = bent < least_cells
-  rough = best_aimed(scene, spots, is_reflection)
+  rough = best_aimed(observer, spots, is_reflection)
   var nearby = List<Spot>()
   for down in -cell_size..=cell_size {
     for right in -cell_size..=cell_size { nearby.push(rough.moved(F64(right), F64(down))) }
@@ -199,7 +195,7 @@ fn view_of(scene: Scene, patch: [Cell]) -> View {
 
   View {
     cells: patch,
-    spot: best_aimed(scene, nearby, is_reflection),
+    spot: best_aimed(observer, nearby, is_reflection),
     is_reflection,
     shows_reflection: is_reflection or patch.size - bent >= least_cells,
   }
@@ -212,20 +208,19 @@ fn extent_of(patch: [Cell]) -> Int {
 }
 
 // The spot whose light comes most nearly from the target's middle.
-fn best_aimed(scene: Scene, spots: [Spot], is_reflection: Bool) -> Spot {
-  world = World.of(scene, 1)
+fn best_aimed(observer: Observer, spots: [Spot], is_reflection: Bool) -> Spot {
   best = spots.min_by(spot => {
-    path = trace(world, scene.camera.line_of_sight(spot))
+    path = observer.light_at(spot)
     if not path.reaches_target() or is_mirrored(path) != is_reflection { return F64.max_value() }
-    off_middle(scene, path)
+    off_middle(observer, path)
   })
 
   best else panic("a patch has at least one cell")
 }
 
 // How many centimeters from the target's middle this light's line passes.
-fn off_middle(scene: Scene, path: LightPath) -> F64 {
-  center = scene.target.center
+fn off_middle(observer: Observer, path: LightPath) -> F64 {
+  center = observer.scene.target.center
   (path.last().ray.nearest_to(center) - center).length()
 }
 

@@ -1,4 +1,5 @@
 import ../known { puzzle_for }
+import ../light/optics { light_at }
 import ../light/samples
 
 fn listed(spots: [Spot]) -> Text {

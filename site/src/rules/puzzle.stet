@@ -1,7 +1,7 @@
 import ../light/camera { Spot }
-import ../light/optics { LightPath }
+import ../light/optics { Observer, light_at }
 import ../light/world { Scene }
-import ./images { find_images, find_sightings, light_at, shows_middle }
+import ./images { find_images, find_sightings, shows_middle }
 import ./shot { Aim, Shot, correction_of, lean_of }
 
 // A scene that is fit to be played. `images` are the spots where its target seems to be.
@@ -132,7 +132,7 @@ fn is_revealed_by_draining(scene: Scene) -> Bool {
 // A recognizable image shows the target's middle, and isn't squeezed to a thread.
 fn is_recognizable(scene: Scene, image: Spot) -> Bool {
   around = [image.moved(-8, 0), image.moved(8, 0), image.moved(0, -8), image.moved(0, 8)]
-  shows_middle(scene, image) and around.all(spot => is_seen_at(scene, spot))
+  shows_middle(Observer.of(scene), image) and around.all(spot => is_seen_at(scene, spot))
 }
 
 // A fair image is well away from the truth. It's made by the round's own vessel, so that the score

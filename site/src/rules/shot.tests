@@ -1,8 +1,7 @@
 import ../known { puzzle_for }
-import ../light/optics { trace }
+import ../light/optics { light_at, trace }
 import ../light/samples { coin_in_tank }
 import ../light/world { World }
-import ./images { light_at }
 
 fn from_nearest(puzzle: Puzzle, mark: Spot) -> Shot {
   Shot.of(puzzle, Aim.from_nearest(puzzle, mark))

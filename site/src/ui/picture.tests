@@ -2,12 +2,12 @@ import test_tabs { BrowserTab, css, wait }
 
 import ../known { puzzle_for }
 import ../light/camera { Spot }
+import ../light/optics { light_at }
 import ../light/world { World }
 import ../paint/colors { Color, screen_level }
 import ../paint/materials { color_of }
 import ../paint/sunlight { Sunlight }
 import ../playing { drain, mark, open_round }
-import ../rules/images { light_at }
 import ../rules/puzzle { Puzzle }
 
 fn levels_of(light: Color) -> List<Int> {

@@ -1,11 +1,11 @@
 // The sentences that describe a round.
 import ../diagram/rays { Bend, bends_in }
 import ../light/camera { Spot }
+import ../light/optics { light_at }
 import ../light/target { Thing }
 import ../light/vessel { Liquid, Shape, Vessel }
 import ../light/world { Medium, Scene }
 import ../rules/habit { Habit }
-import ../rules/images { light_at }
 import ../rules/puzzle { Puzzle }
 import ../rules/shot { Aim, Lean, Shot, lean_of }
 
