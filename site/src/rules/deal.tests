@@ -43,7 +43,7 @@ test "every dealt target is in view, isn't where it seems, and shows at the answ
     puzzle = deal(Ticket { seed: 11, number })
     expect light_at(puzzle.scene, puzzle.images[0]).reaches_target()
     expect puzzle.images.all(image => puzzle.mm_from_truth(image) >= 14.0)
-    expect find_images(puzzle.scene).all(image => image.extent <= 200)
+    expect find_images(puzzle.scene).all(image => image.extent() <= 200)
     expect light_at(puzzle.scene, puzzle.truth(), fill: 0).reaches_target()
   }
 }

@@ -10,19 +10,19 @@ fn images_found(scene: Scene) -> Text {
   listed(find_images(scene).filter(image => not image.is_reflection).map(image => image.spot))
 }
 
-fn images_in(number: Size, seed: Int) -> Text { listed(puzzle_for(number, seed: seed).images) }
+fn images_dealt(number: Size, seed: Int) -> Text { listed(puzzle_for(number, seed: seed).images) }
 
 test "a view that a rim or a corner cuts in two or three is one image, as large as all its pieces" {
   set_time_limit(2m)
-  expect images_in(1, seed: 52) == "(393, 412) (355, 295) (303, 407)"
-  expect images_in(3, seed: 114) == "(358, 371) (386, 261)"
+  expect images_dealt(1, seed: 52) == "(393, 412) (355, 295) (303, 407)"
+  expect images_dealt(3, seed: 114) == "(358, 371) (386, 261)"
   expect images_found(samples.marble_in_three_pieces()) == "(378, 318) (437, 411) (335, 386)"
 }
 
 // These were read from the program, so they show only that nothing has changed.
 test "the first flight of seed 77 keeps its scenes and its images" {
   set_time_limit(2m)
-  expect List.filled_by(8, number => images_in(number, seed: 77)) == [
+  expect List.filled_by(8, number => images_dealt(number, seed: 77)) == [
     "(342, 418) (353, 310)",
     "(402, 406) (367, 326) (298, 404)",
     "(452, 322)",
@@ -42,13 +42,13 @@ test "a scene isn't dealt if one of two tips that touch is too near the truth" {
 
 test "a sliver that touches an image isn't another, and nor is the far end of a stretched one" {
   set_time_limit(2m)
-  expect images_in(7, seed: 2) == "(515, 366) (476, 284)"
-  expect images_in(3, seed: 11) == "(460, 396) (424, 251)"
+  expect images_dealt(7, seed: 2) == "(515, 366) (476, 284)"
+  expect images_dealt(3, seed: 11) == "(460, 396) (424, 251)"
 }
 
 test "a tip is ringed at its own middle, even if a sliver that touches it is better aimed" {
   set_time_limit(2m)
-  expect images_in(7, seed: 6) == "(368, 405) (410, 324) (485, 392)"
+  expect images_dealt(7, seed: 6) == "(368, 405) (410, 324) (485, 392)"
 }
 
 test "views that touch at a corner are two images, though their light passes through the same things" {

@@ -37,7 +37,7 @@ pub fn Puzzle.of(scene: Scene) -> Puzzle? {
 
   if not is_revealed_by_draining(scene) { return none }
   found = find_images(scene)
-  if found.any(image => image.extent > widest_image) { return none }
+  if found.any(image => image.extent() > widest_image) { return none }
 
   // A reflection in a wall may show too, but marks are only judged against bent light.
   images = found.filter(image => not image.is_reflection).map(image => image.spot)

@@ -58,7 +58,7 @@ test "a cherry at a tumbler's focus is smeared across it, and isn't used" {
   }
 
   images = find_images(scene)
-  expect images.size >= 1 and images[0].extent > 250
+  expect images.size >= 1 and images[0].extent() > 250
   expect Puzzle.of(scene) is none
 }
 
