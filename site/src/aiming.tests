@@ -54,7 +54,7 @@ test "until an image is chosen, the nearest is ringed and joined to the mark, an
   expect tab.texts(css("#marks text")) == ["Seemed here", "Really here"]
 }
 
-test "a press on a second image replaces the choice, and the next round starts without one" {
+test "a press on a second image chooses that instead, and the next round starts with none chosen" {
   set_time_limit(2m)
   tab = open_game(seed: 77)
   mark(tab, low_tip)
@@ -112,7 +112,7 @@ test "the button and N go round the images, until the mark is final" {
   expect tab.texts(css("#gauge-tank .reading")) == ["149%, too much"]
 }
 
-test "the arrow keys can take the mark onto another image, and the choice stays" {
+test "the arrow keys can take the mark onto another image, and the chosen one stays" {
   set_time_limit(2m)
   tab = open_round(1, seed: 77)
   mark(tab, among_the_three)

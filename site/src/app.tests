@@ -13,7 +13,7 @@ fn is_red_at(tab: BrowserTab, spot: Spot) -> Bool {
   color.r > color.g + 60 and color.r > color.b + 60
 }
 
-test "the straw's tip is painted at its image, drains to the truth, and goes back when refilled" {
+test "the straw's tip is painted at its image, drains to the truth, and returns when poured back" {
   set_time_limit(2m)
   tab = open_game()
   expect prompt(tab)

@@ -105,7 +105,7 @@ test "a mark is judged and explained in the last refill, and that's what is pour
   check_sharp_picture(tab, fourth_in(drink), 1)
 }
 
-test "a refill keeps the mark and a hint, and drops the choice of image unless nothing changed" {
+test "a refill keeps the mark and a hint, and drops the chosen image unless nothing changed" {
   set_time_limit(20m)
   side_image = Spot { x: 501, y: 433 }
   tab = open_fourth_scene()

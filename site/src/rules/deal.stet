@@ -84,13 +84,13 @@ fn propose(edit rng: Rng, shape: Shape, thing: Thing, liquids: [Liquid]) -> Scen
 // Tries again whenever the thing would touch the glass, which costs next to nothing.
 fn arrange(edit rng: Rng, shape: Shape, thing: Thing, liquids: [Liquid]) -> (Vessel, Target) {
   loop {
-    vessel = pour(edit rng, shape, liquids)
+    vessel = make_vessel(edit rng, shape, liquids)
     if thing == :cherry { return (vessel, put_behind(edit rng, vessel)) }
     if put_inside(edit rng, vessel, thing) is some(target) { return (vessel, target) }
   }
 }
 
-fn pour(edit rng: Rng, shape: Shape, liquids: [Liquid]) -> Vessel {
+fn make_vessel(edit rng: Rng, shape: Shape, liquids: [Liquid]) -> Vessel {
   size = between(edit rng, 0.9, 1.1)
   stretch = between(edit rng, 0.9, 1.1)
   (radius, height) = match shape {
@@ -108,7 +108,7 @@ fn pour(edit rng: Rng, shape: Shape, liquids: [Liquid]) -> Vessel {
 fn bystander(edit rng: Rng, beside: Vessel, side: F64) -> Vessel {
   shape = if rng.chance(0.7) { Shape.tumbler } else { Shape.tank }
   syrup = syrups[rng.below(syrups.size)]
-  var vessel = pour(edit rng, shape, [syrup])
+  var vessel = make_vessel(edit rng, shape, [syrup])
   vessel.radius *= if shape == :tumbler { 0.6 } else { 0.42 }
   gap = beside.reach() + vessel.reach() + between(edit rng, 4, 8)
   vessel.foot = heading(side * between(edit rng, 112, 135)) * gap

@@ -76,7 +76,7 @@ pub fn Drill.refill(edit self, drink: Drink) {
   claim if old @round.mark is :final(_) or drink == old @drink or Puzzle.of(wanted) is none {
     identical(self, old self)
   } else {
-    @drink == drink and identical(@round.puzzle.scene, wanted) and @round.choice is none
+    @drink == drink and identical(@round.puzzle.scene, wanted) and @round.chosen_image is none
   }
 
   // Whatever is picked, neither the thing nor the mark moves, and no hint is given or taken back.

@@ -84,13 +84,13 @@ test "a mark is judged in the last refill, which is final with it and lasts for 
   expect drill.next().round.puzzle == deal_practice(coin_in_honey, 1, 4)
 }
 
-test "a refill drops the choice of image, even one that the new liquid has too few images for" {
+test "a refill drops the chosen image, even one that the new liquid has too few images for" {
   var drill = fourth_scene()
   drill.refill(:water_on_honey)
   drill.make(:choose_at(drill.round.puzzle.images[3]))
   drill.make(:place(above_fourth_coin))
   drill.refill(:water_on_honey)
-  expect drill.round.choice == 3
+  expect drill.round.chosen_image == 3
   drill.refill(:water)
   expect drill.round.aim()?.image == top_image_in_water
 }

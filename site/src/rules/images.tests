@@ -12,7 +12,7 @@ fn images_found(scene: Scene) -> Text {
 
 fn images_dealt(number: Size, seed: Int) -> Text { listed(puzzle_for(number, seed: seed).images) }
 
-test "a view that a rim or a corner cuts in two or three is one image, as large as all its pieces" {
+test "an image that a rim or a corner cuts in two or three is still one, and keeps its full size" {
   set_time_limit(2m)
   expect images_dealt(1, seed: 52) == "(393, 412) (355, 295) (303, 407)"
   expect images_dealt(3, seed: 114) == "(358, 371) (386, 261)"
@@ -51,7 +51,7 @@ test "a tip is ringed at its own middle, even if a sliver that touches it is bet
   expect images_dealt(7, seed: 6) == "(368, 405) (410, 324) (485, 392)"
 }
 
-test "views that touch at a corner are two images, though their light passes through the same things" {
+test "tips that touch at a corner are two images, though their light passes through the same things" {
   expect images_found(samples.tips_at_a_corner()) == "(495, 476) (516, 476)"
 }
 

@@ -8,16 +8,16 @@ pub type Mark = unplaced | placed(Spot) | final(Aim)
 // A press chooses an image if it's within this many pixels of the image's middle.
 const choosing_reach = 20.0
 
-// `choice` is the rank of the image that the player has said they're aiming from. `fill` is the
+// `chosen_image` is the rank of the one that the player has said they're aiming from. `fill` is the
 // share of the liquid that is left in the vessel.
 pub type Round {
   pub readonly puzzle: Puzzle,
   pub readonly mark: Mark,
-  pub readonly choice: Int?,
+  pub readonly chosen_image: Int?,
   pub readonly fill: F64,
 }
   // A mark is only ever judged from one of the round's own images.
-  claim if @choice is some(rank) { 0 <= rank < @puzzle.images.size }
+  claim if @chosen_image is some(rank) { 0 <= rank < @puzzle.images.size }
   claim if @mark is :final(aim) {
     any image in @puzzle.images { identical(image, aim.image) }
   }
@@ -25,9 +25,11 @@ pub type Round {
   claim @mark is :final(_) or @fill == 1.0
 
 pub fn Round.new(take puzzle: Puzzle) -> Round {
-  claim result.mark is :unplaced and result.choice is none and identical(result.puzzle, puzzle)
+  claim result.mark is :unplaced
+    and result.chosen_image is none
+    and identical(result.puzzle, puzzle)
 
-  Round { puzzle, mark: :unplaced, choice: none, fill: 1 }
+  Round { puzzle, mark: :unplaced, chosen_image: none, fill: 1 }
 }
 
 // The mark, with the image that it will be judged from, or has been.
@@ -36,14 +38,14 @@ pub fn Round.aim(self) -> Aim? {
   claim if @mark is :final(aim) { identical(result, some(aim)) }
   claim if @mark is :placed(mark) and result is some(aim) {
     identical(aim.mark, mark)
-      and if @choice is some(rank) {
+      and if @chosen_image is some(rank) {
         identical(aim.image, @puzzle.images[rank])
       } else {
         identical(aim.image, @puzzle.image_nearest(mark))
       }
   }
 
-  match (@mark, @choice) {
+  match (@mark, @chosen_image) {
     (:unplaced, _) => none
     (:placed(mark), none) => Aim.from_nearest(@puzzle, mark)
     (:placed(mark), some(rank)) => Aim { image: @puzzle.images[rank], mark }
@@ -59,7 +61,7 @@ pub fn Round.place(edit self, spot: Spot) {
     identical(@mark, :placed(spot))
   }
 
-  claim identical(@puzzle, old @puzzle) and @choice == old @choice
+  claim identical(@puzzle, old @puzzle) and @chosen_image == old @chosen_image
 
   if @mark is not :final(_) { @mark = :placed(spot) }
 }
@@ -68,14 +70,14 @@ pub fn Round.place(edit self, spot: Spot) {
 pub fn Round.choose_at(edit self, press: Spot) {
   spec nearest = (old @puzzle).image_nearest(press)
   claim if old @mark is not :final(_) and nearest.distance_to(press) <= 20.0 {
-    @choice is some(rank) and @puzzle.images[rank] == nearest
+    @chosen_image is some(rank) and @puzzle.images[rank] == nearest
   } else {
     identical(self, old self)
   }
 
   // No image is out of reach behind another.
   claim every rank, pressed in @puzzle.images {
-    if identical(pressed, press) and @mark is not :final(_) { @choice == rank }
+    if identical(pressed, press) and @mark is not :final(_) { @chosen_image == rank }
   }
 
   claim identical(@puzzle, old @puzzle) and identical(@mark, old @mark)
@@ -86,14 +88,14 @@ pub fn Round.choose_at(edit self, press: Spot) {
   }
 
   image = @puzzle.image_nearest(press)
-  if image.distance_to(press) <= choosing_reach { @choice = @puzzle.rank_of(image) }
+  if image.distance_to(press) <= choosing_reach { @chosen_image = @puzzle.rank_of(image) }
 }
 
 // Chooses the next smaller image, or the largest after the smallest, while the mark is placed.
 pub fn Round.choose_next(edit self) {
   claim if old @mark is :placed(_) {
     old @aim() is some(aim) and any rank, image in @puzzle.images {
-      image == aim.image and @choice == (rank + 1) % @puzzle.images.size
+      image == aim.image and @chosen_image == (rank + 1) % @puzzle.images.size
     }
   } else {
     identical(self, old self)
@@ -102,8 +104,8 @@ pub fn Round.choose_next(edit self) {
   claim identical(@puzzle, old @puzzle) and identical(@mark, old @mark)
 
   :placed(mark) = @mark else return
-  rank = @choice else @puzzle.rank_of(@puzzle.image_nearest(mark))
-  @choice = (rank + 1) % @puzzle.images.size
+  rank = @chosen_image else @puzzle.rank_of(@puzzle.image_nearest(mark))
+  @chosen_image = (rank + 1) % @puzzle.images.size
 }
 
 // Makes the mark final, and judges it. It returns none if there's no mark, or it's final already.
@@ -123,13 +125,13 @@ pub fn Round.commit(edit self) -> Shot? {
   Shot.of(@puzzle, aim)
 }
 
-// Goes on with the same scene in another liquid. Its images are others, so the choice is dropped.
+// Goes on with the same scene in another liquid. Its images are others, so none stays chosen.
 pub fn Round.refill(edit self, take puzzle: Puzzle) {
   proved require @mark is not :final(_) and differs_only_in_liquid(puzzle.scene, @puzzle.scene)
-  claim identical(@puzzle, puzzle) and identical(@mark, old @mark) and @choice is none
+  claim identical(@puzzle, puzzle) and identical(@mark, old @mark) and @chosen_image is none
 
   @puzzle = puzzle
-  @choice = none
+  @chosen_image = none
 }
 
 // Drains the vessel or pours it back, once the mark is final.

@@ -39,7 +39,7 @@ test "a press chooses an image from 20 pixels away, and no further" {
   expect round.aim() == Aim { image, mark: middle }
 }
 
-test "a choice outlasts a press on nothing, gives way to another, and is final with the mark" {
+test "a chosen image outlasts a press on nothing, gives way to another, and is final with the mark" {
   var round = new_round()
   round.choose_at(front)
   round.choose_at(Spot { x: 10, y: 10 })

@@ -71,7 +71,7 @@ pub view Explainer(round: Round) {
       if round.mark is :final(aim) and game.outcome is some(shot) {
         {words.explanation(round.puzzle, aim, shot)}
       } else {
-        {words.hint(round.puzzle.scene)}
+        {words.lesson(round.puzzle.scene)}
       }
     </p>
   </section>

@@ -63,7 +63,7 @@ test "the diagram keeps the secret until the mark is final, and then traces the 
 
 fn is_green(color: TestColor) -> Bool { color.g > color.r + 30 and color.g > color.b + 30 }
 
-test "the pointer's light goes straight through the empty glass, and bends once it's refilled"
+test "the pointer's light goes straight through the empty glass, and bends once it's poured back"
     with test_tabs {
   set_time_limit(2m)
   tab = open_game()

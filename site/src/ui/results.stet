@@ -36,7 +36,7 @@ pub view Results(flight: Flight) {
 
   <dialog.Dialog class="results" aria-label="Results" on.close={flights.close_results()}>
     <p class="muted">"Tasting flight {flight.number}"</p>
-    <h2>{rank_of(flight.total())}</h2>
+    <h2>{player_title(flight.total())}</h2>
     <p id="summary">
       <strong>"{flight.total()} of {perfect_total} points."</strong> {comparison(flight)}
     </p>
@@ -58,7 +58,7 @@ pub view Results(flight: Flight) {
 }
 
 // Herons, kingfishers and archerfish all have to aim through the water's surface to eat.
-table rank_of(total: Int) -> Str {
+table player_title(total: Int) -> Str {
   ..=249    => "The fish are safe from you"
   250..=449 => "You have the eye of a young heron"
   450..=649 => "You have the eye of a kingfisher"

@@ -112,7 +112,7 @@ test "a flight has to pass the best total to beat it" {
     == " Your best is 395."
 }
 
-test rank_of {
+test player_title {
   249 => "The fish are safe from you"
   250 => "You have the eye of a young heron"
   449 => "You have the eye of a young heron"

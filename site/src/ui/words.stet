@@ -69,7 +69,8 @@ pub fn drill_summary(average: Int?, habit: Habit?) -> Text {
   "In practice: {in_practice}. In flights: {gauge_reading(habit)}."
 }
 
-pub fn hint(scene: Scene) -> Text {
+// How this vessel and its liquid shift things, for a player who is still aiming.
+pub fn lesson(scene: Scene) -> Text {
   vessel = scene.vessel
   trick = trick_of(vessel.shape, scene.target.thing)
   speeds = vessel.layers.reversed()

@@ -17,7 +17,7 @@ test "with two layers, the words give each liquid's own index, and the bends in 
   var scene = coin_in_tank()
   scene.vessel.layers.insert(0, Layer { liquid: :honey, top: 3.53 })
   scene.target.center = vec(0, 0.53, -1.756)
-  expect hint(scene)
+  expect lesson(scene)
     .ends_with("1.33 times slower in water and 1.49 times slower in honey than in air.")
 
   puzzle = Puzzle.of(scene) else panic("the coin is in view")
