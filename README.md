@@ -61,7 +61,7 @@ Until a drill's mark is final, the **Refill with** menu under the picture shows 
 
 ## The rules that it keeps
 
-`stet prove` checks the proofs. They cover the game's rules. That a click or a key reaches the right rule, and that the page then shows its answer, is only tested. That goes for every verdict, ring and figure on the screen. Most proofs also say nothing about code that crashes or never ends. REVIEWS.md lists what reviews have found, and what's still open.
+`stet prove` checks the proofs. They cover the game's rules. That a click or a key reaches the right rule, and that the page then shows its answer, is only tested. That goes for every verdict, ring and figure on the screen. Most proofs also say nothing about code that crashes or never ends.
 
 ### The picture and the explanatory rays use the same refraction calculation
 
@@ -150,6 +150,16 @@ Both get their paths from `trace` in light/optics.stet. The compiler checks that
 - **Proved:** a drill's verdict is worked out in the liquid that the vessel holds, and is recorded with that liquid. Nothing changes the liquid once the mark is final.
 - **Only tested:** that the menu, the words, the picture and the diagram show that liquid, and that the summary names it.
 - **Not kept to the instant:** a pick changes the round, the menu and the words together, and the picture is repainted just after. A mark that's locked in before then is judged in the new liquid. On desktops the gap has been from 30 ms to a third of a second, the longest after quick picks. It will be longer on a phone.
+
+## Known limits
+
+- Without WebAssembly the page is blank, and doesn't say why.
+- A double click on **Cancel** in **Practice** can move your mark, since the second click lands on the picture.
+- If you open **Refill with** and close it with no change, it keeps the keys. H then picks honey, and the arrow keys change the liquid.
+- A smear can be aimed from just for being nearest, and the page never says that a click chooses an image. In round 3 of seed 16, a click at (360, 288) is 72% of the way from the cherry, but is judged from a smear as 152%.
+- A sliver can be a plainly visible tip, and a mark right on it can be called too much. In round 6 of seed 4, the one at (507, 294) gets 139%.
+- With **Close-up** off, the ring for "Where it seemed" can fall off the diagram, as it does in round 4 of seed 16 for a mark at (400, 500).
+- In forced colors the game can be played, but the gauges' bars vanish and the diagram is faint.
 
 ## What the optics leave out
 
