@@ -1,7 +1,7 @@
 // A round from start to finish. Each other subject of the page tests has a file of its own.
 import test_tabs { BrowserTab, css, wait }
 
-import ./known { first_image, first_truth }
+import ./known { first_image, first_truth, low_tip }
 import ./light/camera { Spot }
 import ./playing { drain, is_drawn_at, mark, open_game, prompt }
 
@@ -11,6 +11,27 @@ fn is_red_at(tab: BrowserTab, spot: Spot) -> Bool {
   scale = tab.bounding_box(css("#picture")).width / 800.0
   color = tab.color_at(css("#picture"), spot.x * scale, spot.y * scale)
   color.r > color.g + 60 and color.r > color.b + 60
+}
+
+test "the example in README.md runs as shown, by a click or by the keys" {
+  set_time_limit(2m)
+  tab = open_game(seed: 77)
+  expect prompt(tab)[0] == "Where does the straw really end?"
+  if each(false, true) {
+    for (key, times) in [("shift+left", 3), ("shift+down", 6), ("right", 2), ("up", 2)] {
+      for _ in 0..times { tab.press(key) }
+    }
+  } else {
+    mark(tab, low_tip)
+  }
+
+  expect is_drawn_at(tab, ".crosshair", low_tip)
+  drain(tab)
+  expect prompt(tab) == ["You corrected too little", "Off by 16 mm, for 20 points."]
+  expect tab.texts(css(".story")) == [
+    "The light bent 14° from water into air. Your eye follows it straight back, so the straw's tip "
+      + "seemed 16 mm lower. You allowed for none of that.",
+  ]
 }
 
 test "the straw's tip is painted at its image, drains to the truth, and returns when poured back" {
